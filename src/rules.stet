@@ -1,0 +1,49 @@
+// What makes a committee valid. The claims in the other modules are stated in these terms.
+import ./subsets { size_of }
+
+// Volunteers with identical attributes. `categories` has their category for each attribute.
+pub data Group { size: Size, categories: List<Size> }
+
+// The fewest and the most seats that one category of one attribute may have.
+pub data Quota { attribute: Size, category: Size, min: Size, max: Size }
+
+pub data Rules { groups: List<Group>, quotas: List<Quota>, seats: Size }
+
+// For each group, whether each of its members has a seat.
+pub type Committee = List<List<Bool>>
+
+pub spec fn Rules.allows(self, committee: [List<Bool>]) -> Bool {
+  fills(@groups, @seats, committee) and meets(@quotas, @groups, committee)
+}
+
+// The committee is drawn from these groups, and has exactly this many members.
+pub spec fn fills(groups: [Group], seats: Int, committee: [List<Bool>]) -> Bool {
+  claim if result { seats >= 0 and committee.size == groups.size }
+
+  if groups.size == 0 { return committee.size == 0 and seats == 0 }
+  committee.size > 0
+    and committee[0].size == groups[0].size
+    and fills(groups[1..], seats - size_of(committee[0]), committee[1..])
+}
+
+pub spec fn meets(quotas: [Quota], groups: [Group], committee: [List<Bool>]) -> Bool {
+  every quota in quotas {
+    quota.min <= seats_held(quota.attribute, quota.category, groups, committee) <= quota.max
+  }
+}
+
+// How many of the committee's members are in the category.
+pub spec fn seats_held(
+  attribute: Int,
+  category: Int,
+  groups: [Group],
+  committee: [List<Bool>],
+) -> Int {
+  claim result >= 0
+
+  if groups.size == 0 or committee.size == 0 { return 0 }
+  held = if groups[0].categories.get(attribute) == category { size_of(committee[0]) } else { 0 }
+  held + seats_held(attribute, category, groups[1..], committee[1..])
+}
+
+pub fn Quota.covers(self, group: Group) -> Bool { group.categories.get(@attribute) == @category }
