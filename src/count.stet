@@ -54,3 +54,12 @@ fn Count.add_large_product(edit self, a: Count, b: Count) {
   hint.no_inline()
   self = :large(@to_nat().add(a.to_nat().mul(b.to_nat())))
 }
+
+// Returns the sum of `a[i]` times `b[i]`.
+pub fn dot_product(a: [Count], b: [Count]) -> Nat {
+  require a.size == b.size
+
+  var sum = Count.small(0)
+  for at, x in a { sum.add_product(x, b[at]) }
+  sum.to_nat()
+}
