@@ -1,0 +1,10 @@
+expect tidy(" \u{200f}منى \u{a0} عادل\r\n") == "منى عادل"
+expect tidy("red\u{1b}[31m") == "red[31m"
+expect key("Upper  EGYPT ") == key("upper egypt")
+expect key("محـــمد\u{200b}") == key("محمد")
+expect key("Amr") != key("Amir")
+expect whole_number("١٢") == 12 and whole_number("۳0") == 30 and whole_number("007") == 7
+
+test "only plain digits are a whole number" {
+  expect whole_number(each("", "-1", "+1", "1.5", "1 2", "two", "99999999999999999999")) is none
+}
