@@ -1,0 +1,83 @@
+// The secretary's two files: the quotas, and the volunteers.
+import ./sheet { Row, Sheet }
+import ./typed
+
+pub data Category { name: Text, min: Size, max: Size? }
+
+// A column of the volunteers file, such as region, and its categories in the quotas file's order.
+pub data Attribute { name: Text, categories: List<Category> }
+
+// `categories` has the position of this volunteer's category in each attribute.
+pub data Volunteer { name: Text, categories: List<Size> }
+
+pub data Pool { attributes: List<Attribute>, volunteers: List<Volunteer> }
+
+pub fn read_quotas(text: Str) -> List<Attribute> {
+  sheet = Sheet.read(text)
+  (attribute_at, category_at) = (sheet.column("attribute"), sheet.column("category"))
+  (min_at, max_at) = (sheet.column("min"), sheet.column("max"))
+
+  var attributes = Map<Text, Attribute>(), seen = Map<(Text, Text), Size>()
+  for row in sheet.rows {
+    attribute = filled_cell(row, attribute_at, "attribute")
+    name = filled_cell(row, category_at, "category")
+    if seen.put((typed.key(attribute), typed.key(name)), row.line) is some(line) {
+      fail row.mistake("{attribute} \"{name}\" already has a quota on line {line}")
+    }
+
+    category = Category { name, min: limit(row, min_at) else 0, max: limit(row, max_at) }
+    if category.max is some(most) and category.min > most {
+      fail row.mistake("the minimum of {category.min} is above the maximum of {most}")
+    }
+
+    empty = Attribute { name: attribute, categories: [] }
+    attributes.get_or_insert(typed.key(attribute), empty).categories.push(category)
+  }
+
+  attributes.values()
+}
+
+pub fn Pool.read(volunteers_text: Str, take attributes: List<Attribute>) -> Pool {
+  sheet = Sheet.read(volunteers_text)
+  name_at = sheet.column("name")
+  columns = attributes.map(attribute => sheet.column(attribute.name))
+  keys = attributes.map(attribute => Set.of(attribute.categories.map(each => typed.key(each.name))))
+
+  var volunteers = List<Volunteer>(), seen = Map<Text, Size>()
+  for row in sheet.rows {
+    name = filled_cell(row, name_at, "name")
+    if seen.put(typed.key(name), row.line) is some(line) {
+      advice = "If they're two people, add a membership number to each name"
+      fail row.mistake("\"{name}\" is also on line {line}. {advice}")
+    }
+
+    // A category without a quota is refused, since a misspelled one would escape its maximum.
+    var categories = List<Size>()
+    for at, attribute in attributes {
+      cell = filled_cell(row, columns[at], attribute.name)
+      category = keys[at].position(typed.key(cell))
+        else fail row.mistake("{attribute.name} \"{cell}\" isn't in the quotas file")
+      categories.push(category)
+    }
+
+    volunteers.push(Volunteer { name, categories })
+  }
+
+  if volunteers.is_empty() {
+    fail sheet.header.mistake("there are no volunteers below the header")
+  }
+
+  Pool { attributes, volunteers }
+}
+
+fn filled_cell(row: Row, column: Size, heading: Str) -> Text {
+  if typed.key(row.cells[column]).is_empty() { fail row.mistake("the {heading} is blank") }
+  row.cells[column]
+}
+
+// A blank cell sets no limit.
+fn limit(row: Row, column: Size) -> Size? {
+  cell = row.cells[column]
+  if cell.is_empty() { return none }
+  some(typed.whole_number(cell) else fail row.mistake("\"{cell}\" isn't a number of seats"))
+}
