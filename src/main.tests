@@ -1,0 +1,61 @@
+// These tests run the real main on a simulated machine.
+import server/scenarios { CommandResult, run_command, write_file }
+
+const volunteers: Str = embed "../example/volunteers.csv"
+const quotas: Str = embed "../example/quotas.csv"
+const published: Str = embed "../example/chances.txt"
+
+fn with_example(scene: fn()) {
+  scenarios.run(main, autostart: false, files: [("v.csv", volunteers), ("q.csv", quotas)], scene)
+}
+
+fn complaint(exit_code: u8, message: Str) -> CommandResult {
+  CommandResult { exit_code, stderr: "lot: {message}\n" }
+}
+
+test "chances publishes the count, the warnings and each chance" with scenarios {
+  with_example(() => {
+    expect run_command("chances v.csv q.csv --seats 5") == CommandResult { stdout: published }
+  })
+}
+
+test "with no quotas, everyone has the same chance" with scenarios {
+  with_example(() => {
+    write_file("q.csv", "attribute,category,min,max\n")
+    output = run_command("chances v.csv q.csv --seats 3").stdout
+    expect output.contains("Valid committees: 120\n")
+    expect output.contains("Nobody is shut out by the quotas.\nNobody is guaranteed a seat.\n")
+    expect output.count("30.00%  3/10\n") == 10
+  })
+}
+
+test "bad input is reported with its file and line" with scenarios {
+  with_example(() => {
+    write_file("typo.csv", volunteers + "Ali,Ciaro,surgery,early\n")
+    write_file("old.csv", [0xe3, 0xe4, 0xec])
+    expect run_command("chances typo.csv q.csv --seats 5")
+      == complaint(2, "typo.csv, line 12: region \"Ciaro\" isn't in the quotas file")
+    expect run_command("chances q.csv v.csv --seats 5")
+      == complaint(2, "v.csv, line 1: there's no column called \"attribute\"")
+    expect run_command("chances old.csv q.csv --seats 5")
+      == complaint(2, "old.csv: save this file as UTF-8")
+    expect run_command("chances x.csv q.csv --seats 5")
+      == complaint(2, "x.csv: no such file or folder")
+    expect run_command("chances v.csv q.csv --seats 0").exit_code == 2
+  })
+}
+
+test "damaged files are refused or counted, and never crash the command" (
+  position: u16,
+  new_byte: u8?,
+  in_quotas: Bool,
+) with scenarios {
+  var damaged = copy (if in_quotas { quotas } else { volunteers }).bytes
+  at = Int(position) % damaged.size
+  if new_byte is some(byte) { damaged[at] = byte } else { damaged.truncate(at) }
+  with_example(() => {
+    write_file(if in_quotas { "q.csv" } else { "v.csv" }, damaged)
+    result = run_command("chances v.csv q.csv --seats 5")
+    expect result.exit_code <= 2 and result.stdout.is_empty() == (result.exit_code != 0)
+  })
+}

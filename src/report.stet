@@ -1,0 +1,112 @@
+// The text that's published.
+import big { Nat }
+import unicode
+import ./pool { Pool }
+import ./roster { Roster }
+
+pub fn summary(roster: Roster, total: Nat) -> Text {
+  """
+    Volunteers: {roster.pool.volunteers.size}, in {roster.members.size.with_noun("group", "groups")}
+    Seats: {roster.rules.seats}
+    Valid committees: {with_commas(total)}
+
+    """
+}
+
+// Names those who are on no valid committee, and those who are on all of them. `appearances` has a
+// count for each group.
+pub fn warnings(roster: Roster, appearances: [Nat], total: Nat) -> Text {
+  shut_out = warning(roster, appearances, Nat.zero(), "shut out by the quotas")
+  shut_out + warning(roster, appearances, total, "guaranteed a seat")
+}
+
+fn warning(roster: Roster, appearances: [Nat], count: Nat, fate: Str) -> Text {
+  var affected = List<Size>()
+  for group, members in roster.members {
+    if appearances[group] == count { affected.extend(members) }
+  }
+
+  if affected.is_empty() { return "Nobody is {fate}.\n" }
+  var text = "WARNING: {affected.size.with_noun("volunteer is", "volunteers are")} {fate}:\n"
+  for at in affected.sorted() { text.add("  {roster.pool.volunteers[at].name}\n") }
+  text
+}
+
+// Lists the volunteers in the order that the numbering follows.
+pub fn chances(roster: Roster, appearances: [Nat], total: Nat) -> Text {
+  var rows: List<List<Text>> = [["group"] + headings(roster.pool) + ["chance", "exactly"]]
+  for group, members in roster.members {
+    chance = [percentage(appearances[group], total), fraction(appearances[group], total)]
+    for at in members { rows.push(["{group + 1}"] + cells(roster.pool, at) + chance) }
+  }
+
+  var alignments = List.filled(rows[0].size, unicode.Align.left)
+  alignments[0] = :right
+  alignments[rows[0].size - 2] = :right
+  unicode.format_table(rows, alignments)
+    + "The chances add up to exactly {roster.rules.seats}, the number of seats.\n"
+}
+
+// Starting again, unlike taking a remainder, leaves every number equally likely.
+pub fn how_to_draw(total: Nat) -> Text {
+  last = last_number(total)
+  if last.is_zero() {
+    return "There's nothing to draw. The only committee is number 0.\n"
+  }
+
+  """
+    To draw, pick a number from 0 to {with_commas(last)} in public.
+    Roll a ten-sided die {last.decimal().size.with_noun("time", "times")}, for its digits from left to right.
+    As soon as the number is bound to be too high, start again from the first digit.
+
+    """
+}
+
+pub fn last_number(total: Nat) -> Nat {
+  total.checked_sub(Nat.from_u64(1)) else panic("only a lottery with committees is reported")
+}
+
+pub fn with_commas(n: Nat) -> Text {
+  digits = n.decimal()
+  var text = ""
+  for at, digit in digits.bytes {
+    if at > 0 and (digits.size - at) % 3 == 0 { text.push(',') }
+    text.push_char(Char(digit))
+  }
+
+  text
+}
+
+fn headings(pool: Pool) -> List<Text> {
+  ["name"] + pool.attributes.map(attribute => attribute.name)
+}
+
+fn cells(pool: Pool, at: Size) -> List<Text> {
+  volunteer = pool.volunteers[at]
+  var row: List<Text> = [volunteer.name]
+  for attribute, category in volunteer.categories {
+    row.push(pool.attributes[attribute].categories[category].name)
+  }
+
+  row
+}
+
+// Rounds to two places, but never shows an open chance as none or as certain.
+fn percentage(part: Nat, total: Nat) -> Text {
+  if part.is_zero() { return "0%" }
+  if part == total { return "100%" }
+  rounded = part.to_integer().mul_int(10_000).div_rounded(total.to_integer(), :half_up)
+  match rounded?.to_int() else panic("a chance is a part of a positive total") {
+    0 => "<0.01%"
+    10_000 => ">99.99%"
+    hundredths => "{hundredths / 100}.{(hundredths % 100).zero_pad(2)}%"
+  }
+}
+
+// In lowest terms.
+fn fraction(part: Nat, total: Nat) -> Text {
+  if part.is_zero() { return "0" }
+  if part == total { return "1" }
+  common = part.gcd(total)
+  [part, total].map(n => "{n.div_rem(common)?.quotient else panic("the gcd isn't 0")}").join("/")
+}

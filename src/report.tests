@@ -1,0 +1,19 @@
+fn shown(part: u64, total: u64) -> Text {
+  (a, b) = (Nat.from_u64(part), Nat.from_u64(total))
+  "{percentage(a, b)} {fraction(a, b)}"
+}
+
+expect shown(0, 7) == "0% 0" and shown(7, 7) == "100% 1"
+expect shown(4, 6) == "66.67% 2/3" and shown(1, 2000) == "0.05% 1/2000"
+expect shown(1, 1_000_000) == "<0.01% 1/1000000"
+expect shown(999_999, 1_000_000) == ">99.99% 999999/1000000"
+
+test "commas go where they do in an Int" (n: u32) {
+  expect with_commas(Nat.from_u64(n)) == Int(n).with_commas()
+}
+
+test "the die is rolled once for each digit of the last number" {
+  expect how_to_draw(Nat.from_u64(100)).contains("0 to 99 in public.\nRoll a ten-sided die 2 times")
+  expect how_to_draw(Nat.from_u64(101)).contains("die 3 times")
+  expect how_to_draw(Nat.from_u64(1)).contains("The only committee is number 0")
+}
