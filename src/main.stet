@@ -1,25 +1,33 @@
 // The command line: reads the files, and prints a report or says what's wrong.
+import big { Nat }
 import cli
 import codec
 import io
 import sha256
 import system
+import ./audit
 import ./chances { appearances }
 import ./lottery { Lottery }
 import ./pool { Pool }
 import ./report
 import ./roster { Roster }
 import ./sheet
+import ./typed
 
 // Fills a committee by lot, within quotas. VOLUNTEERS is a CSV file with a name column and a column
 // for each attribute. QUOTAS is one with the columns attribute, category, min and max.
 type Command =
-  | chances(Setup)  // count the valid committees, and list each volunteer's chance
+  | chances(Setup)     // count the valid committees, and list each volunteer's chance
+  | draw(Setup, Draw)  // turn a number that was drawn in public into a committee
 
 data Setup {
   volunteers: cli.File,
   quotas: cli.File,
   seats: Seats,  // the size of the committee
+}
+
+data Draw {
+  number: Text,  // the number that was drawn
 }
 
 type Seats = Int where it >= 1
@@ -56,6 +64,7 @@ fn complain(exit_code: u8, message: Str) -> u8 {
 fn run(command: Command) -> Text {
   match command {
     :chances(setup) => publish_chances(load(setup))
+    :draw(setup, draw) => publish_draw(read_number(draw.number), load(setup))
   }
 }
 
@@ -66,6 +75,25 @@ fn publish_chances(loaded: Loaded) -> Text {
     report.warnings(loaded.roster, counts, total),
     report.chances(loaded.roster, counts, total),
     report.how_to_draw(total),
+  ].join("\n")
+}
+
+fn publish_draw(number: Nat, loaded: Loaded) -> Text {
+  (roster, total) = (loaded.roster, loaded.lottery.total)
+  committee = loaded.lottery.committee_at(number) else {
+    last = report.with_commas(report.last_number(total))
+    fail Failure.refused("the committees are numbered from 0 to {last}, so draw the number again")
+  }
+
+  seated = roster.seated(committee)
+  if not audit.breaches(roster.pool, roster.rules.seats, seated).is_empty() {
+    panic("a drawn committee meets every quota")
+  }
+
+  [
+    loaded.heading,
+    report.warnings(roster, appearances(loaded.lottery), total),
+    report.committee(roster.pool, number, seated),
   ].join("\n")
 }
 
@@ -81,6 +109,10 @@ fn load(setup: Setup) -> Loaded {
 
   hashes = "Volunteers SHA-256: {hash(volunteers)}\nQuotas SHA-256:     {hash(quotas)}\n"
   Loaded { heading: hashes + report.summary(roster, lottery.total), roster, lottery }
+}
+
+fn read_number(text: Str) -> Nat {
+  typed.long_number(text) else fail Failure.bad_input("--number has to be a whole number")
 }
 
 fn read_text(file: cli.File) -> Text {

@@ -4,6 +4,7 @@ import server/scenarios { CommandResult, run_command, write_file }
 const volunteers: Str = embed "../example/volunteers.csv"
 const quotas: Str = embed "../example/quotas.csv"
 const published: Str = embed "../example/chances.txt"
+const drawn: Str = embed "../example/draw.txt"
 
 fn with_example(scene: fn()) {
   scenarios.run(main, autostart: false, files: [("v.csv", volunteers), ("q.csv", quotas)], scene)
@@ -57,5 +58,40 @@ test "damaged files are refused or counted, and never crash the command" (
     write_file(if in_quotas { "q.csv" } else { "v.csv" }, damaged)
     result = run_command("chances v.csv q.csv --seats 5")
     expect result.exit_code <= 2 and result.stdout.is_empty() == (result.exit_code != 0)
+  })
+}
+
+test "draw names the shut out and the guaranteed, and then the committee" with scenarios {
+  with_example(() => {
+    expect run_command("draw v.csv q.csv --seats 5 --number 17") == CommandResult { stdout: drawn }
+    expect run_command("draw v.csv q.csv --seats 5 --number ٠١٧") == CommandResult { stdout: drawn }
+  })
+}
+
+test "a number that's out of range is refused, and not wrapped around" with scenarios {
+  with_example(() => {
+    expect run_command("draw v.csv q.csv --seats 5 --number 25")
+      == complaint(1, "the committees are numbered from 0 to 24, so draw the number again")
+    expect run_command("draw v.csv q.csv --seats 5 --number 1.5")
+      == complaint(2, "--number has to be a whole number")
+  })
+}
+
+// The names between a draw's column headings and the blank line after its members.
+fn members_in(output: Str) -> List<Text> {
+  (_, some(rest)) = output.cut_text("\nCommittee number ") else panic("no committee: {output}")
+  rest.cut_text("\n\n").0.lines()[2..].map(line => "{line.cut_text("  ").0}")
+}
+
+test "all the draws differ, and each volunteer is on their published share" with scenarios {
+  with_example(() => {
+    committees = List.filled_by(25, number => {
+      members_in(run_command("draw v.csv q.csv --seats 5 --number {number}").stdout)
+    })
+
+    expect Set.of(committees).size == 25
+    names = volunteers.lines()[1..].map(line => "{line.cut(',').0}")
+    expect names.map(name => committees.count(members => members.has(name)))
+      == [13, 13, 8, 0, 15, 10, 10, 13, 18, 25]
   })
 }

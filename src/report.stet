@@ -1,6 +1,7 @@
 // The text that's published.
 import big { Nat }
 import unicode
+import ./audit
 import ./pool { Pool }
 import ./roster { Roster }
 
@@ -60,6 +61,26 @@ pub fn how_to_draw(total: Nat) -> Text {
     As soon as the number is bound to be too high, start again from the first digit.
 
     """
+}
+
+// Lists the members, and then the seats that each category has beside its quota.
+pub fn committee(pool: Pool, number: Nat, seated: [Size]) -> Text {
+  members = unicode.format_table([headings(pool)] + seated.map(at => cells(pool, at)), [])
+  text = "Committee number {with_commas(number)}:\n{members}"
+  if pool.attributes.is_empty() { text } else { "{text}\n{tallies(pool, seated)}" }
+}
+
+fn tallies(pool: Pool, seated: [Size]) -> Text {
+  var rows: List<List<Text>> = [["attribute", "category", "min", "seats", "max"]]
+  for attribute_at, attribute in pool.attributes {
+    for category_at, category in attribute.categories {
+      held = audit.seats_held(pool, seated, attribute_at, category_at)
+      most = category.max.map(n => "{n}") else "-"
+      rows.push([attribute.name, category.name, "{category.min}", "{held}", most])
+    }
+  }
+
+  unicode.format_table(rows, [:left, :left, :right, :right, :right])
 }
 
 pub fn last_number(total: Nat) -> Nat {

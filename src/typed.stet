@@ -1,4 +1,5 @@
 // Reads text and numbers as people type them, in English or Arabic.
+import big { Nat }
 import unicode
 
 // Drops the direction marks that come with pasted Arabic, and makes each run of spaces one space.
@@ -23,7 +24,7 @@ pub fn key(text: Str) -> Text {
 }
 
 // Returns the number in Western digits, or none if the text is anything but digits.
-pub fn digits(text: Str) -> Text? {
+fn digits(text: Str) -> Text? {
   var out = ""
   for c in text.chars {
     match Int(c) {
@@ -38,3 +39,9 @@ pub fn digits(text: Str) -> Text? {
 }
 
 pub fn whole_number(text: Str) -> Size? { Size.of(try (try digits(text)).to_int()) }
+
+// Commas and spaces may come between the digits.
+pub fn long_number(text: Str) -> Nat? {
+  plain = try digits(tidy(text).replace(",", "").replace("٬", "").replace(" ", ""))
+  Nat.parse_decimal(plain, plain.size)
+}

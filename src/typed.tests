@@ -8,3 +8,7 @@ expect whole_number("١٢") == 12 and whole_number("۳0") == 30 and whole_number
 test "only plain digits are a whole number" {
   expect whole_number(each("", "-1", "+1", "1.5", "1 2", "two", "99999999999999999999")) is none
 }
+
+expect long_number("18,446,744,073 709 551 616") == Nat.from_u64(1).shl(64)
+expect long_number("٠١٬٢٣٤") == Nat.from_u64(1234)
+expect long_number(",") is none and long_number("1.5") is none and long_number("-1") is none

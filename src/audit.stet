@@ -1,0 +1,33 @@
+// Checks a committee against the two files as they were read, without using the groups.
+import ./pool { Pool }
+
+// Here and below, `seated` has the members' positions in the pool.
+pub fn seats_held(pool: Pool, seated: [Size], attribute: Size, category: Size) -> Int {
+  seated.count(member => pool.volunteers[member].categories[attribute] == category)
+}
+
+// Says what's wrong with the committee, if anything.
+pub fn breaches(pool: Pool, seats: Size, seated: [Size]) -> List<Text> {
+  var found = List<Text>()
+  if seated.size != seats {
+    found.push("it has {seated.size.with_noun("member", "members")} instead of {seats}")
+  }
+
+  var seen = Set<Size>()
+  for member in seated {
+    if not seen.add(member) { found.push("{pool.volunteers[member].name} is listed twice") }
+  }
+
+  for attribute_at, attribute in pool.attributes {
+    for category_at, category in attribute.categories {
+      held = seats_held(pool, seated, attribute_at, category_at)
+      fact = "{attribute.name} \"{category.name}\" has {held.with_noun("seat", "seats")}"
+      if held < category.min { found.push("{fact}, below its minimum of {category.min}") }
+      if category.max is some(most) and held > most {
+        found.push("{fact}, above its maximum of {most}")
+      }
+    }
+  }
+
+  found
+}
