@@ -17,8 +17,9 @@ import ./typed
 // Fills a committee by lot, within quotas. VOLUNTEERS is a CSV file with a name column and a column
 // for each attribute. QUOTAS is one with the columns attribute, category, min and max.
 type Command =
-  | chances(Setup)     // count the valid committees, and list each volunteer's chance
-  | draw(Setup, Draw)  // turn a number that was drawn in public into a committee
+  | chances(Setup)         // count the valid committees, and list each volunteer's chance
+  | draw(Setup, Draw)      // turn a number that was drawn in public into a committee
+  | verify(Setup, Verify)  // check a committee against the quotas, and find its number
 
 data Setup {
   volunteers: cli.File,
@@ -28,6 +29,11 @@ data Setup {
 
 data Draw {
   number: Text,  // the number that was drawn
+}
+
+data Verify {
+  committee: cli.File,  // the members' names, one on each line
+  number: Text?,        // refuse the committee unless this is its number
 }
 
 type Seats = Int where it >= 1
@@ -65,6 +71,9 @@ fn run(command: Command) -> Text {
   match command {
     :chances(setup) => publish_chances(load(setup))
     :draw(setup, draw) => publish_draw(read_number(draw.number), load(setup))
+    :verify(setup, verify) => {
+      verify_committee(verify.number.map(text => read_number(text)), verify.committee, load(setup))
+    }
   }
 }
 
@@ -95,6 +104,25 @@ fn publish_draw(number: Nat, loaded: Loaded) -> Text {
     report.warnings(roster, appearances(loaded.lottery), total),
     report.committee(roster.pool, number, seated),
   ].join("\n")
+}
+
+fn verify_committee(announced: Nat?, file: cli.File, loaded: Loaded) -> Text {
+  roster = loaded.roster
+  names = read_text(file)
+  seated = roster.pool.find_names(names) catch e { fail mistake_in(file, e) }
+  breaches = audit.breaches(roster.pool, roster.rules.seats, seated)
+  if not breaches.is_empty() {
+    fail Failure.refused("this committee isn't valid: {breaches.join("; ")}")
+  }
+
+  number = loaded.lottery.number_of(roster.committee_of(seated))
+    else panic("every valid committee has a number")
+  if announced is some(other) and other != number {
+    (actual, claimed) = (report.with_commas(number), report.with_commas(other))
+    fail Failure.refused("this committee is valid, but its number is {actual} and not {claimed}")
+  }
+
+  [loaded.heading, report.committee(roster.pool, number, seated.sorted())].join("\n")
 }
 
 // Refuses rules that no committee meets.

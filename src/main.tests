@@ -5,6 +5,7 @@ const volunteers: Str = embed "../example/volunteers.csv"
 const quotas: Str = embed "../example/quotas.csv"
 const published: Str = embed "../example/chances.txt"
 const drawn: Str = embed "../example/draw.txt"
+const committee: Str = embed "../example/committee.txt"
 
 fn with_example(scene: fn()) {
   scenarios.run(main, autostart: false, files: [("v.csv", volunteers), ("q.csv", quotas)], scene)
@@ -93,5 +94,38 @@ test "all the draws differ, and each volunteer is on their published share" with
     names = volunteers.lines()[1..].map(line => "{line.cut(',').0}")
     expect names.map(name => committees.count(members => members.has(name)))
       == [13, 13, 8, 0, 15, 10, 10, 13, 18, 25]
+  })
+}
+
+fn verify(names: Str, options: Str = "") -> CommandResult {
+  write_file("names.txt", names)
+  run_command("verify v.csv q.csv --seats 5 --committee names.txt {options}".trim())
+}
+
+test "verify finds the number of each committee that can be drawn" with scenarios {
+  with_example(() => {
+    for number in 0..25 {
+      output = run_command("draw v.csv q.csv --seats 5 --number {number}").stdout
+      names = members_in(output).reversed().join("\r\n").upper_ascii()
+      without_warnings = output.split_text("\n\n").filter(part => not part.contains("WARNING"))
+      expect verify("\u{feff}{names}\n\n")
+        == CommandResult { stdout: without_warnings.join("\n\n") }
+    }
+  })
+}
+
+test "verify says why it refuses a committee" with scenarios {
+  with_example(() => {
+    expect verify(committee, "--number 17").exit_code == 0
+    expect verify(committee, "--number 16")
+      == complaint(1, "this committee is valid, but its number is 17 and not 16")
+    expect verify(committee.replace("Karim Fahmy", "Tarek Nabil")) == complaint(
+      1,
+      "this committee isn't valid: specialty \"psychiatry\" has 2 seats, above its maximum of 1",
+    )
+    expect verify(committee.replace("Nadia Lotfy", "Karim Fahmy"))
+      == complaint(1, "this committee isn't valid: Karim Fahmy is listed twice")
+    expect verify(committee + "Nobody\n")
+      == complaint(2, "names.txt, line 6: \"Nobody\" isn't a volunteer")
   })
 }

@@ -1,5 +1,5 @@
 // The secretary's two files: the quotas, and the volunteers.
-import ./sheet { Row, Sheet }
+import ./sheet { Mistake, Row, Sheet }
 import ./typed
 
 pub data Category { name: Text, min: Size, max: Size? }
@@ -68,6 +68,21 @@ pub fn Pool.read(volunteers_text: Str, take attributes: List<Attribute>) -> Pool
   }
 
   Pool { attributes, volunteers }
+}
+
+// Reads a name from each line that isn't blank, and returns those volunteers' positions.
+pub fn Pool.find_names(self, text: Str) -> List<Size> {
+  keys = @volunteers.map(volunteer => typed.key(volunteer.name))
+  var found = List<Size>()
+  for at, line in text.lines() {
+    key = typed.key(line)
+    if key.is_empty() { continue }
+    position = keys.find(key)
+      else fail Mistake { line: at + 1, message: "\"{typed.tidy(line)}\" isn't a volunteer" }
+    found.push(position)
+  }
+
+  found
 }
 
 fn filled_cell(row: Row, column: Size, heading: Str) -> Text {

@@ -1,5 +1,3 @@
-import ./sheet { Mistake }
-
 const quotas = "attribute,category,min,max\nregion,Cairo,1,2\nstage,early,,\nRegion,Delta,٢,\n"
 
 fn mistake_in(quota_rows: Str, volunteers: Str) -> Text {

@@ -1,0 +1,5 @@
+Karim Fahmy
+Salma Ezzat
+Nadia Lotfy
+Omar Shawky
+Laila Soliman
