@@ -8,6 +8,7 @@ import system
 import ./audit
 import ./chances { appearances }
 import ./lottery { Lottery }
+import ./obstacle
 import ./pool { Pool }
 import ./report
 import ./roster { Roster }
@@ -133,7 +134,9 @@ fn load(setup: Setup) -> Loaded {
   seats = Size.of(setup.seats) else fail Failure.bad_input("--seats is too large")
   roster = Roster.new(everyone, seats)
   lottery = Lottery.new(roster.rules)
-  if lottery.total.is_zero() { fail Failure.refused("no committee meets the quotas") }
+  if lottery.total.is_zero() {
+    fail Failure.refused("no committee meets the quotas: {obstacle.explain(roster.pool, seats)}")
+  }
 
   hashes = "Volunteers SHA-256: {hash(volunteers)}\nQuotas SHA-256:     {hash(quotas)}\n"
   Loaded { heading: hashes + report.summary(roster, lottery.total), roster, lottery }

@@ -129,3 +129,32 @@ test "verify says why it refuses a committee" with scenarios {
       == complaint(2, "names.txt, line 6: \"Nobody\" isn't a volunteer")
   })
 }
+
+fn expect_obstacle(quota_text: Str, seats: Int, reason: Str) {
+  write_file("q.csv", quota_text)
+  refusal = complaint(1, "no committee meets the quotas: {reason}")
+  expect run_command("chances v.csv q.csv --seats {seats}") == refusal
+  expect run_command("draw v.csv q.csv --seats {seats} --number 0") == refusal
+}
+
+test "quotas that can't be met are explained" with scenarios {
+  with_example(() => {
+    expect_obstacle(quotas, 1 << 50, "there are {1 << 50} seats and only 10 volunteers")
+    expect_obstacle(quotas, 3, "the minimums for region need 4 seats, and the committee has 3")
+    expect_obstacle(
+      quotas,
+      7,
+      "within the maximums for specialty, the volunteers can fill only 6 of the seats",
+    )
+    expect_obstacle(
+      quotas + "region,Canal,1,2\n",
+      5,
+      "region \"Canal\" has 0 volunteers for a minimum of 1",
+    )
+    expect_obstacle(
+      quotas.replace("psychiatry,0,1", "psychiatry,0,0"),
+      5,
+      "each attribute's quotas can be met, but these volunteers can't meet them all at once",
+    )
+  })
+}
