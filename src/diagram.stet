@@ -58,7 +58,7 @@ fn explore(groups: [Group], take remainders: List<Remainder>) -> (List<Draft>, L
   for remainder in remainders {
     var edges = List<Size?>()
     for taken in 0..min(groups[0].size, remainder.seats) + 1 {
-      if remainder.after(groups[0], taken, supply) is some(rest) {
+      if remainder.after(groups, taken, supply) is some(rest) {
         edges.grow_to(taken, none)
         edges.push(position_in(edit next, rest))
       }

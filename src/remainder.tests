@@ -6,8 +6,8 @@ fn group_in(category: Size, size: Size) -> Group { Group { size, categories: [ca
 
 // The first group is in region 0, and 5 volunteers of each of three regions come after it.
 fn after_first(quotas: [Quota], seats: Size, taken: Size) -> Remainder? {
-  supply = Supply.of([group_in(0, 2), group_in(0, 3), group_in(1, 5), group_in(2, 5)])
-  Remainder { seats, quotas }.after(group_in(0, 4), taken, supply)
+  groups = [group_in(0, 4), group_in(0, 2), group_in(0, 3), group_in(1, 5), group_in(2, 5)]
+  Remainder { seats, quotas }.after(groups, taken, Supply.of(groups[1..]))
 }
 
 test "seats come off the quotas that cover the group" {
