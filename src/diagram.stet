@@ -4,7 +4,8 @@
 // when its group's turn comes, and has an edge for each number of seats that the group may take.
 // Dead ends are removed, and nodes with the same edges are merged.
 import ./remainder { Remainder, Supply }
-import ./rules { Group, Quota }
+import ./rules { Committee, Group, Quota, fills, meets }
+import ./subsets { size_of }
 
 // `edges[taken]` is a node of the next layer, among those with `taken` fewer seats left.
 pub data Node { edges: List<Size?> }
@@ -15,13 +16,58 @@ pub data Layer { by_seats: List<List<Node>> }
 // There's no root if no committee meets the quotas.
 pub data Diagram { layers: List<Layer>, root: Size? }
 
-pub fn Node.next(self, taken: Int) -> Size? { try @edges.get(taken) }
+pub fn Node.next(self, taken: Int) -> Size? {
+  claim result == @edge(taken)
+
+  try @edges.get(taken)
+}
 
 pub fn Layer.nodes(self, seats: Int) -> [Node] {
   if 0 <= seats < @by_seats.size { @by_seats[seats] } else { [] }
 }
 
+pub spec fn Node.edge(self, taken: Int) -> Size? {
+  if 0 <= taken < @edges.size { @edges[taken] } else { none }
+}
+
+pub spec fn Layer.edge(self, seats: Int, node: Size?, taken: Int) -> Size? {
+  at = try node
+  if 0 <= seats < @by_seats.size and at < @by_seats[seats].size {
+    @by_seats[seats][at].edge(taken)
+  } else {
+    none
+  }
+}
+
+// The committee's seats for each group trace a path from this node to the end.
+pub spec fn accepts(layers: [Layer], seats: Int, node: Size?, committee: [List<Bool>]) -> Bool {
+  claim if result { node is not none }
+
+  if node is none or layers.size == 0 { return false }
+  if committee.size == 0 { return true }
+  taken = size_of(committee[0])
+  accepts(layers[1..], seats - taken, layers[0].edge(seats, node, taken), committee[1..])
+}
+
+// The node accepts just the committees that meet the quotas.
+pub spec fn decides(
+  layers: [Layer],
+  node: Size?,
+  groups: [Group],
+  seats: Int,
+  quotas: [Quota],
+) -> Bool {
+  every committee: Committee {
+    if fills(groups, seats, committee) {
+      accepts(layers, seats, node, committee) == meets(quotas, groups, committee)
+    }
+  }
+}
+
 pub fn Diagram.new(groups: [Group], quotas: [Quota], seats: Size) -> Diagram {
+  claim result.layers.size == groups.size + 1
+  claim decides(result.layers, result.root, groups, seats, quotas)
+
   Built { layers, node_of } = build(groups, [Remainder { seats, quotas }])
   Diagram { layers, root: node_of[0] }
 }
@@ -33,16 +79,36 @@ data Built { layers: List<Layer>, node_of: List<Size?> }
 data Draft { seats: Size, node: Node }
 
 fn build(groups: [Group], take remainders: List<Remainder>) -> Built {
+  claim result.layers.size == groups.size + 1 and result.node_of.size == (old remainders).size
+  claim every at, remainder in old remainders {
+    decides(result.layers, result.node_of[at], groups, remainder.seats, remainder.quotas)
+  }
+
   if groups.is_empty() {
     node_of = remainders.map(remainder => if is_finished(remainder) { some(Size(0)) } else { none })
     return Built { layers: [Layer { by_seats: [[Node { edges: [] }]] }], node_of }
   }
 
   (drafts, next) = explore(groups, take remainders)
-  later = build(groups[1..], take next)
-  (layer, node_of) = merge(drafts, later.node_of)
-  var layers = take later.layers
+  spec next_remainders = next
+  Built { layers: later_layers, node_of: later_node_of } = build(groups[1..], take next)
+  (layer, node_of) = merge(drafts, later_node_of)
+  var layers = later_layers
   layers.insert(0, layer)
+  prove every at, remainder in old remainders {
+    decides(layers, node_of[at], groups, remainder.seats, remainder.quotas)
+  } by {
+    one_more_layer(
+      layers,
+      node_of[at],
+      later_node_of,
+      groups,
+      remainder,
+      drafts[at],
+      next_remainders,
+    )
+  }
+
   Built { layers, node_of }
 }
 
@@ -50,30 +116,93 @@ fn is_finished(remainder: Remainder) -> Bool {
   remainder.seats == 0 and remainder.quotas.all(quota => quota.min == 0)
 }
 
-// Tries each number of seats for the first group. Returns a draft for each remainder, and the
-// remainders that they lead to.
+// Returns a draft for each remainder, and the remainders that they lead to.
 fn explore(groups: [Group], take remainders: List<Remainder>) -> (List<Draft>, List<Remainder>) {
+  proved require groups.size > 0
+  claim result.0.size == (old remainders).size
+  claim every at, remainder in old remainders { result.0[at].follows(remainder, groups, result.1) }
+
   supply = Supply.of(groups[1..])
   var drafts = List<Draft>(), next = Set<Remainder>()
-  for remainder in remainders {
-    var edges = List<Size?>()
-    for taken in 0..min(groups[0].size, remainder.seats) + 1 {
-      if remainder.after(groups, taken, supply) is some(rest) {
-        edges.grow_to(taken, none)
-        edges.push(position_in(edit next, rest))
-      }
-    }
+  for at, remainder in remainders {
+    invariant drafts.size == at
+    invariant every done in 0..at { drafts[done].follows(remainders[done], groups, next.keys()) }
 
-    drafts.push(Draft { seats: remainder.seats, node: Node { edges } })
+    drafts.push(Draft.new(remainder, groups, supply, edit next))
   }
 
   (drafts, next.into_list())
 }
 
+// Tries each number of seats for the first group, and adds what each leaves to `next`.
+fn Draft.new(
+  remainder: Remainder,
+  groups: [Group],
+  supply: Supply,
+  edit next: Set<Remainder>,
+) -> Draft {
+  proved require groups.size > 0 and supply.counts(groups[1..])
+  claim (old next).keys().is_prefix_of(next.keys())
+  claim result.follows(remainder, groups, next.keys())
+
+  var edges = List<Size?>()
+  for taken in 0..min(groups[0].size, remainder.seats) + 1 {
+    invariant edges.size <= taken and (old next).keys().is_prefix_of(next.keys())
+    invariant every fewer in 0..taken {
+      is_step(remainder, groups, fewer, Node { edges }.edge(fewer), next.keys())
+    }
+
+    if remainder.after(groups, taken, supply) is some(rest) {
+      edges.grow_to(taken, none)
+      edges.push(position_in(edit next, rest))
+    }
+  }
+
+  Draft { seats: remainder.seats, node: Node { edges } }
+}
+
+// Each of the draft's edges leads to what's left after the first group takes that many seats.
+spec fn Draft.follows(self, remainder: Remainder, groups: [Group], next: [Remainder]) -> Bool {
+  groups.size > 0
+    and @seats == remainder.seats
+    and every taken in 0..min(groups[0].size, @seats) + 1 {
+      is_step(remainder, groups, taken, @node.edge(taken), next)
+    }
+}
+
+spec fn is_step(
+  remainder: Remainder,
+  groups: [Group],
+  taken: Int,
+  edge: Size?,
+  next: [Remainder],
+) -> Bool {
+  position = edge else return remainder.leaves(groups, taken, none)
+  position < next.size and remainder.leaves(groups, taken, next[position])
+}
+
 // Returns a layer, and each draft's node in it.
 fn merge(drafts: [Draft], later_node_of: [Size?]) -> (Layer, List<Size?>) {
+  claim result.1.size == drafts.size
+  claim every at, draft in drafts { draft.became(result.0, result.1[at], later_node_of) }
+
   var by_seats = List<Set<Node>>(), node_of = List<Size?>()
-  for draft in drafts {
+  for at, draft in drafts {
+    invariant node_of.size == at
+    invariant every done in 0..at {
+      if node_of[done] is some(position) {
+        drafts[done].seats < by_seats.size
+          and position < by_seats[drafts[done].seats].size
+          and redirects(
+            by_seats[drafts[done].seats].keys()[position],
+            drafts[done].node,
+            later_node_of,
+          )
+      } else {
+        redirects(Node { edges: [] }, drafts[done].node, later_node_of)
+      }
+    }
+
     node = redirected(draft.node, later_node_of)
     if node.edges.is_empty() {
       node_of.push(none)
@@ -86,13 +215,34 @@ fn merge(drafts: [Draft], later_node_of: [Size?]) -> (Layer, List<Size?>) {
   (Layer { by_seats: by_seats.map(nodes => nodes.keys()) }, node_of)
 }
 
+spec fn Draft.became(self, layer: Layer, node: Size?, later_node_of: [Size?]) -> Bool {
+  every taken: Size {
+    layer.edge(@seats, node, taken) == target(@node.edge(taken), later_node_of)
+  }
+}
+
+spec fn redirects(node: Node, draft: Node, node_of: [Size?]) -> Bool {
+  every taken: Size { node.edge(taken) == target(draft.edge(taken), node_of) }
+}
+
+spec fn target(edge: Size?, node_of: [Size?]) -> Size? {
+  if edge is some(position) and position < node_of.size { node_of[position] } else { none }
+}
+
 // Points the edges at the merged nodes. The last edge that's kept always leads somewhere.
 fn redirected(node: Node, node_of: [Size?]) -> Node {
+  claim redirects(result, node, node_of)
+
   var edges = List<Size?>()
   for taken, edge in node.edges {
-    if edge is some(position) and node_of[position] is some(target) {
+    invariant edges.size <= taken
+    invariant every fewer in 0..taken {
+      Node { edges }.edge(fewer) == target(node.edge(fewer), node_of)
+    }
+
+    if edge is some(position) and node_of[position] is some(merged) {
       edges.grow_to(taken, none)
-      edges.push(target)
+      edges.push(merged)
     }
   }
 
@@ -100,8 +250,42 @@ fn redirected(node: Node, node_of: [Size?]) -> Node {
 }
 
 // Adds the item if it's new.
-fn position_in<T: Key>(edit items: Set<T>, take item: T) -> Size {
+fn position_in<T: Key + Copy>(edit items: Set<T>, take item: T) -> Size {
+  claim (old items).keys().is_prefix_of(items.keys())
+  claim result < items.size and items.keys()[result] == old item
+
   if items.position(item) is some(position) { return position }
   items.put(item)
   items.size - 1
+}
+
+proof fn one_more_layer(
+  layers: [Layer],
+  node: Size?,
+  later_node_of: [Size?],
+  groups: [Group],
+  remainder: Remainder,
+  draft: Draft,
+  next: [Remainder],
+) {
+  require layers.size > 0, later_node_of.size == next.size
+  require draft.follows(remainder, groups, next), draft.became(layers[0], node, later_node_of)
+  require every at, rest in next {
+    decides(layers[1..], later_node_of[at], groups[1..], rest.seats, rest.quotas)
+  }
+
+  claim decides(layers, node, groups, remainder.seats, remainder.quotas)
+
+  prove every committee: Committee {
+    if fills(groups, remainder.seats, committee) {
+      accepts(layers, remainder.seats, node, committee)
+        == meets(remainder.quotas, groups, committee)
+    }
+  } by {
+    taken = size_of(committee[0])
+    prove fills(groups[1..], remainder.seats - taken, committee[1..])
+    prove is_step(remainder, groups, taken, draft.node.edge(taken), next)
+    prove layers[0].edge(remainder.seats, node, taken)
+      == target(draft.node.edge(taken), later_node_of)
+  }
 }
