@@ -15,13 +15,15 @@ import ./tables { Sweep, Table }
 // For each group, the number of valid committees that any one of its members is on. A volunteer's
 // chance is that number over the lottery's total.
 pub fn appearances(lottery: Lottery) -> List<Nat> {
-  claim result.size == lottery.rules.groups.size
-  claim seats_shared(lottery.rules.groups, result) == lottery.rules.seats * lottery.total.value()
+  claim result.size == lottery.plan.rules.groups.size
+  claim seats_shared(lottery.plan.rules.groups, result)
+    == lottery.plan.rules.seats * lottery.total.value()
 
+  rules = lottery.plan.rules
   counts = count_appearances(lottery.plan)
-  all_seats = Nat.from_u64(u64(lottery.rules.seats)).mul(lottery.total)
-  if counts.size != lottery.rules.groups.size
-      or sum_over_volunteers(lottery.rules.groups, counts).compare(all_seats) != 0 {
+  all_seats = Nat.from_u64(u64(rules.seats)).mul(lottery.total)
+  if counts.size != rules.groups.size
+      or sum_over_volunteers(rules.groups, counts).compare(all_seats) != 0 {
     panic("the chances add up to the number of seats")
   }
 
@@ -48,7 +50,7 @@ fn sum_over_volunteers(groups: [Group], counts: [Nat]) -> Nat {
 }
 
 fn count_appearances(plan: Plan) -> List<Nat> {
-  start = plan.start else return plan.groups.map(_ => Nat.zero())
+  start = plan.start else return plan.rules.groups.map(_ => Nat.zero())
   var arrivals = Table {
     counts: List.filled_by(start.seats + 1, seats => no_arrivals(plan, 0, seats)),
   }
@@ -56,7 +58,9 @@ fn count_appearances(plan: Plan) -> List<Nat> {
   arrivals.counts[start.seats][start.row][start.column] = :small(1)
 
   var sweep = Sweep.new(plan), counts = List<Nat>()
-  for at in 0..plan.groups.size {
+  for at in 0..plan.rules.groups.size {
+    invariant sweep.is_for(plan)
+
     sweep.move_to(plan, at + 1)
     endings = tables.table_before(plan, at, sweep.table(), choices_with_member(plan, at))
     counts.push(dot_product(arrivals, endings))
@@ -68,7 +72,7 @@ fn count_appearances(plan: Plan) -> List<Nat> {
 
 // The ways for group `at` to fill each number of seats, if one given member has to be among them.
 fn choices_with_member(plan: Plan, at: Size) -> List<Count> {
-  others = Size.of(plan.groups[at].size - 1)
+  others = Size.of(plan.rules.groups[at].size - 1)
   List.filled_by(plan.rows[at].by_seats.size, taken => {
     if others is some(n) { Count.of(choose(n, taken - 1)) } else { :small(0) }
   })

@@ -1,30 +1,65 @@
 // Counts the valid committees, and numbers them from 0.
+//
+// The claims here say that the valid committees and the numbers below the total pair off exactly.
+// So the total is the number of valid committees, and a fair number gives a fair draw.
 import big { Nat }
-import ./numbering
+import ./numbering { ending_number }
 import ./plan { Plan }
 import ./rules { Committee, Rules }
-import ./tables { Sweep }
+import ./tables { Sweep, endings }
 
-pub type Lottery { pub readonly rules: Rules, pub readonly total: Nat, pub readonly plan: Plan }
+pub type Lottery { pub readonly plan: Plan, pub readonly total: Nat }
+  claim @plan.is_faithful()
+  claim @total.value() == if @plan.start is some(start) { endings(@plan, 0, start) } else { 0 }
 
-pub fn Lottery.new(take rules: Rules) -> Lottery {
-  plan = Plan.new(rules)
-  start = plan.start else return Lottery { rules, total: Nat.zero(), plan }
-  var sweep = Sweep.new(plan)
-  sweep.move_to(plan, 0)
-  Lottery { rules, total: sweep.table().at(start).to_nat(), plan }
+pub spec fn Lottery.allows(self, committee: Committee) -> Bool { @plan.rules.allows(committee) }
+
+pub spec fn Lottery.number(self, committee: Committee) -> Int {
+  if @plan.start is some(start) { ending_number(@plan, 0, start, committee) } else { 0 }
 }
 
-// Returns none if the number isn't below the total.
+pub fn Lottery.new(rules: Rules) -> Lottery {
+  claim result.plan.rules == rules
+
+  plan = Plan.new(rules)
+  start = plan.start else return Lottery { plan, total: Nat.zero() }
+  var sweep = Sweep.new(plan)
+  sweep.move_to(plan, 0)
+  Lottery { plan, total: sweep.table().at(start).to_nat() }
+}
+
 pub fn Lottery.committee_at(self, number: Nat) -> Committee? {
+  // Each number below the total gives a valid committee, and it's the one with that number.
+  claim (result is not none) == (number.value() < @total.value())
+  claim if result is some(committee) { @allows(committee) and @number(committee) == number.value() }
+
   if number.compare(@total) >= 0 { return none }
   start = @plan.start else panic("a lottery with committees has a start")
   var sweep = Sweep.new(@plan)
   numbering.ending_at(@plan, edit sweep, 0, start, number)
 }
 
-// Returns none if the committee isn't valid.
 pub fn Lottery.number_of(self, committee: Committee) -> Nat? {
+  claim (result is not none) == @allows(committee)
+  claim if result is some(number) { number.value() == @number(committee) }
+
   var sweep = Sweep.new(@plan)
   numbering.number_of_ending(@plan, edit sweep, 0, try @plan.start, committee)
+}
+
+// No valid committee is out of the draw's reach.
+pub proof fn every_committee_has_a_number(lottery: Lottery, committee: Committee) {
+  require lottery.allows(committee)
+  claim 0 <= lottery.number(committee) < lottery.total.value()
+
+  if lottery.plan.start is some(start) {
+    numbering.number_is_in_range(lottery.plan, 0, start, committee)
+  }
+}
+
+pub proof fn no_number_is_shared(lottery: Lottery, a: Committee, b: Committee) {
+  require lottery.allows(a), lottery.allows(b), lottery.number(a) == lottery.number(b)
+  claim a == b
+
+  if lottery.plan.start is some(start) { numbering.numbers_differ(lottery.plan, 0, start, a, b) }
 }

@@ -4,15 +4,46 @@
 // means many millions. So the attributes are divided between two small diagrams, and a position is
 // a node of each. The counts for one layer then form plain tables of rows and columns.
 import big { Nat }
-import ./diagram { Diagram, Layer }
-import ./rules { Group, Quota, Rules }
+import ./diagram { Diagram, Layer, accepts }
+import ./rules { Committee, Quota, Rules, fills, meets }
+import ./subsets { size_of }
 
 pub data Position { seats: Size, row: Size, column: Size }
 
 // There's no start if either diagram alone rules out every committee.
-pub data Plan { groups: List<Group>, rows: List<Layer>, columns: List<Layer>, start: Position? }
+pub type Plan {
+  pub readonly rules: Rules,
+  pub readonly rows: List<Layer>,
+  pub readonly columns: List<Layer>,
+  pub readonly start: Position?,
+}
+
+// The paths from the start are just the valid committees.
+pub spec fn Plan.is_faithful(self) -> Bool {
+  every committee: Committee {
+    @rules.allows(committee) == (@start is some(start) and @finishes(0, start, committee))
+  }
+}
+
+// The ending, which covers the groups from `at` on, traces a path from this position to the end.
+pub spec fn Plan.finishes(self, at: Int, position: Position, ending: [List<Bool>]) -> Bool {
+  if not (0 <= at < @rules.groups.size) { return ending.size == 0 and position.seats == 0 }
+  ending.size > 0
+    and ending[0].size == @rules.groups[at].size
+    and @step(at, position, size_of(ending[0])) is some(next)
+    and @finishes(at + 1, next, ending[1..])
+}
+
+pub spec fn Plan.step(self, at: Int, position: Position, taken: Int) -> Position? {
+  if not (0 <= at < min(@rows.size, @columns.size) and 0 <= taken <= position.seats) { return none }
+  row = try @rows[at].edge(position.seats, position.row, taken)
+  column = try @columns[at].edge(position.seats, position.column, taken)
+  Position { seats: position.seats - taken, row, column }
+}
 
 pub fn Plan.new(rules: Rules) -> Plan {
+  claim result.rules == rules and result.is_faithful()
+
   in_rows = row_attributes(rules.quotas, rules.seats)
   row_quotas = rules.quotas.filter(quota => in_rows.has(quota.attribute))
   column_quotas = rules.quotas.filter(quota => not in_rows.has(quota.attribute))
@@ -24,15 +55,26 @@ pub fn Plan.new(rules: Rules) -> Plan {
     none
   }
 
-  Plan { groups: rules.groups, rows: take rows.layers, columns: take columns.layers, start }
+  plan = Plan { rules, rows: take rows.layers, columns: take columns.layers, start }
+  prove every committee: Committee {
+    rules.allows(committee) == (start is some(first) and plan.finishes(0, first, committee))
+  } by {
+    prove meets(rules.quotas, rules.groups, committee)
+      == (meets(row_quotas, rules.groups, committee)
+        and meets(column_quotas, rules.groups, committee))
+    if start is some(first) { both_diagrams_accept(plan, 0, first, committee) }
+  }
+
+  plan
 }
 
 // The position after group `at` takes `taken` seats, unless that's a dead end.
 pub fn Plan.next(self, at: Size, position: Position, taken: Int) -> Position? {
-  if not (0 <= taken <= position.seats) { return none }
-  row = try (try (try @rows.get(at)).nodes(position.seats).get(position.row)).next(taken)
-  column = try (try (try @columns.get(at)).nodes(position.seats).get(position.column)).next(taken)
-  Position { seats: position.seats - taken, row, column }
+  claim result == @step(at, position, taken)
+
+  row = try @rows[at].nodes(position.seats)[position.row].next(taken)
+  column = try @columns[at].nodes(position.seats)[position.column].next(taken)
+  Position { seats: try Size.of(position.seats - taken), row, column }
 }
 
 // Roughly how many different tallies of an attribute's categories have to be told apart. Where
@@ -64,4 +106,23 @@ fn row_attributes(quotas: [Quota], seats: Size) -> List<Size> {
   }
 
   in_rows
+}
+
+proof fn both_diagrams_accept(plan: Plan, at: Int, position: Position, ending: [List<Bool>]) {
+  spec groups = plan.rules.groups
+
+  require 0 <= at <= groups.size
+  require plan.rows.size == groups.size + 1, plan.columns.size == groups.size + 1
+  decreases groups.size - at
+
+  claim plan.finishes(at, position, ending)
+    == (fills(groups[at..], position.seats, ending)
+      and accepts(plan.rows[at..], position.seats, position.row, ending)
+      and accepts(plan.columns[at..], position.seats, position.column, ending))
+
+  if at < groups.size and ending.size > 0 {
+    if plan.step(at, position, size_of(ending[0])) is some(next) {
+      both_diagrams_accept(plan, at + 1, next, ending[1..])
+    }
+  }
 }

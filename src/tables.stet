@@ -3,13 +3,58 @@ import parallel
 import ./count { Count }
 import ./diagram { Node }
 import ./plan { Plan, Position }
-import ./subsets { choose }
+import ./subsets { binomial, choose }
+
+// The number of ways to finish from a position at group `at`'s turn.
+pub spec fn endings(plan: Plan, at: Int, position: Position) -> Int {
+  decreases (plan.rules.groups.size - at, 2, 0)
+  claim result >= 0
+
+  if 0 <= at < plan.rules.groups.size {
+    return endings_below(plan, at, position, position.seats + 1)
+  }
+
+  if position.seats == 0 { 1 } else { 0 }
+}
+
+// Those in which that group takes fewer than `limit` seats.
+pub spec fn endings_below(plan: Plan, at: Int, position: Position, limit: Int) -> Int {
+  decreases (plan.rules.groups.size - at, 1, limit)
+  claim result >= 0
+
+  if limit <= 0 or not (0 <= at < plan.rules.groups.size) { return 0 }
+  endings_below(plan, at, position, limit - 1)
+    + binomial(plan.rules.groups[at].size, limit - 1) * endings_after(plan, at, position, limit - 1)
+}
+
+// The ways to finish once `taken` particular members of that group have seats.
+pub spec fn endings_after(plan: Plan, at: Int, position: Position, taken: Int) -> Int {
+  decreases (plan.rules.groups.size - at, 0, 0)
+  claim result >= 0
+
+  if not (0 <= at < plan.rules.groups.size) { return 0 }
+  if plan.step(at, position, taken) is some(next) { endings(plan, at + 1, next) } else { 0 }
+}
 
 // A count for each position in one layer, by seats left, then row, then column.
 pub data Table { counts: List<List<List<Count>>> }
 
 pub fn Table.at(self, position: Position) -> read Count {
   @counts[position.seats][position.row][position.column]
+}
+
+pub spec fn Table.counts_endings(self, plan: Plan, at: Int) -> Bool {
+  every seats, rows in @counts {
+    every row, counts in rows { row_counts_endings(counts, plan, at, seats, row) }
+  }
+}
+
+spec fn row_counts_endings(counts: [Count], plan: Plan, at: Int, seats: Size, row: Size) -> Bool {
+  every column: Size {
+    if column < counts.size {
+      counts[column].value() == endings(plan, at, Position { seats, row, column })
+    }
+  }
 }
 
 // Hands out the table for each layer in turn, from first to last.
@@ -20,30 +65,50 @@ pub type Sweep { kept: List<Kept> }
 
 data Kept { layer: Size, table: Table }
 
+pub spec fn Sweep.is_for(self, plan: Plan) -> Bool {
+  every kept in @kept { kept.table.counts_endings(plan, kept.layer) }
+}
+
+pub spec fn Sweep.is_at(self, plan: Plan, layer: Int) -> Bool {
+  @kept.size > 0 and @kept[@kept.size - 1].table.counts_endings(plan, layer)
+}
+
 pub fn Sweep.new(plan: Plan) -> Sweep {
-  Sweep { kept: [Kept { layer: plan.groups.size, table: Table { counts: [[[:small(1)]]] } }] }
+  claim result.is_for(plan)
+
+  Sweep { kept: [Kept { layer: plan.rules.groups.size, table: Table { counts: [[[:small(1)]]] } }] }
 }
 
 // The table for the layer that the sweep was last moved to.
 pub fn Sweep.table(self) -> read Table { @kept[@kept.size - 1].table }
 
 pub fn Sweep.move_to(edit self, plan: Plan, layer: Size) {
-  require layer <= plan.groups.size
+  proved require @is_for(plan)
+  claim @is_for(plan) and @is_at(plan, layer)
 
-  while @kept[@kept.size - 1].layer < layer { @kept.truncate(@kept.size - 1) }
-  while @kept[@kept.size - 1].layer > layer {
+  loop {
+    invariant @is_for(plan)
+
     nearest = @kept[@kept.size - 1]
-    halfway = (layer + nearest.layer) / 2
-    table = work_back(plan, nearest, halfway)
-    @kept.push(Kept { layer: halfway, table })
+    if nearest.layer == layer { return }
+    if nearest.layer < layer {
+      @kept.truncate(@kept.size - 1)
+    } else {
+      halfway = (layer + nearest.layer) / 2
+      table = work_back(plan, nearest, halfway)
+      @kept.push(Kept { layer: halfway, table })
+    }
   }
 }
 
 fn work_back(plan: Plan, from: Kept, layer: Size) -> Table {
-  require layer < from.layer
+  proved require layer < from.layer and from.table.counts_endings(plan, from.layer)
+  claim result.counts_endings(plan, layer)
 
   var table = table_before(plan, from.layer - 1, from.table, choices(plan, from.layer - 1))
   for at in reverse layer..from.layer - 1 {
+    invariant table.counts_endings(plan, at)
+
     table = table_before(plan, at, table, choices(plan, at))
   }
 
@@ -52,37 +117,88 @@ fn work_back(plan: Plan, from: Kept, layer: Size) -> Table {
 
 // The number of ways for group `at` to fill each number of seats that may be left.
 pub fn choices(plan: Plan, at: Size) -> List<Count> {
-  size = plan.groups[at].size
+  claim are_choices(result, plan, at)
+
+  size = plan.rules.groups[at].size
   List.filled_by(plan.rows[at].by_seats.size, taken => Count.of(choose(size, taken)))
+}
+
+pub spec fn are_choices(weights: [Count], plan: Plan, at: Size) -> Bool {
+  at < plan.rules.groups.size and every taken, weight in weights {
+    weight.value() == binomial(plan.rules.groups[at].size, taken)
+  }
 }
 
 // Returns the table for layer `at`, given the next one and the ways for that group to take each
 // number of seats.
 pub fn table_before(plan: Plan, at: Size, later: Table, weights: [Count]) -> Table {
+  claim if are_choices(weights, plan, at) and later.counts_endings(plan, at + 1) {
+    result.counts_endings(plan, at)
+  }
+
   var counts = List<List<List<Count>>>()
   for seats, rows in plan.rows[at].by_seats {
-    columns = plan.columns[at].nodes(seats)
-    counts.push(parallel.map(rows, row => row_before(seats, row, columns, later, weights)))
+    invariant counts.size == seats
+    invariant if are_choices(weights, plan, at) and later.counts_endings(plan, at + 1) {
+      Table { counts }.counts_endings(plan, at)
+    }
+
+    counts.push(
+      parallel.filled_by(rows.size, row => row_before(plan, at, seats, row, later, weights))
+    )
   }
 
   Table { counts }
 }
 
 fn row_before(
+  plan: Plan,
+  at: Size,
   seats: Size,
-  row: Node,
-  columns: [Node],
+  row: Size,
   later: Table,
   weights: [Count],
 ) -> List<Count> {
+  spec is_exact = are_choices(weights, plan, at) and later.counts_endings(plan, at + 1)
+  claim if is_exact { row_counts_endings(result, plan, at, seats, row) }
+
+  node = plan.rows[at].nodes(seats)[row]
+  columns = plan.columns[at].nodes(seats)
   var counts = List.filled(columns.size, Count.small(0))
-  for taken, edge in row.edges {
-    next_row = edge else continue
-    source = later.counts[seats - taken][next_row]
-    for at, column in columns {
-      if column.next(taken) is some(next) { counts[at].add_product(weights[taken], source[next]) }
+  for taken in 0..seats + 1 {
+    invariant counts.size == columns.size
+    invariant every column in 0..counts.size {
+      if is_exact {
+        counts[column].value() == endings_below(plan, at, Position { seats, row, column }, taken)
+      }
     }
+
+    next_row = node.next(taken) else continue
+    add_row(edit counts, columns, taken, weights[taken], later.counts[seats - taken][next_row])
   }
 
   counts
+}
+
+// Adds to each column's count `weight` times the count in `source` that its edge leads to.
+fn add_row(edit counts: [Count], columns: [Node], taken: Int, weight: Count, source: [Count]) {
+  require counts.size == columns.size
+  claim every at in 0..counts.size {
+    is_added(counts[at], (old counts)[at], columns[at].edge(taken), weight, source)
+  }
+
+  for at, column in columns {
+    invariant every done in 0..at {
+      is_added(counts[done], (old counts)[done], columns[done].edge(taken), weight, source)
+    }
+
+    invariant counts[at..] == (old counts)[at..]
+
+    if column.next(taken) is some(next) { counts[at].add_product(weight, source[next]) }
+  }
+}
+
+spec fn is_added(sum: Count, before: Count, edge: Size?, weight: Count, source: [Count]) -> Bool {
+  next = edge else return sum.value() == before.value()
+  next < source.size and sum.value() == before.value() + weight.value() * source[next].value()
 }
