@@ -7,6 +7,7 @@ import sha256
 import system
 import ./audit
 import ./chances { appearances }
+import ./effort
 import ./lottery { Lottery }
 import ./obstacle
 import ./pool { Pool }
@@ -133,6 +134,11 @@ fn load(setup: Setup) -> Loaded {
   everyone = Pool.read(volunteers, attributes) catch e { fail mistake_in(setup.volunteers, e) }
   seats = Size.of(setup.seats) else fail Failure.bad_input("--seats is too large")
   roster = Roster.new(everyone, seats)
+  if effort.is_heavy(roster.rules) {
+    advice = "Fewer categories, or no maximums where they aren't needed, make it much quicker"
+    io.print_error("lot: this may take minutes, or more memory than there is. {advice}.")
+  }
+
   lottery = Lottery.new(roster.rules)
   if lottery.total.is_zero() {
     fail Failure.refused("no committee meets the quotas: {obstacle.explain(roster.pool, seats)}")

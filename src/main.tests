@@ -158,3 +158,19 @@ test "quotas that can't be met are explained" with scenarios {
     )
   })
 }
+
+test "quotas that may be slow to count get a notice, apart from the report" with scenarios {
+  var quota_text = "attribute,category,min,max\n", volunteer_text = "name,region,specialty\n"
+  for n in 0..30 {
+    quota_text.add("region,r{n},0,1\nspecialty,s{n},0,1\n")
+    volunteer_text.add("V{n},r{n},s0\n")
+  }
+
+  with_example(() => {
+    write_file("q.csv", quota_text.replace("s0,0,1", "s0,0,"))
+    write_file("v.csv", volunteer_text)
+    result = run_command("chances v.csv q.csv --seats 12")
+    expect result.stderr.starts_with("lot: this may take minutes")
+    expect result.stdout.contains("Valid committees: 86,493,225\n")
+  })
+}
