@@ -1,0 +1,45 @@
+#!/bin/sh
+# Runs all three commands of the built program, $PROGRAM, on a society of 1,200 volunteers.
+set -eu
+
+awk 'BEGIN {
+  print "name,region,specialty,stage"
+  for (n = 0; n < 1200; n++) print "V" n ",r" n % 5 ",s" int(n / 7) % 6 ",t" int(n / 53) % 3
+  print "Only,Sinai,rare,t0"
+  print "Rival,r0,rare,t1"
+}' > volunteers.csv
+
+awk 'BEGIN {
+  print "attribute,category,min,max"
+  for (n = 0; n < 5; n++) print "region,r" n ",2,4"
+  for (n = 0; n < 6; n++) print "specialty,s" n ",1,4"
+  for (n = 0; n < 3; n++) print "stage,t" n ",4,7"
+  print "region,Sinai,1,"
+  print "specialty,rare,,1"
+}' > quotas.csv
+
+lot() {
+  command=$1
+  shift
+  "$PROGRAM" "$command" volunteers.csv quotas.csv --seats 17 "$@"
+}
+
+lot chances > chances.txt
+grep -qx "Volunteers SHA-256: $(sha256sum volunteers.csv | cut -d ' ' -f 1)" chances.txt
+grep -A 1 '1 volunteer is shut out' chances.txt | grep -qx '  Rival'
+grep -A 1 '1 volunteer is guaranteed' chances.txt | grep -qx '  Only'
+[ "$(grep -c '%' chances.txt)" = 1202 ]
+
+last=$(sed -n 's/^To draw, pick a number from 0 to \(.*\) in public\.$/\1/p' chances.txt)
+for number in "$last" 31415926535897932384626433; do
+  lot draw --number "$number" > draw.txt
+  sed -n '/^Committee number/,/^$/p' draw.txt | awk 'NR > 2 && NF { print $1 }' > committee.txt
+  [ "$(wc -l < committee.txt)" -eq 17 ]
+  grep -qx Only committee.txt
+  lot verify --committee committee.txt --number "$number" > verified.txt
+done
+
+code=0
+lot draw --number "$(sed -n 's/^Valid committees: //p' chances.txt)" 2> refusal.txt || code=$?
+[ "$code" = 1 ]
+grep -qF "numbered from 0 to $last," refusal.txt
