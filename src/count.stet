@@ -3,7 +3,6 @@
 // The tables hold millions of counts. Most are small even when the number of committees isn't,
 // since each covers only a part of a committee.
 import big { Nat }
-import hint
 
 type Small = i128 where it >= 0
 
@@ -51,7 +50,6 @@ pub inline fn Count.add_product(edit self, a: Count, b: Count) {
 fn Count.add_large_product(edit self, a: Count, b: Count) {
   claim @value() == (old self).value() + a.value() * b.value()
 
-  hint.no_inline()
   self = :large(@to_nat().add(a.to_nat().mul(b.to_nat())))
 }
 
