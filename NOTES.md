@@ -11,3 +11,18 @@
 4. The chances add up to exactly the number of seats.
 5. If the quotas shut me out or guarantee me a seat, I'm named before any committee is.
 6. Anyone with the same files, seats and number gets the same committee.
+
+## Other rules
+- The seats are given on the command line, and a committee has exactly that many members.
+- A volunteer has one category for each attribute. For someone with two specialties, use a yes-or-no column for each.
+- Columns that have no quotas are ignored, and don't split a group.
+- A blank category, or one that the quotas file doesn't list, is refused, since a misspelling would escape its maximum. A quota that has no volunteers is accepted.
+- Two volunteers can't have the same name. Namesakes need something added, such as a membership number.
+- Names, categories and headings match whatever their case, spacing, invisible characters or tatweel. Other differences in Arabic spelling, such as أ and ا, count.
+- Cells may be separated by commas, semicolons, tabs or bars. Blank rows are skipped. Only the first mistake in a file is reported.
+- Quotas and the drawn number may be in Western or Arabic digits. The drawn number may have commas, spaces and leading zeros.
+- A number that's too high is refused, and never wrapped around, which would favor the low numbers.
+- The chance in lowest terms is exact. The percentage is rounded to two places, but is 0% or 100% only when that's exact.
+- If no committee meets the quotas, every command prints no report, and gives the first cause that it finds.
+- `verify` doesn't repeat the warnings.
+- The numbering follows the order of the rows in both files, so reordering them changes which committee a number gives, though not anyone's chance.
