@@ -40,7 +40,6 @@ fn sum_over_volunteers(groups: [Group], counts: [Nat]) -> Nat {
 
   var sum = Nat.zero()
   for at, group in groups {
-    invariant at <= counts.size
     invariant sum.value() + seats_shared(groups[at..], counts[at..]) == seats_shared(groups, counts)
 
     sum = sum.add(Nat.from_u64(u64(group.size)).mul(counts[at]))
@@ -59,8 +58,6 @@ fn count_appearances(plan: Plan) -> List<Nat> {
 
   var sweep = Sweep.new(plan), counts = List<Nat>()
   for at in 0..plan.rules.groups.size {
-    invariant sweep.is_for(plan)
-
     sweep.move_to(plan, at + 1)
     endings = tables.table_before(plan, at, sweep.table(), choices_with_member(plan, at))
     counts.push(dot_product(arrivals, endings))

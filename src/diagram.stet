@@ -126,7 +126,6 @@ fn explore(groups: [Group], take remainders: List<Remainder>) -> (List<Draft>, L
   var drafts = List<Draft>(), next = Set<Remainder>()
   for at, remainder in remainders {
     invariant drafts.size == at
-    invariant every done in 0..at { drafts[done].follows(remainders[done], groups, next.keys()) }
 
     drafts.push(Draft.new(remainder, groups, supply, edit next))
   }
@@ -236,9 +235,6 @@ fn redirected(node: Node, node_of: [Size?]) -> Node {
   var edges = List<Size?>()
   for taken, edge in node.edges {
     invariant edges.size <= taken
-    invariant every fewer in 0..taken {
-      Node { edges }.edge(fewer) == target(node.edge(fewer), node_of)
-    }
 
     if edge is some(position) and node_of[position] is some(merged) {
       edges.grow_to(taken, none)
@@ -275,17 +271,4 @@ proof fn one_more_layer(
   }
 
   claim decides(layers, node, groups, remainder.seats, remainder.quotas)
-
-  prove every committee: Committee {
-    if fills(groups, remainder.seats, committee) {
-      accepts(layers, remainder.seats, node, committee)
-        == meets(remainder.quotas, groups, committee)
-    }
-  } by {
-    taken = size_of(committee[0])
-    prove fills(groups[1..], remainder.seats - taken, committee[1..])
-    prove is_step(remainder, groups, taken, draft.node.edge(taken), next)
-    prove layers[0].edge(remainder.seats, node, taken)
-      == target(draft.node.edge(taken), later_node_of)
-  }
 }

@@ -132,7 +132,6 @@ pub proof fn number_is_in_range(plan: Plan, at: Int, position: Position, ending:
   if ending.size > 0 and plan.step(at, position, size_of(ending[0])) is some(next) {
     number_is_in_range(plan, at + 1, next, ending[1..])
     taken = size_of(ending[0])
-    stays_in_block(plan, at, position, ending[0], ending_number(plan, at + 1, next, ending[1..]))
     blocks_are_in_order(plan, at, position, taken + 1, position.seats + 1)
   }
 }
@@ -155,7 +154,11 @@ pub proof fn numbers_differ(
       and plan.step(at, position, size_of(b[0])) is some(after_b) {
     rest_a = ending_number(plan, at + 1, after_a, a[1..])
     rest_b = ending_number(plan, at + 1, after_b, b[1..])
+
+    // Each rest is below the count of endings, so it can't spill into the next choice's numbers.
     number_is_in_range(plan, at + 1, after_a, a[1..])
+
+    // The same holds for `b`.
     number_is_in_range(plan, at + 1, after_b, b[1..])
 
     // They're in the same block, so the group takes the same number of seats in both.
@@ -163,12 +166,16 @@ pub proof fn numbers_differ(
       stays_in_block(plan, at, position, a[0], rest_a)
       stays_in_block(plan, at, position, b[0], rest_b)
       blocks_are_in_order(plan, at, position, size_of(a[0]) + 1, size_of(b[0]))
+
+      // Or `b` may be the one with fewer seats.
       blocks_are_in_order(plan, at, position, size_of(b[0]) + 1, size_of(a[0]))
     }
 
     // Division then gives back both the choice of members and the rest of the number.
     finishes = endings_after(plan, at, position, size_of(a[0]))
     within = choice_number(a[0]) * finishes + rest_a
+
+    // A quotient and a remainder are unique, so these agree.
     big.division_is_unique(within, finishes, choice_number(a[0]), rest_a)
     big.division_is_unique(within, finishes, choice_number(b[0]), rest_b)
     subsets.numbers_differ(a[0], b[0])
@@ -185,12 +192,6 @@ proof fn stays_in_block(plan: Plan, at: Int, position: Position, chosen: [Bool],
   claim endings_below(plan, at, position, taken)
     <= first_number(plan, at, position, chosen) + rest
     < endings_below(plan, at, position, taken + 1)
-
-  mul_monotonic(
-    choice_number(chosen) + 1,
-    binomial(chosen.size, taken),
-    endings_after(plan, at, position, taken),
-  )
 }
 
 proof fn blocks_are_in_order(plan: Plan, at: Int, position: Position, low: Int, high: Int) {

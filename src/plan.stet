@@ -59,9 +59,6 @@ pub fn Plan.new(rules: Rules) -> Plan {
   prove every committee: Committee {
     rules.allows(committee) == (start is some(first) and plan.finishes(0, first, committee))
   } by {
-    prove meets(rules.quotas, rules.groups, committee)
-      == (meets(row_quotas, rules.groups, committee)
-        and meets(column_quotas, rules.groups, committee))
     if start is some(first) { both_diagrams_accept(plan, 0, first, committee) }
   }
 

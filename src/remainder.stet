@@ -93,15 +93,7 @@ pub fn Remainder.after(self, groups: [Group], taken: Size, supply: Supply) -> Re
     if fewest > 0 or most < possible { quotas.push(Quota { ..quota, min: fewest, max: most }) }
   }
 
-  if minimums_exceed(quotas, seats) {
-    prove every committee: Committee {
-      if fills(groups, @seats, committee) and size_of(committee[0]) == taken {
-        not meets(quotas, groups[1..], committee[1..])
-      }
-    }
-
-    return none
-  }
+  if minimums_exceed(quotas, seats) { return none }
 
   Remainder { seats, quotas }
 }

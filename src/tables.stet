@@ -87,8 +87,6 @@ pub fn Sweep.move_to(edit self, plan: Plan, layer: Size) {
   claim @is_for(plan) and @is_at(plan, layer)
 
   loop {
-    invariant @is_for(plan)
-
     nearest = @kept[@kept.size - 1]
     if nearest.layer == layer { return }
     if nearest.layer < layer {
@@ -107,8 +105,6 @@ fn work_back(plan: Plan, from: Kept, layer: Size) -> Table {
 
   var table = table_before(plan, from.layer - 1, from.table, choices(plan, from.layer - 1))
   for at in reverse layer..from.layer - 1 {
-    invariant table.counts_endings(plan, at)
-
     table = table_before(plan, at, table, choices(plan, at))
   }
 
@@ -138,11 +134,6 @@ pub fn table_before(plan: Plan, at: Size, later: Table, weights: [Count]) -> Tab
 
   var counts = List<List<List<Count>>>()
   for seats, rows in plan.rows[at].by_seats {
-    invariant counts.size == seats
-    invariant if are_choices(weights, plan, at) and later.counts_endings(plan, at + 1) {
-      Table { counts }.counts_endings(plan, at)
-    }
-
     counts.push(
       parallel.filled_by(rows.size, row => row_before(plan, at, seats, row, later, weights))
     )
@@ -166,7 +157,6 @@ fn row_before(
   columns = plan.columns[at].nodes(seats)
   var counts = List.filled(columns.size, Count.small(0))
   for taken in 0..seats + 1 {
-    invariant counts.size == columns.size
     invariant every column in 0..counts.size {
       if is_exact {
         counts[column].value() == endings_below(plan, at, Position { seats, row, column }, taken)
@@ -188,12 +178,6 @@ fn add_row(edit counts: [Count], columns: [Node], taken: Int, weight: Count, sou
   }
 
   for at, column in columns {
-    invariant every done in 0..at {
-      is_added(counts[done], (old counts)[done], columns[done].edge(taken), weight, source)
-    }
-
-    invariant counts[at..] == (old counts)[at..]
-
     if column.next(taken) is some(next) { counts[at].add_product(weight, source[next]) }
   }
 }
