@@ -46,6 +46,9 @@ Setup is cli.Cli {
   volunteers as "VOLUNTEERS", quotas as "QUOTAS", seats as "--seats N"
 }
 
+Draw is cli.Cli { number as "--number DIGITS" }
+Verify is cli.Cli { committee as "--committee FILE", number as "--number DIGITS" }
+
 // `refused` means that the input was understood, and the answer is no.
 type Failure = refused(Text) | bad_input(Text)
 
