@@ -1,5 +1,6 @@
 // Compares the commands with the model in society.tests, on random files.
-import server/scenarios { CommandResult, run_command }
+import random
+import server/scenarios { CommandResult, run_command, write_file }
 import ./main
 import ./society { Society, has_a_committee, random_society }
 
@@ -56,5 +57,78 @@ test "the count, the warnings, the chances and a draw match the model" (seed: u6
     number = Int(seed % u64(total))
     drawn = lot("draw", society, "--number {number}").stdout
     expect members_after(opening + "\nCommittee number {number}:\n", drawn) == committees[number]
+  })
+}
+
+fn verify(society: Society, members: [Int], options: Str = "") -> CommandResult {
+  write_file("names.txt", members.map(n => "V{n}\n").join(""))
+  lot("verify", society, "--committee names.txt {options}")
+}
+
+fn refusal(message: Str) -> CommandResult {
+  CommandResult { exit_code: 1, stderr: "lot: {message}\n" }
+}
+
+test "verify gives a valid committee the model's number, and no other" (seed: u64) with scenarios {
+  society = random_society(seed, has_a_committee)
+  committees = society.committees()
+  var rng = random.new(seed)
+  number = rng.below(committees.size)
+  var members = copy committees[number]
+  rng.shuffle(edit members)
+
+  with_files(society, () => {
+    found = verify(society, members)
+    expect found.exit_code == 0
+    expect members_after("\nCommittee number {number}:\n", found.stdout) == committees[number]
+    expect verify(society, members, "--number {number}") == found
+
+    other = (number + 1 + rng.below(committees.size)) % (committees.size + 1)
+    expect verify(society, members, "--number {other}")
+      == refusal("this committee is valid, but its number is {number} and not {other}")
+  })
+}
+
+fn Society.faults(self, members: [Int]) -> List<Text> {
+  var faults = List<Text>()
+  if members.size != @seats {
+    faults.push("it has {members.size.with_noun("member", "members")} instead of {@seats}")
+  }
+
+  for at, n in members {
+    if members[..at].has(n) { faults.push("V{n} is listed twice") }
+  }
+
+  for limit in @attributes().flat_map(attribute => @limits_on(attribute)) {
+    held = @held(members, limit)
+    fact = "a{limit.attribute} \"c{limit.category}\" has {held.with_noun("seat", "seats")}"
+    if held < limit.min { faults.push("{fact}, below its minimum of {limit.min}") }
+    if limit.max is some(most) and held > most {
+      faults.push("{fact}, above its maximum of {most}")
+    }
+  }
+
+  faults
+}
+
+test "verify gives every fault of a committee that's been altered" (seed: u64) with scenarios {
+  society = random_society(seed, has_a_committee)
+  committees = society.committees()
+  var rng = random.new(seed)
+  valid = committees[rng.below(committees.size)]
+  var short = copy valid
+  _ = short.remove(rng.below(short.size))
+  one_replaced = society.everyone().map(n => short + [n])
+  one_added = valid + [rng.below(society.volunteers.size)]
+
+  with_files(society, () => {
+    for members in one_replaced + [short, one_added] {
+      found = verify(society, members)
+      if committees.find(members.sorted()) is some(number) {
+        expect found.exit_code == 0 and found.stdout.contains("\nCommittee number {number}:\n")
+      } else {
+        expect found == refusal("this committee isn't valid: {society.faults(members).join("; ")}")
+      }
+    }
   })
 }
