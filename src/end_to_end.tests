@@ -132,3 +132,51 @@ test "verify gives every fault of a committee that's been altered" (seed: u64) w
     }
   })
 }
+
+type Cause = few_volunteers | few_in_category | high_minimums | low_maximums | conflict
+
+// The first cause that a society without a valid committee has. Whether an attribute is at fault,
+// and how many seats it can fill, are found by trying every subset.
+fn Society.obstacle(self) -> (Cause, Text) {
+  if @subsets().is_empty() {
+    only = @volunteers.size.with_noun("volunteer", "volunteers")
+    return (:few_volunteers, "there are {@seats} seats and only {only}")
+  }
+
+  attributes = @attributes()
+  attribute = attributes.first_where(each => not @can_meet(@limits_on(each)))
+    else return (
+      :conflict,
+      "each attribute's quotas can be met, but these volunteers can't meet them all at once",
+    )
+
+  limits = @limits_on(attribute)
+  if limits.first_where(each => @held(@everyone(), each) < each.min) is some(limit) {
+    has = @held(@everyone(), limit).with_noun("volunteer", "volunteers")
+    name = "a{attribute} \"c{limit.category}\""
+    return (:few_in_category, "{name} has {has} for a minimum of {limit.min}")
+  }
+
+  needed = limits.sum(limit => limit.min)
+  if needed > @seats {
+    shortfall = "need {needed} seats, and the committee has {@seats}"
+    return (:high_minimums, "the minimums for a{attribute} {shortfall}")
+  }
+
+  var smaller = copy self
+  while not smaller.can_meet(limits) { smaller.seats -= 1 }
+  shortfall = "the volunteers can fill only {smaller.seats} of the seats"
+  (:low_maximums, "within the maximums for a{attribute}, {shortfall}")
+}
+
+test "with no valid committee, every command gives the model's cause" (seed: u64) with scenarios {
+  cause = each(Cause.all)
+  society =
+    random_society(seed, found => not has_a_committee(found) and found.obstacle().0 == cause)
+  expected = refusal("no committee meets the quotas: {society.obstacle().1}")
+  with_files(society, () => {
+    expect lot("chances", society) == expected
+    expect lot("draw", society, "--number 0") == expected
+    expect verify(society, [0]) == expected
+  })
+}
