@@ -1,25 +1,46 @@
 // Checks a committee against the two files as they were read, without using the groups.
-import ./pool { Pool }
+import ./pool { Pool, are_distinct }
 
-// Here and below, `seated` has the members' positions in the pool.
 pub fn seats_held(pool: Pool, seated: [Size], attribute: Size, category: Size) -> Int {
+  claim result == pool.held(seated, attribute, category)
+
   seated.count(member => pool.volunteers[member].categories[attribute] == category)
 }
 
 // Says what's wrong with the committee, if anything.
 pub fn breaches(pool: Pool, seats: Size, seated: [Size]) -> List<Text> {
+  claim if pool.has_all(seated) { result.is_empty() == pool.allows(seats, seated) }
+
   var found = List<Text>()
   if seated.size != seats {
     found.push("it has {seated.size.with_noun("member", "members")} instead of {seats}")
   }
 
   var seen = Set<Size>()
-  for member in seated {
+  for at, member in seated {
+    invariant every other: Size { seen.has(other) == seated[..at].has(other) }
+    invariant found.is_empty() == (seated.size == seats and are_distinct(seated[..at]))
+
     if not seen.add(member) { found.push("{pool.volunteers[member].name} is listed twice") }
   }
 
+  found + broken_quotas(pool, seated)
+}
+
+fn broken_quotas(pool: Pool, seated: [Size]) -> List<Text> {
+  claim result.is_empty() == pool.is_met_by(seated)
+
+  var found = List<Text>()
   for attribute_at, attribute in pool.attributes {
+    invariant found.is_empty() == every done in 0..attribute_at { pool.is_balanced(seated, done) }
+
+    spec was_empty = found.is_empty()
     for category_at, category in attribute.categories {
+      invariant found.is_empty()
+        == (was_empty and every done in 0..category_at {
+          attribute.categories[done].permits(pool.held(seated, attribute_at, done))
+        })
+
       held = seats_held(pool, seated, attribute_at, category_at)
       fact = "{attribute.name} \"{category.name}\" has {held.with_noun("seat", "seats")}"
       if held < category.min { found.push("{fact}, below its minimum of {category.min}") }

@@ -12,6 +12,41 @@ pub data Volunteer { name: Text, categories: List<Size> }
 
 pub data Pool { attributes: List<Attribute>, volunteers: List<Volunteer> }
 
+// What the two files ask of a committee. Here and elsewhere, `seated` has the members' positions in
+// the pool.
+pub spec fn Pool.allows(self, seats: Int, seated: [Size]) -> Bool {
+  @has_all(seated) and are_distinct(seated) and seated.size == seats and @is_met_by(seated)
+}
+
+pub spec fn Pool.has_all(self, seated: [Size]) -> Bool {
+  every member in seated { member < @volunteers.size }
+}
+
+pub spec fn are_distinct(seated: [Size]) -> Bool { seated.all_distinct(member => member) }
+
+pub spec fn Pool.is_met_by(self, seated: [Size]) -> Bool {
+  every attribute in 0..@attributes.size { @is_balanced(seated, attribute) }
+}
+
+// The members meet the quotas of this attribute's categories.
+pub spec fn Pool.is_balanced(self, seated: [Size], attribute: Int) -> Bool {
+  0 <= attribute < @attributes.size and every at, category in @attributes[attribute].categories {
+    category.permits(@held(seated, attribute, at))
+  }
+}
+
+pub spec fn Category.permits(self, held: Int) -> Bool {
+  @min <= held and (if @max is some(most) { held <= most } else { true })
+}
+
+pub spec fn Pool.held(self, seated: [Size], attribute: Int, category: Int) -> Int {
+  seated.count(member => @category_of(member, attribute) == category)
+}
+
+pub spec fn Pool.category_of(self, volunteer: Size, attribute: Int) -> Size? {
+  (try @volunteers.get(volunteer)).categories.get(attribute)
+}
+
 pub fn read_quotas(text: Str) -> List<Attribute> {
   sheet = Sheet.read(text)
   (attribute_at, category_at) = (sheet.column("attribute"), sheet.column("category"))
@@ -72,6 +107,8 @@ pub fn Pool.read(volunteers_text: Str, take attributes: List<Attribute>) -> Pool
 
 // Reads a name from each line that isn't blank, and returns those volunteers' positions.
 pub fn Pool.find_names(self, text: Str) -> List<Size> {
+  claim if succeeds { @has_all(result) }
+
   keys = @volunteers.map(volunteer => typed.key(volunteer.name))
   var found = List<Size>()
   for at, line in text.lines() {
