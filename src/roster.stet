@@ -2,42 +2,176 @@
 //
 // A change to this order changes which committee each number gives, so that past draws could no
 // longer be verified. README.md publishes it.
+import ./partition { is_partition, times_listed }
 import ./plan { tally_count }
-import ./pool { Pool, Volunteer }
+import ./pool { Category, Pool }
 import ./rules { Committee, Group, Quota, Rules }
 
-// `members` has the volunteers of each of the rules' groups, by their positions in the pool.
-pub data Roster { pool: Pool, rules: Rules, members: List<List<Size>> }
+// `members` has the volunteers of each of the rules' groups, by their positions in the pool. The
+// rules' attribute `a` is the pool's attribute `order[a]`.
+pub type Roster {
+  pub readonly pool: Pool,
+  pub readonly rules: Rules,
+  pub readonly members: List<List<Size>>,
+  order: ProofOnly<List<Size>>,
+}
+  claim is_partition(@members, @pool.volunteers.size)
+  claim describe(@rules.groups, @members, @pool, @order)
+  claim has_each_attribute(@order, @pool)
+  claim are_quotas(@rules.quotas, @pool, @order, @rules.seats)
+
+// Each group has its members' number and their categories.
+spec fn describe(groups: [Group], members: [List<Size>], pool: Pool, order: [Size]) -> Bool {
+  groups.size == members.size and every at, group in groups {
+    group.size == members[at].size
+      and every member in members[at] { are_categories(group.categories, pool, order, member) }
+  }
+}
+
+spec fn are_categories(categories: [Size], pool: Pool, order: [Size], volunteer: Size) -> Bool {
+  categories.size == order.size
+    and every at, attribute in order { pool.category_of(volunteer, attribute) == categories[at] }
+}
+
+spec fn has_each_attribute(order: [Size], pool: Pool) -> Bool {
+  every attribute: Size { order.has(attribute) == (attribute < pool.attributes.size) }
+}
+
+// Each quota is a row of the quotas file, and each row has a quota.
+spec fn are_quotas(quotas: [Quota], pool: Pool, order: [Size], seats: Size) -> Bool {
+  (every quota in quotas { is_listed(quota, pool, order, seats) })
+    and every at in 0..order.size { has_quotas(quotas, at, limits_on(pool, order, at).size) }
+}
+
+spec fn is_listed(quota: Quota, pool: Pool, order: [Size], seats: Size) -> Bool {
+  row = limits_on(pool, order, quota.attribute).get(quota.category) else return false
+  quota.min == row.min and quota.max == (row.max else seats)
+}
+
+spec fn has_quotas(quotas: [Quota], attribute: Int, categories: Int) -> Bool {
+  every category in 0..categories { has_quota(quotas, attribute, category) }
+}
+
+spec fn has_quota(quotas: [Quota], attribute: Int, category: Int) -> Bool {
+  any quota in quotas { quota.attribute == attribute and quota.category == category }
+}
+
+spec fn limits_on(pool: Pool, order: [Size], attribute: Int) -> [Category] {
+  listed_at = order.get(attribute) else return []
+  if listed_at < pool.attributes.size { pool.attributes[listed_at].categories } else { [] }
+}
 
 pub fn Roster.new(take pool: Pool, seats: Size) -> Roster {
-  // Counting is quickest if the attribute with the most tallies is dealt with a category at a time.
+  claim result.pool == old pool and result.rules.seats == seats
+
+  order = attribute_order(pool, seats)
+  (groups, members) = form_groups(pool, order)
+  rules = Rules { groups, quotas: quotas_in_order(pool, order, seats), seats }
+  Roster { pool, rules, members, order: proof_only(order) }
+}
+
+// Counting is quickest if the attribute with the most tallies is dealt with a category at a time.
+fn attribute_order(pool: Pool, seats: Size) -> List<Size> {
+  claim has_each_attribute(result, pool)
+
   as_listed = List.filled_by(pool.attributes.size, at => Size(at))
+  prove every attribute in 0..pool.attributes.size { as_listed[attribute] == attribute }
+  prove has_each_attribute(as_listed, pool)
   listed_quotas = quotas_in_order(pool, as_listed, seats)
   tallies = as_listed.map(attribute => tally_count(listed_quotas, attribute, seats))
   var order = copy as_listed
   order.sort_with((a, b) => tallies[a].compare(tallies[b]) > 0)
+  order
+}
 
-  var by_categories = Map<List<Size>, List<Size>>()
-  for at, volunteer in pool.volunteers {
-    categories = order.map(attribute => volunteer.categories[attribute])
-    by_categories.get_or_insert(categories, []).push(at)
-  }
+// Returns the groups, and the members of each.
+fn form_groups(pool: Pool, order: [Size]) -> (List<Group>, List<List<Size>>) {
+  claim is_partition(result.1, pool.volunteers.size)
+  claim describe(result.0, result.1, pool, order)
 
+  keys = List.filled_by(pool.volunteers.size, at => categories_in_order(pool, order, at))
+  by_categories = positions_by_key(keys)
   sorted = by_categories.keys().sorted()
   members = sorted.map(categories => by_categories[categories])
   groups = sorted.map(categories => Group { size: by_categories[categories].size, categories })
-  Roster {
-    pool,
-    rules: Rules { groups, quotas: quotas_in_order(pool, order, seats), seats },
-    members,
+  prove sorted.all_distinct(key => key)
+  prove every key in keys { sorted.has(key) }
+  prove every at, key in sorted { are_positions(members[at], keys, key) }
+  prove every volunteer: Size {
+    times_listed(members, volunteer) == Int(volunteer < keys.size)
+  } by {
+    listed_under_own_key(members, sorted, keys, volunteer)
+  }
+
+  prove every at, key in sorted {
+    every member in members[at] { member < keys.size and keys[member] == key }
+  }
+
+  (groups, members)
+}
+
+fn categories_in_order(pool: Pool, order: [Size], volunteer: Size) -> List<Size> {
+  claim are_categories(result, pool, order, volunteer)
+
+  order.map(attribute => pool.volunteers[volunteer].categories[attribute])
+}
+
+fn positions_by_key(keys: [List<Size>]) -> Map<List<Size>, List<Size>> {
+  claim every key in keys { result.has(key) }
+  claim every key, positions in result { are_positions(positions, keys, key) }
+
+  var by_key = Map<List<Size>, List<Size>>()
+  for at, key in keys {
+    invariant every done in keys[..at] { by_key.has(done) }
+    invariant every done, positions in by_key { are_positions(positions, keys[..at], done) }
+
+    by_key.get_or_insert(key, []).push(at)
+  }
+
+  by_key
+}
+
+spec fn are_positions(positions: [Size], keys: [List<Size>], key: [Size]) -> Bool {
+  every at: Size {
+    positions.count_of(at) == Int(at < keys.size and keys[at] == key)
+  }
+}
+
+proof fn listed_under_own_key(
+  members: [List<Size>],
+  sorted: [List<Size>],
+  keys: [List<Size>],
+  volunteer: Size,
+) {
+  require members.size == sorted.size, sorted.all_distinct(key => key)
+  require every at, key in sorted { are_positions(members[at], keys, key) }
+  claim times_listed(members, volunteer)
+    == Int(volunteer < keys.size and sorted.has(keys[volunteer]))
+
+  if sorted.size > 0 {
+    listed_under_own_key(members[1..], sorted[1..], keys, volunteer)
   }
 }
 
 // Each quota's attribute is its position in `order`.
 fn quotas_in_order(pool: Pool, order: [Size], seats: Size) -> List<Quota> {
+  claim are_quotas(result, pool, order, seats)
+
   var quotas = List<Quota>()
   for attribute, listed_at in order {
+    invariant every quota in quotas { is_listed(quota, pool, order, seats) }
+    invariant every done in 0..attribute {
+      has_quotas(quotas, done, limits_on(pool, order, done).size)
+    }
+
     for category, limits in pool.attributes[listed_at].categories {
+      invariant every quota in quotas { is_listed(quota, pool, order, seats) }
+      invariant every done in 0..attribute {
+        has_quotas(quotas, done, limits_on(pool, order, done).size)
+      }
+
+      invariant has_quotas(quotas, attribute, category)
+
       quotas.push(Quota { attribute, category, min: limits.min, max: limits.max else seats })
     }
   }
