@@ -2,9 +2,9 @@
 //
 // A change to this order changes which committee each number gives, so that past draws could no
 // longer be verified. README.md publishes it.
-import ./partition { is_partition, times_listed }
+import ./partition { fits, is_partition, marks, picked, picked_from, times_listed }
 import ./plan { tally_count }
-import ./pool { Category, Pool }
+import ./pool { Category, Pool, are_distinct }
 import ./rules { Committee, Group, Quota, Rules }
 
 // `members` has the volunteers of each of the rules' groups, by their positions in the pool. The
@@ -181,17 +181,66 @@ fn quotas_in_order(pool: Pool, order: [Size], seats: Size) -> List<Quota> {
 
 // Returns the committee's members by their positions in the pool, in the pool's order.
 pub fn Roster.seated(self, committee: Committee) -> List<Size> {
+  claim result.is_sorted() and is_permutation(result, picked(@members, committee))
+  claim if fits(@members, committee) { @is_same(committee, result) }
+
   var seated = List<Size>()
   for group, chosen in committee {
-    for member, is_chosen in chosen {
-      if is_chosen { seated.push(@members[group][member]) }
-    }
+    invariant group <= @members.size
+    invariant seated + picked(@members[group..], committee[group..]) == picked(@members, committee)
+
+    seated.append(chosen_members(@members[group], chosen))
   }
 
-  seated.sorted()
+  seated.sort()
+  proof if fits(@members, committee) {
+    partition.picked_are_marked(@members, @pool.volunteers.size, committee, seated)
+  }
+
+  seated
+}
+
+fn chosen_members(group: [Size], chosen: [Bool]) -> List<Size> {
+  require chosen.size == group.size
+  claim result == picked_from(group, chosen)
+
+  var found = List<Size>()
+  for at, is_chosen in chosen {
+    invariant found + picked_from(group[at..], chosen[at..]) == picked_from(group, chosen)
+
+    if is_chosen { found.push(group[at]) }
+  }
+
+  found
 }
 
 pub fn Roster.committee_of(self, seated: [Size]) -> Committee {
+  claim marks(@members, result, seated)
+
   chosen = Set.of(seated)
   @members.map(group => group.map(volunteer => chosen.has(volunteer)))
+}
+
+// `seated` lists just the committee's members, once each.
+pub spec fn Roster.is_same(self, committee: [List<Bool>], seated: [Size]) -> Bool {
+  marks(@members, committee, seated) and @pool.has_all(seated) and are_distinct(seated)
+}
+
+pub proof fn committee_of_undoes_seated(roster: Roster, committee: Committee) {
+  require fits(roster.members, committee)
+  claim if roster.seated(committee) returns seated and roster.committee_of(seated) returns again {
+    again == committee
+  }
+}
+
+pub proof fn seated_undoes_committee_of(roster: Roster, seated: [Size]) {
+  require roster.pool.has_all(seated), are_distinct(seated)
+  claim if roster.committee_of(seated) returns committee
+      and roster.seated(committee) returns again {
+    is_permutation(again, seated)
+  }
+
+  if roster.committee_of(seated) returns committee {
+    partition.marked_are_picked(roster.members, roster.pool.volunteers.size, committee, seated)
+  }
 }
