@@ -5,7 +5,8 @@
 import ./partition { fits, is_partition, marks, picked, picked_from, times_listed }
 import ./plan { tally_count }
 import ./pool { Category, Pool, are_distinct }
-import ./rules { Committee, Group, Quota, Rules }
+import ./rules { Committee, Group, Quota, Rules, fills, meets, seats_held }
+import ./subsets { size_of }
 
 // `members` has the volunteers of each of the rules' groups, by their positions in the pool. The
 // rules' attribute `a` is the pool's attribute `order[a]`.
@@ -242,5 +243,112 @@ pub proof fn seated_undoes_committee_of(roster: Roster, seated: [Size]) {
 
   if roster.committee_of(seated) returns committee {
     partition.marked_are_picked(roster.members, roster.pool.volunteers.size, committee, seated)
+  }
+}
+
+// The rules allow just the committees that the files do, so no quota is tighter or looser.
+pub proof fn allows_the_same(roster: Roster, committee: [List<Bool>], seated: [Size]) {
+  require roster.is_same(committee, seated)
+  claim roster.rules.allows(committee) == roster.pool.allows(roster.rules.seats, seated)
+
+  (pool, rules, members) = (roster.pool, roster.rules, roster.members)
+  partition.marked_are_picked(members, pool.volunteers.size, committee, seated)
+  fills_as_picked(rules.groups, members, pool, roster.order, rules.seats, committee)
+  prove fills(rules.groups, rules.seats, committee) == (seated.size == rules.seats)
+  prove every attribute: Size, category: Size {
+    if attribute < roster.order.size {
+      seats_held(attribute, category, rules.groups, committee)
+        == pool.held(seated, roster.order[attribute], category)
+    }
+  } by {
+    held_as_picked(rules.groups, members, pool, roster.order, attribute, category, committee)
+  }
+
+  if seated.size == rules.seats {
+    quotas_mean_the_same(rules.quotas, pool, roster.order, rules.seats, seated)
+  }
+}
+
+pub proof fn valid_committee_fits(roster: Roster, committee: [List<Bool>]) {
+  require roster.rules.allows(committee)
+  claim fits(roster.members, committee)
+
+  fills_as_picked(
+    roster.rules.groups, roster.members, roster.pool, roster.order, roster.rules.seats, committee,
+  )
+}
+
+proof fn fills_as_picked(
+  groups: [Group],
+  members: [List<Size>],
+  pool: Pool,
+  order: [Size],
+  seats: Int,
+  committee: [List<Bool>],
+) {
+  require describe(groups, members, pool, order)
+  claim fills(groups, seats, committee)
+    == (fits(members, committee) and picked(members, committee).size == seats)
+
+  if groups.size > 0 and committee.size > 0 {
+    fills_as_picked(
+      groups[1..],
+      members[1..],
+      pool,
+      order,
+      seats - size_of(committee[0]),
+      committee[1..],
+    )
+  }
+}
+
+proof fn held_as_picked(
+  groups: [Group],
+  members: [List<Size>],
+  pool: Pool,
+  order: [Size],
+  attribute: Size,
+  category: Size,
+  committee: [List<Bool>],
+) {
+  require describe(groups, members, pool, order), fits(members, committee), attribute < order.size
+  claim seats_held(attribute, category, groups, committee)
+    == pool.held(picked(members, committee), order[attribute], category)
+
+  if groups.size > 0 {
+    held_as_picked(groups[1..], members[1..], pool, order, attribute, category, committee[1..])
+    first = picked_from(members[0], committee[0])
+    prove every member in first {
+      pool.category_of(member, order[attribute]) == groups[0].categories.get(attribute)
+    }
+
+    prove pool.held(first, order[attribute], category)
+      == if groups[0].categories.get(attribute) == category { first.size } else { 0 }
+  }
+}
+
+// A blank maximum became the number of seats, which no category can exceed.
+proof fn quotas_mean_the_same(
+  quotas: [Quota],
+  pool: Pool,
+  order: [Size],
+  seats: Size,
+  seated: [Size],
+) {
+  require are_quotas(quotas, pool, order, seats),
+    has_each_attribute(order, pool),
+    seated.size == seats
+
+  spec are_met = every quota in quotas {
+    quota.attribute < order.size
+      and quota.min <= pool.held(seated, order[quota.attribute], quota.category) <= quota.max
+  }
+
+  claim pool.is_met_by(seated) == are_met
+
+  if are_met {
+    prove every at in 0..order.size { pool.is_balanced(seated, order[at]) } by {
+      prove every category in 0..limits_on(pool, order, at).size { has_quota(quotas, at, category) }
+    }
   }
 }
