@@ -9,7 +9,6 @@ import ./count { Count }
 import ./lottery { Lottery }
 import ./plan { Plan }
 import ./rules { Group }
-import ./subsets { choose }
 import ./tables { Sweep, Table }
 
 // For each group, the number of valid committees that any one of its members is on. A volunteer's
@@ -59,20 +58,12 @@ fn count_appearances(plan: Plan) -> List<Nat> {
   var sweep = Sweep.new(plan), counts = List<Nat>()
   for at in 0..plan.rules.groups.size {
     sweep.move_to(plan, at + 1)
-    endings = tables.table_before(plan, at, sweep.table(), choices_with_member(plan, at))
+    endings = tables.table_with_member(plan, at, sweep.table())
     counts.push(dot_product(arrivals, endings))
     arrivals = arrivals_after(plan, at, arrivals)
   }
 
   counts
-}
-
-// The ways for group `at` to fill each number of seats, if one given member has to be among them.
-fn choices_with_member(plan: Plan, at: Size) -> List<Count> {
-  others = Size.of(plan.rules.groups[at].size - 1)
-  List.filled_by(plan.rows[at].by_seats.size, taken => {
-    if others is some(n) { Count.of(choose(n, taken - 1)) } else { :small(0) }
-  })
 }
 
 fn no_arrivals(plan: Plan, at: Size, seats: Size) -> List<List<Count>> {

@@ -10,7 +10,8 @@ import ./tables { Sweep, endings }
 
 pub type Lottery { pub readonly plan: Plan, pub readonly total: Nat }
   claim @plan.is_faithful()
-  claim @total.value() == if @plan.start is some(start) { endings(@plan, 0, start) } else { 0 }
+  claim @total.value()
+    == if @plan.start is some(start) { endings(@plan, 0, start, none) } else { 0 }
 
 pub spec fn Lottery.allows(self, committee: Committee) -> Bool { @plan.rules.allows(committee) }
 

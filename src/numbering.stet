@@ -16,8 +16,8 @@ pub spec fn ending_number(plan: Plan, at: Int, position: Position, ending: [List
 
 // The lowest number of an ending that starts with these members of group `at`.
 pub spec fn first_number(plan: Plan, at: Int, position: Position, chosen: [Bool]) -> Int {
-  endings_below(plan, at, position, size_of(chosen))
-    + choice_number(chosen) * endings_after(plan, at, position, size_of(chosen))
+  endings_below(plan, at, position, size_of(chosen), none)
+    + choice_number(chosen) * endings_after(plan, at, position, size_of(chosen), none)
 }
 
 // Returns the ending with this number, which covers the groups from `at` on.
@@ -30,7 +30,7 @@ pub fn ending_at(
 ) -> Committee {
   proved require at <= plan.rules.groups.size
     and sweep.is_for(plan)
-    and number.value() < endings(plan, at, position)
+    and number.value() < endings(plan, at, position, none)
   claim plan.finishes(at, position, result)
   claim ending_number(plan, at, position, result) == number.value()
 
@@ -68,16 +68,17 @@ pub fn number_of_ending(
 data Turn { chosen: List<Bool>, next: Position, rest: Nat }
 
 fn turn_at(plan: Plan, later: Table, at: Size, position: Position, number: Nat) -> Turn {
-  proved require later.counts_endings(plan, at + 1) and number.value() < endings(plan, at, position)
+  proved require later.counts_endings(plan, at + 1, none)
+    and number.value() < endings(plan, at, position, none)
   claim result.chosen.size == plan.rules.groups[at].size
   claim plan.step(at, position, size_of(result.chosen)) == result.next
-  claim result.rest.value() < endings(plan, at + 1, result.next)
+  claim result.rest.value() < endings(plan, at + 1, result.next, none)
   claim first_number(plan, at, position, result.chosen) + result.rest.value() == number.value()
 
   size = plan.rules.groups[at].size
   var rest = number
   for taken in 0..position.seats + 1 {
-    invariant endings_below(plan, at, position, taken) + rest.value() == number.value()
+    invariant endings_below(plan, at, position, taken, none) + rest.value() == number.value()
 
     finishes = count_after(plan, later, at, position, taken)
     if rest.checked_sub(choose(size, taken).mul(finishes)) is some(beyond) {
@@ -101,13 +102,13 @@ fn first_number_with(
   position: Position,
   chosen: [Bool],
 ) -> Nat {
-  proved require at < plan.rules.groups.size and later.counts_endings(plan, at + 1)
+  proved require at < plan.rules.groups.size and later.counts_endings(plan, at + 1, none)
   claim result.value() == first_number(plan, at, position, chosen)
 
   taken = chosen.count(is_chosen => is_chosen)
   var number = Nat.zero()
   for fewer in 0..taken {
-    invariant number.value() == endings_below(plan, at, position, fewer)
+    invariant number.value() == endings_below(plan, at, position, fewer, none)
 
     finishes = count_after(plan, later, at, position, fewer)
     number = number.add(choose(plan.rules.groups[at].size, fewer).mul(finishes))
@@ -117,8 +118,8 @@ fn first_number_with(
 }
 
 fn count_after(plan: Plan, later: Table, at: Size, position: Position, taken: Int) -> Nat {
-  proved require at < plan.rules.groups.size and later.counts_endings(plan, at + 1)
-  claim result.value() == endings_after(plan, at, position, taken)
+  proved require at < plan.rules.groups.size and later.counts_endings(plan, at + 1, none)
+  claim result.value() == endings_after(plan, at, position, taken, none)
 
   next = plan.next(at, position, taken) else return Nat.zero()
   later.at(next).to_nat()
@@ -127,7 +128,7 @@ fn count_after(plan: Plan, later: Table, at: Size, position: Position, taken: In
 pub proof fn number_is_in_range(plan: Plan, at: Int, position: Position, ending: [List<Bool>]) {
   require plan.finishes(at, position, ending)
   decreases ending.size
-  claim 0 <= ending_number(plan, at, position, ending) < endings(plan, at, position)
+  claim 0 <= ending_number(plan, at, position, ending) < endings(plan, at, position, none)
 
   if ending.size > 0 and plan.step(at, position, size_of(ending[0])) is some(next) {
     number_is_in_range(plan, at + 1, next, ending[1..])
@@ -172,7 +173,7 @@ pub proof fn numbers_differ(
     }
 
     // Division then gives back both the choice of members and the rest of the number.
-    finishes = endings_after(plan, at, position, size_of(a[0]))
+    finishes = endings_after(plan, at, position, size_of(a[0]), none)
     within = choice_number(a[0]) * finishes + rest_a
 
     // A quotient and a remainder are unique, so these agree.
@@ -187,17 +188,17 @@ proof fn stays_in_block(plan: Plan, at: Int, position: Position, chosen: [Bool],
   spec taken = size_of(chosen)
 
   require 0 <= at < plan.rules.groups.size, chosen.size == plan.rules.groups[at].size
-  require 0 <= rest < endings_after(plan, at, position, taken)
+  require 0 <= rest < endings_after(plan, at, position, taken, none)
 
-  claim endings_below(plan, at, position, taken)
+  claim endings_below(plan, at, position, taken, none)
     <= first_number(plan, at, position, chosen) + rest
-    < endings_below(plan, at, position, taken + 1)
+    < endings_below(plan, at, position, taken + 1, none)
 }
 
 proof fn blocks_are_in_order(plan: Plan, at: Int, position: Position, low: Int, high: Int) {
   decreases high
   claim if low <= high {
-    endings_below(plan, at, position, low) <= endings_below(plan, at, position, high)
+    endings_below(plan, at, position, low, none) <= endings_below(plan, at, position, high, none)
   }
 
   if high > max(low, 0) { blocks_are_in_order(plan, at, position, low, high - 1) }

@@ -5,35 +5,57 @@ import ./diagram { Node }
 import ./plan { Plan, Position }
 import ./subsets { binomial, choose }
 
-// The number of ways to finish from a position at group `at`'s turn.
-pub spec fn endings(plan: Plan, at: Int, position: Position) -> Int {
+// The number of ways to finish from a position at group `at`'s turn. If `including` names a group,
+// which is this one or a later one, one given member of it has to have a seat.
+pub spec fn endings(plan: Plan, at: Int, position: Position, including: Size?) -> Int {
   decreases (plan.rules.groups.size - at, 2, 0)
   claim result >= 0
 
   if 0 <= at < plan.rules.groups.size {
-    return endings_below(plan, at, position, position.seats + 1)
+    return endings_below(plan, at, position, position.seats + 1, including)
   }
 
   if position.seats == 0 { 1 } else { 0 }
 }
 
 // Those in which that group takes fewer than `limit` seats.
-pub spec fn endings_below(plan: Plan, at: Int, position: Position, limit: Int) -> Int {
+pub spec fn endings_below(
+  plan: Plan,
+  at: Int,
+  position: Position,
+  limit: Int,
+  including: Size?,
+) -> Int {
   decreases (plan.rules.groups.size - at, 1, limit)
   claim result >= 0
 
   if limit <= 0 or not (0 <= at < plan.rules.groups.size) { return 0 }
-  endings_below(plan, at, position, limit - 1)
-    + binomial(plan.rules.groups[at].size, limit - 1) * endings_after(plan, at, position, limit - 1)
+  endings_below(plan, at, position, limit - 1, including)
+    + ways(plan, at, limit - 1, including) * endings_after(plan, at, position, limit - 1, including)
 }
 
 // The ways to finish once `taken` particular members of that group have seats.
-pub spec fn endings_after(plan: Plan, at: Int, position: Position, taken: Int) -> Int {
+pub spec fn endings_after(
+  plan: Plan,
+  at: Int,
+  position: Position,
+  taken: Int,
+  including: Size?,
+) -> Int {
   decreases (plan.rules.groups.size - at, 0, 0)
   claim result >= 0
 
   if not (0 <= at < plan.rules.groups.size) { return 0 }
-  if plan.step(at, position, taken) is some(next) { endings(plan, at + 1, next) } else { 0 }
+  next = plan.step(at, position, taken) else return 0
+  endings(plan, at + 1, next, if including == at { none } else { including })
+}
+
+// The number of ways for group `at` to fill `taken` seats.
+pub spec fn ways(plan: Plan, at: Int, taken: Int, including: Size?) -> Int {
+  claim result >= 0
+
+  group = plan.rules.groups.get(at) else return 0
+  if including == at { binomial(group.size - 1, taken - 1) } else { binomial(group.size, taken) }
 }
 
 // A count for each position in one layer, by seats left, then row, then column.
@@ -43,16 +65,23 @@ pub fn Table.at(self, position: Position) -> read Count {
   @counts[position.seats][position.row][position.column]
 }
 
-pub spec fn Table.counts_endings(self, plan: Plan, at: Int) -> Bool {
+pub spec fn Table.counts_endings(self, plan: Plan, at: Int, including: Size?) -> Bool {
   every seats, rows in @counts {
-    every row, counts in rows { row_counts_endings(counts, plan, at, seats, row) }
+    every row, counts in rows { row_counts_endings(counts, plan, at, seats, row, including) }
   }
 }
 
-spec fn row_counts_endings(counts: [Count], plan: Plan, at: Int, seats: Size, row: Size) -> Bool {
+spec fn row_counts_endings(
+  counts: [Count],
+  plan: Plan,
+  at: Int,
+  seats: Size,
+  row: Size,
+  including: Size?,
+) -> Bool {
   every column: Size {
     if column < counts.size {
-      counts[column].value() == endings(plan, at, Position { seats, row, column })
+      counts[column].value() == endings(plan, at, Position { seats, row, column }, including)
     }
   }
 }
@@ -66,11 +95,11 @@ pub type Sweep { kept: List<Kept> }
 data Kept { layer: Size, table: Table }
 
 pub spec fn Sweep.is_for(self, plan: Plan) -> Bool {
-  every kept in @kept { kept.table.counts_endings(plan, kept.layer) }
+  every kept in @kept { kept.table.counts_endings(plan, kept.layer, none) }
 }
 
 pub spec fn Sweep.is_at(self, plan: Plan, layer: Int) -> Bool {
-  @kept.size > 0 and @kept[@kept.size - 1].table.counts_endings(plan, layer)
+  @kept.size > 0 and @kept[@kept.size - 1].table.counts_endings(plan, layer, none)
 }
 
 pub fn Sweep.new(plan: Plan) -> Sweep {
@@ -100,8 +129,8 @@ pub fn Sweep.move_to(edit self, plan: Plan, layer: Size) {
 }
 
 fn work_back(plan: Plan, from: Kept, layer: Size) -> Table {
-  proved require layer < from.layer and from.table.counts_endings(plan, from.layer)
-  claim result.counts_endings(plan, layer)
+  proved require layer < from.layer and from.table.counts_endings(plan, from.layer, none)
+  claim result.counts_endings(plan, layer, none)
 
   var table = table_before(plan, from.layer - 1, from.table, choices(plan, from.layer - 1))
   for at in reverse layer..from.layer - 1 {
@@ -113,33 +142,63 @@ fn work_back(plan: Plan, from: Kept, layer: Size) -> Table {
 
 // The number of ways for group `at` to fill each number of seats that may be left.
 pub fn choices(plan: Plan, at: Size) -> List<Count> {
-  claim are_choices(result, plan, at)
+  claim are_choices(result, plan, at, none)
 
   size = plan.rules.groups[at].size
   List.filled_by(plan.rows[at].by_seats.size, taken => Count.of(choose(size, taken)))
 }
 
-pub spec fn are_choices(weights: [Count], plan: Plan, at: Size) -> Bool {
-  at < plan.rules.groups.size and every taken, weight in weights {
-    weight.value() == binomial(plan.rules.groups[at].size, taken)
-  }
+// The same, if one given member has to be among them.
+fn choices_with_member(plan: Plan, at: Size) -> List<Count> {
+  claim are_choices(result, plan, at, at)
+
+  others = Size.of(plan.rules.groups[at].size - 1)
+  List.filled_by(plan.rows[at].by_seats.size, taken => {
+    if others is some(n) { Count.of(choose(n, taken - 1)) } else { :small(0) }
+  })
+}
+
+pub spec fn are_choices(weights: [Count], plan: Plan, at: Size, including: Size?) -> Bool {
+  at < plan.rules.groups.size
+    and every taken, weight in weights { weight.value() == ways(plan, at, taken, including) }
+}
+
+// Returns a table for layer `at` that counts only the endings with one given member of that group.
+pub fn table_with_member(plan: Plan, at: Size, later: Table) -> Table {
+  proved require later.counts_endings(plan, at + 1, none)
+  claim result.counts_endings(plan, at, at)
+
+  table_before(plan, at, later, choices_with_member(plan, at))
 }
 
 // Returns the table for layer `at`, given the next one and the ways for that group to take each
 // number of seats.
-pub fn table_before(plan: Plan, at: Size, later: Table, weights: [Count]) -> Table {
-  claim if are_choices(weights, plan, at) and later.counts_endings(plan, at + 1) {
-    result.counts_endings(plan, at)
+fn table_before(plan: Plan, at: Size, later: Table, weights: [Count]) -> Table {
+  claim every including: Size? {
+    if is_exact(plan, at, later, weights, including) { result.counts_endings(plan, at, including) }
   }
 
   var counts = List<List<List<Count>>>()
   for seats, rows in plan.rows[at].by_seats {
+    invariant counts.size == seats
+    invariant every including: Size? {
+      if is_exact(plan, at, later, weights, including) {
+        Table { counts }.counts_endings(plan, at, including)
+      }
+    }
+
     counts.push(
       parallel.filled_by(rows.size, row => row_before(plan, at, seats, row, later, weights))
     )
   }
 
   Table { counts }
+}
+
+spec fn is_exact(plan: Plan, at: Size, later: Table, weights: [Count], including: Size?) -> Bool {
+  (including is none or including == at)
+    and are_choices(weights, plan, at, including)
+    and later.counts_endings(plan, at + 1, none)
 }
 
 fn row_before(
@@ -150,16 +209,20 @@ fn row_before(
   later: Table,
   weights: [Count],
 ) -> List<Count> {
-  spec is_exact = are_choices(weights, plan, at) and later.counts_endings(plan, at + 1)
-  claim if is_exact { row_counts_endings(result, plan, at, seats, row) }
+  claim every including: Size? {
+    if is_exact(plan, at, later, weights, including) {
+      row_counts_endings(result, plan, at, seats, row, including)
+    }
+  }
 
   node = plan.rows[at].nodes(seats)[row]
   columns = plan.columns[at].nodes(seats)
   var counts = List.filled(columns.size, Count.small(0))
   for taken in 0..seats + 1 {
-    invariant every column in 0..counts.size {
-      if is_exact {
-        counts[column].value() == endings_below(plan, at, Position { seats, row, column }, taken)
+    invariant every including: Size?, column: Size {
+      if column < counts.size and is_exact(plan, at, later, weights, including) {
+        counts[column].value()
+          == endings_below(plan, at, Position { seats, row, column }, taken, including)
       }
     }
 
