@@ -3,15 +3,17 @@
 // The claims here say that the valid committees and the numbers below the total pair off exactly.
 // So the total is the number of valid committees, and a fair number gives a fair draw.
 import big { Nat }
+import ./agreement
+import ./listing { valid_committees }
 import ./numbering { ending_number }
 import ./plan { Plan }
 import ./rules { Committee, Rules }
-import ./tables { Sweep, endings }
+import ./tables { Sweep, from_start }
 
 pub type Lottery { pub readonly plan: Plan, pub readonly total: Nat }
   claim @plan.is_faithful()
-  claim @total.value()
-    == if @plan.start is some(start) { endings(@plan, 0, start, none) } else { 0 }
+  claim @total.value() == from_start(@plan, none)
+  claim @total.value() == valid_committees(@plan.rules).size
 
 pub spec fn Lottery.allows(self, committee: Committee) -> Bool { @plan.rules.allows(committee) }
 
@@ -23,6 +25,7 @@ pub fn Lottery.new(rules: Rules) -> Lottery {
   claim result.plan.rules == rules
 
   plan = Plan.new(rules)
+  proof agreement.on_total(plan)
   start = plan.start else return Lottery { plan, total: Nat.zero() }
   var sweep = Sweep.new(plan)
   sweep.move_to(plan, 0)

@@ -2,7 +2,10 @@
 import ./subsets { size_of }
 
 // Volunteers with identical attributes. `categories` has their category for each attribute.
-pub data Group { size: Size, categories: List<Size> }
+pub data Group { size: Headcount, categories: List<Size> }
+
+// A list can hold a group's members, so a Committee can stand for any choice of them.
+pub type Headcount = Size where it <= Size.max_items()
 
 // The fewest and the most seats that one category of one attribute may have.
 pub data Quota { attribute: Size, category: Size, min: Size, max: Size }

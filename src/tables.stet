@@ -5,6 +5,10 @@ import ./diagram { Node }
 import ./plan { Plan, Position }
 import ./subsets { binomial, choose }
 
+pub spec fn from_start(plan: Plan, including: Size?) -> Int {
+  if plan.start is some(start) { endings(plan, 0, start, including) } else { 0 }
+}
+
 // The number of ways to finish from a position at group `at`'s turn. If `including` names a group,
 // which is this one or a later one, one given member of it has to have a seat.
 pub spec fn endings(plan: Plan, at: Int, position: Position, including: Size?) -> Int {
