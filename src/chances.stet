@@ -5,7 +5,8 @@
 // member.
 import big { Nat }
 import parallel
-import ./count { Count }
+import ./arrivals
+import ./count
 import ./lottery { Lottery }
 import ./plan { Plan }
 import ./rules { Group }
@@ -49,51 +50,14 @@ fn sum_over_volunteers(groups: [Group], counts: [Nat]) -> Nat {
 
 fn count_appearances(plan: Plan) -> List<Nat> {
   start = plan.start else return plan.rules.groups.map(_ => Nat.zero())
-  var arrivals = Table {
-    counts: List.filled_by(start.seats + 1, seats => no_arrivals(plan, 0, seats)),
-  }
-
-  arrivals.counts[start.seats][start.row][start.column] = :small(1)
-
-  var sweep = Sweep.new(plan), counts = List<Nat>()
+  var reached = arrivals.at_start(plan, start), sweep = Sweep.new(plan), counts = List<Nat>()
   for at in 0..plan.rules.groups.size {
     sweep.move_to(plan, at + 1)
-    endings = tables.table_with_member(plan, at, sweep.table())
-    counts.push(dot_product(arrivals, endings))
-    arrivals = arrivals_after(plan, at, arrivals)
+    counts.push(dot_product(reached, tables.table_with_member(plan, at, sweep.table())))
+    reached = arrivals.after(plan, at, reached)
   }
 
   counts
-}
-
-fn no_arrivals(plan: Plan, at: Size, seats: Size) -> List<List<Count>> {
-  width = plan.columns[at].nodes(seats).size
-  plan.rows[at].nodes(seats).map(_ => List.filled(width, Count.small(0)))
-}
-
-// Given the ways to reach each position in layer `at`, returns those for the next layer.
-fn arrivals_after(plan: Plan, at: Size, earlier: Table) -> Table {
-  weights = tables.choices(plan, at)
-  counts = parallel.filled_by(plan.rows[at + 1].by_seats.size, left => {
-    var block = no_arrivals(plan, at + 1, left)
-    for seats in left..earlier.counts.size {
-      taken = seats - left
-      columns = plan.columns[at].nodes(seats)
-      for row_at, row in plan.rows[at].nodes(seats) {
-        next_row = row.next(taken) else continue
-        source = earlier.counts[seats][row_at]
-        edit target = block[next_row]
-        for column_at, column in columns {
-          next = column.next(taken) else continue
-          target[next].add_product(weights[taken], source[column_at])
-        }
-      }
-    }
-
-    block
-  })
-
-  Table { counts }
 }
 
 fn dot_product(a: Table, b: Table) -> Nat {
