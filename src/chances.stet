@@ -5,22 +5,33 @@
 // member.
 import big { Nat }
 import parallel
-import ./arrivals
-import ./count
+import ./agreement
+import ./arrivals { committees_through }
+import ./count { Count, products }
+import ./listing { committees_with }
 import ./lottery { Lottery }
 import ./plan { Plan }
-import ./rules { Group }
-import ./tables { Sweep, Table }
+import ./rules { Group, Rules }
+import ./tables { Sweep, Table, from_start }
+import ./worth { Worth }
 
 // For each group, the number of valid committees that any one of its members is on. A volunteer's
 // chance is that number over the lottery's total.
 pub fn appearances(lottery: Lottery) -> List<Nat> {
-  claim result.size == lottery.plan.rules.groups.size
+  claim are_appearances(result, lottery.plan.rules)
   claim seats_shared(lottery.plan.rules.groups, result)
     == lottery.plan.rules.seats * lottery.total.value()
 
   rules = lottery.plan.rules
   counts = count_appearances(lottery.plan)
+  prove every group: Size, member: Size {
+    if group < rules.groups.size and member < rules.groups[group].size {
+      from_start(lottery.plan, group) == committees_with(rules, group, member)
+    }
+  } by {
+    agreement.on_member(lottery.plan, group, member)
+  }
+
   all_seats = Nat.from_u64(u64(rules.seats)).mul(lottery.total)
   if counts.size != rules.groups.size
       or sum_over_volunteers(rules.groups, counts).compare(all_seats) != 0 {
@@ -28,6 +39,12 @@ pub fn appearances(lottery: Lottery) -> List<Nat> {
   }
 
   counts
+}
+
+pub spec fn are_appearances(counts: [Nat], rules: Rules) -> Bool {
+  counts.size == rules.groups.size and every at, group in rules.groups {
+    every member in 0..group.size { counts[at].value() == committees_with(rules, at, member) }
+  }
 }
 
 pub spec fn seats_shared(groups: [Group], counts: [Nat]) -> Int {
@@ -49,23 +66,80 @@ fn sum_over_volunteers(groups: [Group], counts: [Nat]) -> Nat {
 }
 
 fn count_appearances(plan: Plan) -> List<Nat> {
+  claim result.size == plan.rules.groups.size
+  claim every group, found in result { found.value() == from_start(plan, group) }
+
   start = plan.start else return plan.rules.groups.map(_ => Nat.zero())
   var reached = arrivals.at_start(plan, start), sweep = Sweep.new(plan), counts = List<Nat>()
   for at in 0..plan.rules.groups.size {
+    invariant counts.size == at and sweep.is_for(plan)
+    invariant every group, found in counts { found.value() == from_start(plan, group) }
+    invariant every group in at..plan.rules.groups.size {
+      committees_through(reached, plan, at, group) == from_start(plan, group)
+    }
+
     sweep.move_to(plan, at + 1)
-    counts.push(dot_product(reached, tables.table_with_member(plan, at, sweep.table())))
+    counts.push(count_with_member(plan, at, reached, sweep.table()))
     reached = arrivals.after(plan, at, reached)
   }
 
   counts
 }
 
-fn dot_product(a: Table, b: Table) -> Nat {
+fn count_with_member(plan: Plan, at: Size, reached: Table, later: Table) -> Nat {
+  proved require at < plan.rules.groups.size and later.counts_endings(plan, at + 1, none)
+  claim result.value() == committees_through(reached, plan, at, at)
+
+  spec whole = Worth { plan, at, group: at, left: 0 }
+  endings = tables.table_with_member(plan, at, later)
   var sum = Nat.zero()
-  for seats, rows in a.counts {
-    parts = parallel.filled_by(rows.size, row => count.dot_product(rows[row], b.counts[seats][row]))
-    for part in parts { sum = sum.add(part) }
+  for seats, rows in reached.counts {
+    invariant sum.value() == whole.of_table(reached.counts[..seats])
+
+    parts =
+      parallel.filled_by(rows.size, row => count_in_row(plan, at, seats, row, rows[row], endings))
+    for row, part in parts {
+      invariant sum.value()
+        == whole.of_table(reached.counts[..seats]) + whole.of_block(rows[..row], seats)
+
+      sum = sum.add(part)
+    }
   }
 
   sum
+}
+
+fn count_in_row(
+  plan: Plan,
+  at: Size,
+  seats: Size,
+  row: Size,
+  reached: [Count],
+  endings: Table,
+) -> Nat {
+  proved require at < plan.rules.groups.size and endings.counts_endings(plan, at, at)
+  claim result.value() == Worth { plan, at, group: at, left: 0 }.of_row(reached, seats, row)
+
+  finishes = endings.counts[seats][row]
+  sum = count.dot_product(reached, finishes)
+  proof products_are_worth(plan, at, seats, row, reached, finishes)
+  sum
+}
+
+proof fn products_are_worth(
+  plan: Plan,
+  at: Size,
+  seats: Size,
+  row: Size,
+  reached: [Count],
+  finishes: [Count],
+) {
+  require at < plan.rules.groups.size, reached.size <= finishes.size <= Size.max_items()
+  require tables.row_counts_endings(finishes, plan, at, seats, row, at)
+  claim products(reached, finishes)
+    == Worth { plan, at, group: at, left: 0 }.of_row(reached, seats, row)
+
+  if reached.size > 0 {
+    products_are_worth(plan, at, seats, row, reached[..reached.size - 1], finishes)
+  }
 }

@@ -53,11 +53,23 @@ fn Count.add_large_product(edit self, a: Count, b: Count) {
   self = :large(@to_nat().add(a.to_nat().mul(b.to_nat())))
 }
 
-// Returns the sum of `a[i]` times `b[i]`.
+// The sum of `a[i]` times `b[i]`.
+pub spec fn products(a: [Count], b: [Count]) -> Int {
+  if a.size == 0 or b.size < a.size { return 0 }
+  last = a.size - 1
+  products(a[..last], b) + a[last].value() * b[last].value()
+}
+
 pub fn dot_product(a: [Count], b: [Count]) -> Nat {
   require a.size == b.size
+  claim result.value() == products(a, b)
 
   var sum = Count.small(0)
-  for at, x in a { sum.add_product(x, b[at]) }
+  for at, x in a {
+    invariant sum.value() == products(a[..at], b)
+
+    sum.add_product(x, b[at])
+  }
+
   sum.to_nat()
 }

@@ -75,7 +75,7 @@ pub spec fn Table.counts_endings(self, plan: Plan, at: Int, including: Size?) ->
   }
 }
 
-spec fn row_counts_endings(
+pub spec fn row_counts_endings(
   counts: [Count],
   plan: Plan,
   at: Int,
