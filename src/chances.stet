@@ -12,6 +12,7 @@ import ./listing { committees_with }
 import ./lottery { Lottery }
 import ./plan { Plan }
 import ./rules { Group, Rules }
+import ./shares
 import ./tables { Sweep, Table, from_start }
 import ./worth { Worth }
 
@@ -32,6 +33,9 @@ pub fn appearances(lottery: Lottery) -> List<Nat> {
     agreement.on_member(lottery.plan, group, member)
   }
 
+  // The claims don't rely on the check below, which this shows can't fail. It's cheap, and doesn't
+  // share the proof's assumptions.
+  proof shares.chances_add_up(rules, counts)
   all_seats = Nat.from_u64(u64(rules.seats)).mul(lottery.total)
   if counts.size != rules.groups.size
       or sum_over_volunteers(rules.groups, counts).compare(all_seats) != 0 {

@@ -8,7 +8,11 @@ pub spec fn valid_committees(rules: Rules) -> [Committee] {
 
 // The number of valid committees that this member of this group is on.
 pub spec fn committees_with(rules: Rules, group: Int, member: Int) -> Int {
-  valid_committees(rules).count(committee => is_on(committee, group, member))
+  times_on(valid_committees(rules), group, member)
+}
+
+pub spec fn times_on(committees: [Committee], group: Int, member: Int) -> Int {
+  committees.count(committee => is_on(committee, group, member))
 }
 
 pub spec fn is_on(committee: [List<Bool>], group: Int, member: Int) -> Bool {
