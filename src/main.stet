@@ -8,11 +8,11 @@ import system
 import ./audit
 import ./chances { appearances }
 import ./effort
-import ./lottery { Lottery }
 import ./obstacle
 import ./pool { Pool }
 import ./report
 import ./roster { Roster }
+import ./selection { Selection }
 import ./sheet
 import ./typed
 
@@ -53,7 +53,7 @@ Verify is cli.Cli { committee as "--committee FILE", number as "--number DIGITS"
 type Failure = refused(Text) | bad_input(Text)
 
 // `heading` opens every report, and identifies all that the numbering depends on.
-data Loaded { roster: Roster, lottery: Lottery, heading: Text }
+data Loaded { selection: Selection, heading: Text }
 
 fn main() -> u8 {
   command = cli.read<Command>("lot") catch e { return cli.report(e) }
@@ -83,46 +83,69 @@ fn run(command: Command) -> Text {
 }
 
 fn publish_chances(loaded: Loaded) -> Text {
-  (counts, total) = (appearances(loaded.lottery), loaded.lottery.total)
+  (roster, lottery) = (loaded.selection.roster, loaded.selection.lottery)
+  counts = appearances(lottery)
   [
     loaded.heading,
-    report.warnings(loaded.roster, counts, total),
-    report.chances(loaded.roster, counts, total),
-    report.how_to_draw(total),
+    report.warnings(roster, counts, lottery.total),
+    report.chances(roster, counts, lottery.total),
+    report.how_to_draw(lottery.total),
   ].join("\n")
 }
 
 fn publish_draw(number: Nat, loaded: Loaded) -> Text {
-  (roster, total) = (loaded.roster, loaded.lottery.total)
-  committee = loaded.lottery.committee_at(number) else {
+  claim fails == (number.value() >= loaded.selection.lottery.total.value())
+  claim before report.committee(_, shown, members) {
+    shown == number
+      and loaded.selection.allows(members)
+      and loaded.selection.number(members) == number.value()
+  }
+
+  (roster, total) = (loaded.selection.roster, loaded.selection.lottery.total)
+  seated = loaded.selection.members_at(number) else {
     last = report.with_commas(report.last_number(total))
     fail Failure.refused("the committees are numbered from 0 to {last}, so draw the number again")
   }
 
-  seated = roster.seated(committee)
   if not audit.breaches(roster.pool, roster.rules.seats, seated).is_empty() {
     panic("a drawn committee meets every quota")
   }
 
   [
     loaded.heading,
-    report.warnings(roster, appearances(loaded.lottery), total),
+    report.warnings(roster, appearances(loaded.selection.lottery), total),
     report.committee(roster.pool, number, seated),
   ].join("\n")
 }
 
 fn verify_committee(announced: Nat?, file: cli.File, loaded: Loaded) -> Text {
-  roster = loaded.roster
   names = read_text(file)
-  seated = roster.pool.find_names(names) catch e { fail mistake_in(file, e) }
+  seated = loaded.selection.roster.pool.find_names(names) catch e { fail mistake_in(file, e) }
+  verify_members(announced, seated, loaded)
+}
+
+fn verify_members(announced: Nat?, seated: [Size], loaded: Loaded) -> Text {
+  proved require loaded.selection.roster.pool.has_all(seated)
+  claim succeeds
+    == (loaded.selection.allows(seated)
+      and (if announced is some(given) {
+        given.value() == loaded.selection.number(seated)
+      } else {
+        true
+      }))
+
+  claim before report.committee(_, shown, members) {
+    is_permutation(members, seated) and shown.value() == loaded.selection.number(seated)
+  }
+
+  roster = loaded.selection.roster
   breaches = audit.breaches(roster.pool, roster.rules.seats, seated)
   if not breaches.is_empty() {
     fail Failure.refused("this committee isn't valid: {breaches.join("; ")}")
   }
 
-  number = loaded.lottery.number_of(roster.committee_of(seated))
-    else panic("every valid committee has a number")
-  if announced is some(other) and other != number {
+  number = loaded.selection.number_of(seated) else panic("every valid committee has a number")
+  if announced is some(other) and other.compare(number) != 0 {
     (actual, claimed) = (report.with_commas(number), report.with_commas(other))
     fail Failure.refused("this committee is valid, but its number is {actual} and not {claimed}")
   }
@@ -142,13 +165,15 @@ fn load(setup: Setup) -> Loaded {
     io.print_error("lot: this may take minutes, or more memory than there is. {advice}.")
   }
 
-  lottery = Lottery.new(roster.rules)
-  if lottery.total.is_zero() {
-    fail Failure.refused("no committee meets the quotas: {obstacle.explain(roster.pool, seats)}")
+  selection = Selection.new(roster)
+  total = selection.lottery.total
+  if total.is_zero() {
+    cause = obstacle.explain(selection.roster.pool, seats)
+    fail Failure.refused("no committee meets the quotas: {cause}")
   }
 
   hashes = "Volunteers SHA-256: {hash(volunteers)}\nQuotas SHA-256:     {hash(quotas)}\n"
-  Loaded { heading: hashes + report.summary(roster, lottery.total), roster, lottery }
+  Loaded { heading: hashes + report.summary(selection.roster, total), selection }
 }
 
 fn read_number(text: Str) -> Nat {

@@ -222,6 +222,18 @@ pub fn Roster.committee_of(self, seated: [Size]) -> Committee {
   @members.map(group => group.map(volunteer => chosen.has(volunteer)))
 }
 
+// The committee that has these members.
+pub spec fn Roster.marking(self, seated: [Size]) -> Committee {
+  claim marks(@members, result, seated)
+
+  @members.map(group => group.map(volunteer => seated.has(volunteer)))
+}
+
+pub proof fn marks_one_committee(roster: Roster, committee: [List<Bool>], seated: [Size]) {
+  require marks(roster.members, committee, seated)
+  claim committee == roster.marking(seated)
+}
+
 // `seated` lists just the committee's members, once each.
 pub spec fn Roster.is_same(self, committee: [List<Bool>], seated: [Size]) -> Bool {
   marks(@members, committee, seated) and @pool.has_all(seated) and are_distinct(seated)

@@ -1,0 +1,76 @@
+// Joins the roster to its lottery, and states the draw's rules in terms of the two files.
+import big { Nat }
+import ./lottery { Lottery }
+import ./partition
+import ./pool { are_distinct }
+import ./roster { Roster, allows_the_same, valid_committee_fits }
+
+pub type Selection { pub readonly roster: Roster, pub readonly lottery: Lottery }
+  claim @lottery.plan.rules == @roster.rules
+
+pub spec fn Selection.allows(self, seated: [Size]) -> Bool {
+  @roster.pool.allows(@roster.rules.seats, seated)
+}
+
+pub spec fn Selection.number(self, seated: [Size]) -> Int {
+  @lottery.number(@roster.marking(seated))
+}
+
+pub fn Selection.new(take roster: Roster) -> Selection {
+  claim identical(result.roster, old roster)
+
+  Selection { lottery: Lottery.new(roster.rules), roster }
+}
+
+pub fn Selection.members_at(self, number: Nat) -> List<Size>? {
+  // Each number below the total gives members who meet the files' quotas, and have that number.
+  claim (result is not none) == (number.value() < @lottery.total.value())
+  claim if result is some(seated) { @allows(seated) and @number(seated) == number.value() }
+
+  committee = try @lottery.committee_at(number)
+  proof valid_committee_fits(@roster, committee)
+  seated = @roster.seated(committee)
+  proof allows_the_same(@roster, committee, seated)
+  proof roster.marks_one_committee(@roster, committee, seated)
+  seated
+}
+
+pub fn Selection.number_of(self, seated: [Size]) -> Nat? {
+  proved require @roster.pool.has_all(seated) and are_distinct(seated)
+  claim (result is not none) == @allows(seated)
+  claim if result is some(number) { number.value() == @number(seated) }
+
+  committee = @roster.committee_of(seated)
+  proof allows_the_same(@roster, committee, seated)
+  proof roster.marks_one_committee(@roster, committee, seated)
+  @lottery.number_of(committee)
+}
+
+// No volunteers who meet the files' quotas are out of the draw's reach.
+pub proof fn all_valid_members_have_a_number(selection: Selection, seated: [Size]) {
+  require selection.allows(seated)
+  claim 0 <= selection.number(seated) < selection.lottery.total.value()
+
+  committee = selection.roster.marking(seated)
+  allows_the_same(selection.roster, committee, seated)
+  lottery.every_committee_has_a_number(selection.lottery, committee)
+}
+
+// The number depends on who the members are, and on nothing else.
+pub proof fn same_number_means_same_members(selection: Selection, a: [Size], b: [Size]) {
+  require selection.allows(a), selection.allows(b)
+  claim (selection.number(a) == selection.number(b)) == is_permutation(a, b)
+
+  (members, volunteers) = (selection.roster.members, selection.roster.pool.volunteers.size)
+  (of_a, of_b) = (selection.roster.marking(a), selection.roster.marking(b))
+  if selection.number(a) == selection.number(b) {
+    allows_the_same(selection.roster, of_a, a)
+    allows_the_same(selection.roster, of_b, b)
+    lottery.no_number_is_shared(selection.lottery, of_a, of_b)
+    partition.marked_are_picked(members, volunteers, of_a, a)
+    partition.marked_are_picked(members, volunteers, of_b, b)
+  } else if is_permutation(a, b) {
+    prove every member: Size { a.has(member) == b.has(member) }
+    roster.marks_one_committee(selection.roster, of_a, b)
+  }
+}
