@@ -82,7 +82,14 @@ fn run(command: Command) -> Text {
   }
 }
 
+// The warnings come straight after the heading, and so before any chance or committee.
+spec fn Loaded.warns_first(self, output: Str) -> Bool {
+  (@heading.bytes + "\n".bytes + report.due_warnings(@selection.roster)).is_prefix_of(output.bytes)
+}
+
 fn publish_chances(loaded: Loaded) -> Text {
+  claim loaded.warns_first(result)
+
   (roster, lottery) = (loaded.selection.roster, loaded.selection.lottery)
   counts = appearances(lottery)
   [
@@ -95,6 +102,7 @@ fn publish_chances(loaded: Loaded) -> Text {
 
 fn publish_draw(number: Nat, loaded: Loaded) -> Text {
   claim fails == (number.value() >= loaded.selection.lottery.total.value())
+  claim if succeeds { loaded.warns_first(result) }
   claim before report.committee(_, shown, members) {
     shown == number
       and loaded.selection.allows(members)

@@ -2,6 +2,7 @@
 import big { Nat }
 import unicode
 import ./audit
+import ./fates { Fate, all_with_fate, are_exact }
 import ./pool { Pool }
 import ./roster { Roster }
 
@@ -17,20 +18,48 @@ pub fn summary(roster: Roster, total: Nat) -> Text {
 // Names those who are on no valid committee, and those who are on all of them. `appearances` has a
 // count for each group.
 pub fn warnings(roster: Roster, appearances: [Nat], total: Nat) -> Text {
-  shut_out = warning(roster, appearances, Nat.zero(), "shut out by the quotas")
-  shut_out + warning(roster, appearances, total, "guaranteed a seat")
+  proved require are_exact(roster, appearances, total)
+  claim result.bytes == due_warnings(roster)
+
+  shut_out = fates.find(roster, appearances, total, :shut_out)
+  guaranteed = fates.find(roster, appearances, total, :guaranteed)
+  warning(roster.pool, shut_out, :shut_out) + warning(roster.pool, guaranteed, :guaranteed)
 }
 
-fn warning(roster: Roster, appearances: [Nat], count: Nat, fate: Str) -> Text {
-  var affected = List<Size>()
-  for group, members in roster.members {
-    if appearances[group] == count { affected.extend(members) }
+pub spec fn due_warnings(roster: Roster) -> [u8] {
+  naming(roster.pool, all_with_fate(roster, :shut_out), :shut_out)
+    + naming(roster.pool, all_with_fate(roster, :guaranteed), :guaranteed)
+}
+
+spec fn naming(pool: Pool, affected: [Size], fate: Fate) -> [u8] {
+  if affected.size == 0 { return "Nobody is {fate.wording}.\n".bytes }
+  subject = if affected.size == 1 { "volunteer is" } else { "volunteers are" }
+  "WARNING: ".bytes
+    + decimal_with_commas(affected.size)
+    + " {subject} {fate.wording}:\n".bytes
+    + name_lines(pool, affected)
+}
+
+spec fn name_lines(pool: Pool, affected: [Size]) -> [u8] {
+  affected.flat_map(at => if at < pool.volunteers.size {
+    "  {pool.volunteers[at].name}\n".bytes
+  } else {
+    []
+  })
+}
+
+fn warning(pool: Pool, affected: [Size], fate: Fate) -> Text {
+  claim result.bytes == naming(pool, affected, fate)
+
+  if affected.is_empty() { return "Nobody is {fate.wording}.\n" }
+  var names = ""
+  for done, at in affected {
+    invariant names.bytes == name_lines(pool, affected[..done])
+
+    names.add("  {pool.volunteers[at].name}\n")
   }
 
-  if affected.is_empty() { return "Nobody is {fate}.\n" }
-  var text = "WARNING: {affected.size.with_noun("volunteer is", "volunteers are")} {fate}:\n"
-  for at in affected.sorted() { text.add("  {roster.pool.volunteers[at].name}\n") }
-  text
+  "WARNING: {affected.size.with_noun("volunteer is", "volunteers are")} {fate.wording}:\n{names}"
 }
 
 // Lists the volunteers in the order that the numbering follows.
