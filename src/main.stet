@@ -12,7 +12,7 @@ import ./obstacle
 import ./pool { Pool }
 import ./report
 import ./roster { Roster }
-import ./selection { Selection }
+import ./selection { Selection, all_valid_members_have_a_number }
 import ./sheet
 import ./typed
 
@@ -163,6 +163,16 @@ fn verify_members(announced: Nat?, seated: [Size], loaded: Loaded) -> Text {
 
 // Refuses rules that no committee meets.
 fn load(setup: Setup) -> Loaded {
+  claim if succeeds {
+    result.selection.roster.rules.seats == setup.seats
+      and result.selection.lottery.total.value() > 0
+      and any Pool.read(_, _) returned as_read { result.selection.roster.pool == as_read }
+  }
+
+  claim before obstacle.explain(refused, size) {
+    every seated: List<Size> { not refused.allows(size, seated) }
+  }
+
   (volunteers, quotas) = (read_text(setup.volunteers), read_text(setup.quotas))
   attributes = pool.read_quotas(quotas) catch e { fail mistake_in(setup.quotas, e) }
   everyone = Pool.read(volunteers, attributes) catch e { fail mistake_in(setup.volunteers, e) }
@@ -176,6 +186,10 @@ fn load(setup: Setup) -> Loaded {
   selection = Selection.new(roster)
   total = selection.lottery.total
   if total.is_zero() {
+    prove every seated: List<Size> { not selection.allows(seated) } by {
+      if selection.allows(seated) { all_valid_members_have_a_number(selection, seated) }
+    }
+
     cause = obstacle.explain(selection.roster.pool, seats)
     fail Failure.refused("no committee meets the quotas: {cause}")
   }

@@ -64,6 +64,8 @@ fn warning(pool: Pool, affected: [Size], fate: Fate) -> Text {
 
 // Lists the volunteers in the order that the numbering follows.
 pub fn chances(roster: Roster, appearances: [Nat], total: Nat) -> Text {
+  proved require are_exact(roster, appearances, total)
+
   var rows: List<List<Text>> = [["group"] + headings(roster.pool) + ["chance", "exactly"]]
   for group, members in roster.members {
     chance = [percentage(appearances[group], total), fraction(appearances[group], total)]
