@@ -39,6 +39,11 @@ for number in "$last" 31415926535897932384626433; do
   lot verify --committee committee.txt --number "$number" > verified.txt
 done
 
+# The first version gave this committee for that number. If it changes, past draws can't be verified.
+members='V121 V129 V134 V157 V188 V269 V375 V542 V603 V621 V670 V866 V1115 V1118 V1167 V1168 Only'
+[ "$(paste -s -d ' ' committee.txt)" = "$members" ]
+grep -qx 'Valid committees: 16,666,349,959,888,419,436,710,820,464,568,274' chances.txt
+
 code=0
 lot draw --number "$(sed -n 's/^Valid committees: //p' chances.txt)" 2> refusal.txt || code=$?
 [ "$code" = 1 ]
