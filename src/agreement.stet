@@ -12,14 +12,7 @@ pub proof fn on_total(plan: Plan) {
     plan.rules.allows(each) == (plan.start is some(start) and plan.finishes(0, start, each))
   }
 
-  if plan.start is some(start) {
-    on_endings(plan, 0, start, none, 0)
-    count_same(
-      candidates(plan.rules.groups),
-      each => plan.rules.allows(each),
-      each => is_counted(plan, 0, start, none, 0, each),
-    )
-  }
+  if plan.start is some(start) { on_endings(plan, 0, start, none, 0) }
 }
 
 pub proof fn on_member(plan: Plan, group: Size, member: Int) {
@@ -31,14 +24,7 @@ pub proof fn on_member(plan: Plan, group: Size, member: Int) {
     plan.rules.allows(each) == (plan.start is some(start) and plan.finishes(0, start, each))
   }
 
-  if plan.start is some(start) {
-    on_endings(plan, 0, start, group, member)
-    count_same(
-      candidates(plan.rules.groups),
-      each => plan.rules.allows(each) and is_on(each, group, member),
-      each => is_counted(plan, 0, start, group, member, each),
-    )
-  }
+  if plan.start is some(start) { on_endings(plan, 0, start, group, member) }
 }
 
 // `member` is the one who has to have a seat, if `including` names a group.
@@ -83,11 +69,6 @@ proof fn on_endings(plan: Plan, at: Int, position: Position, including: Size?, m
           rests,
           rest => is_counted(plan, at, position, including, member, [first] + rest),
           rest => is_counted(plan, at + 1, next, later, member, rest),
-        )
-      } else {
-        count_range(
-          rests,
-          rest => is_counted(plan, at, position, including, member, [first] + rest),
         )
       }
     }

@@ -170,8 +170,6 @@ fn carry_block(
 
   nodes = plan.rows[move.at].nodes(move.seats)
   for row, source in rows {
-    invariant move.carried_rows(plan, rows[..row], old block, block)
-
     spec before = block
     edge = nodes[row].next(move.seats - move.left)
     if edge is some(next_row) {

@@ -32,15 +32,7 @@ fn broken_quotas(pool: Pool, seated: [Size]) -> List<Text> {
 
   var found = List<Text>()
   for attribute_at, attribute in pool.attributes {
-    invariant found.is_empty() == every done in 0..attribute_at { pool.is_balanced(seated, done) }
-
-    spec was_empty = found.is_empty()
     for category_at, category in attribute.categories {
-      invariant found.is_empty()
-        == (was_empty and every done in 0..category_at {
-          attribute.categories[done].permits(pool.held(seated, attribute_at, done))
-        })
-
       held = seats_held(pool, seated, attribute_at, category_at)
       fact = "{attribute.name} \"{category.name}\" has {held.with_noun("seat", "seats")}"
       if held < category.min { found.push("{fact}, below its minimum of {category.min}") }

@@ -76,8 +76,6 @@ fn count_appearances(plan: Plan) -> List<Nat> {
   start = plan.start else return plan.rules.groups.map(_ => Nat.zero())
   var reached = arrivals.at_start(plan, start), sweep = Sweep.new(plan), counts = List<Nat>()
   for at in 0..plan.rules.groups.size {
-    invariant counts.size == at and sweep.is_for(plan)
-    invariant every group, found in counts { found.value() == from_start(plan, group) }
     invariant every group in at..plan.rules.groups.size {
       committees_through(reached, plan, at, group) == from_start(plan, group)
     }

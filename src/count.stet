@@ -65,11 +65,6 @@ pub fn dot_product(a: [Count], b: [Count]) -> Nat {
   claim result.value() == products(a, b)
 
   var sum = Count.small(0)
-  for at, x in a {
-    invariant sum.value() == products(a[..at], b)
-
-    sum.add_product(x, b[at])
-  }
-
+  for at, x in a { sum.add_product(x, b[at]) }
   sum.to_nat()
 }

@@ -75,6 +75,8 @@ pub proof fn count_decides_fate(roster: Roster, group: Size, member: Size) {
     == has_fate(roster.pool, roster.rules.seats, volunteer, :guaranteed)
 
   list_decides_fate(roster, group, member, :shut_out)
+
+  // Likewise for a seat on every committee.
   list_decides_fate(roster, group, member, :guaranteed)
 }
 
@@ -96,8 +98,9 @@ proof fn list_decides_fate(roster: Roster, group: Size, member: Size, fate: Fate
       valid_committee_fits(roster, committee)
       partition.picked_are_marked(roster.members, roster.pool.volunteers.size, committee, seated)
       allows_the_same(roster, committee, seated)
+
+      // The list is short enough for the `every` in `has_fate` to cover it.
       pigeonhole_in_range(seated, each => each, 0, roster.pool.volunteers.size)
-      prove seated.has(volunteer) == (fate == :guaranteed)
     }
   } else if is_settled {
     prove every seated: List<Size> {
@@ -108,7 +111,6 @@ proof fn list_decides_fate(roster: Roster, group: Size, member: Size, fate: Fate
       committee = roster.marking(seated)
       allows_the_same(roster, committee, seated)
       listing.each_is_listed_once(roster.rules, committee)
-      prove is_on(committee, group, member) == (fate == :guaranteed)
     }
   }
 }

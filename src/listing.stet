@@ -78,10 +78,7 @@ pub proof fn count_joined(
   require every first in firsts { rests.count(rest => passes([first] + rest)) == count(first) }
   claim joined(firsts, rests).count(passes) == firsts.sum(count)
 
-  if firsts.size > 0 {
-    count_after(firsts[0], rests, passes)
-    count_joined(firsts[1..], rests, passes, count)
-  }
+  if firsts.size > 0 { count_joined(firsts[1..], rests, passes, count) }
 }
 
 proof fn is_one_candidate(groups: [Group], seats: Int, committee: Committee) {
@@ -93,15 +90,6 @@ proof fn is_one_candidate(groups: [Group], seats: Int, committee: Committee) {
     is_one_choice(chosen)
     is_one_candidate(groups[1..], seats - size_of(chosen), later)
     (firsts, rests) = (all_choices(groups[0].size), candidates(groups[1..]))
-    prove every first in firsts {
-      rests.count(rest => [first] + rest == committee) == Int(first == chosen)
-    } by {
-      count_same(
-        rests,
-        rest => [first] + rest == committee,
-        rest => first == chosen and rest == later,
-      )
-    }
 
     count_joined(firsts, rests, other => other == committee, first => Int(first == chosen))
   }
@@ -116,7 +104,6 @@ proof fn is_one_choice(chosen: List<Bool>) {
     rests = all_choices(chosen.size - 1)
     count_after(true, rests, other => other == chosen)
     count_after(false, rests, other => other == chosen)
-    count_same(rests, rest => [chosen[0]] + rest == chosen, rest => rest == chosen[1..])
     count_range(rests, rest => [not chosen[0]] + rest == chosen)
   }
 }

@@ -166,6 +166,8 @@ pub proof fn numbers_differ(
     prove size_of(a[0]) == size_of(b[0]) by {
       stays_in_block(plan, at, position, a[0], rest_a)
       stays_in_block(plan, at, position, b[0], rest_b)
+
+      // If `a` had fewer seats, its block would end before that of `b` starts.
       blocks_are_in_order(plan, at, position, size_of(a[0]) + 1, size_of(b[0]))
 
       // Or `b` may be the one with fewer seats.

@@ -57,12 +57,6 @@ pub proof fn picked_are_marked(
   claim every member in seated { member < volunteers }
   claim are_distinct(seated)
 
-  prove every member: Size {
-    seated.count_of(member) == picked(members, committee).count_of(member)
-  } by {
-    permutation_count_of(seated, picked(members, committee), member)
-  }
-
   prove every member: Size { seated.count_of(member) <= Int(member < volunteers) } by {
     times_picked(members, committee, member)
   }

@@ -76,8 +76,6 @@ fn attribute_order(pool: Pool, seats: Size) -> List<Size> {
   claim has_each_attribute(result, pool)
 
   as_listed = List.filled_by(pool.attributes.size, at => Size(at))
-  prove every attribute in 0..pool.attributes.size { as_listed[attribute] == attribute }
-  prove has_each_attribute(as_listed, pool)
   listed_quotas = quotas_in_order(pool, as_listed, seats)
   tallies = as_listed.map(attribute => tally_count(listed_quotas, attribute, seats))
   var order = copy as_listed
@@ -160,19 +158,11 @@ fn quotas_in_order(pool: Pool, order: [Size], seats: Size) -> List<Quota> {
 
   var quotas = List<Quota>()
   for attribute, listed_at in order {
-    invariant every quota in quotas { is_listed(quota, pool, order, seats) }
     invariant every done in 0..attribute {
       has_quotas(quotas, done, limits_on(pool, order, done).size)
     }
 
     for category, limits in pool.attributes[listed_at].categories {
-      invariant every quota in quotas { is_listed(quota, pool, order, seats) }
-      invariant every done in 0..attribute {
-        has_quotas(quotas, done, limits_on(pool, order, done).size)
-      }
-
-      invariant has_quotas(quotas, attribute, category)
-
       quotas.push(Quota { attribute, category, min: limits.min, max: limits.max else seats })
     }
   }
@@ -266,7 +256,6 @@ pub proof fn allows_the_same(roster: Roster, committee: [List<Bool>], seated: [S
   (pool, rules, members) = (roster.pool, roster.rules, roster.members)
   partition.marked_are_picked(members, pool.volunteers.size, committee, seated)
   fills_as_picked(rules.groups, members, pool, roster.order, rules.seats, committee)
-  prove fills(rules.groups, rules.seats, committee) == (seated.size == rules.seats)
   prove every attribute: Size, category: Size {
     if attribute < roster.order.size {
       seats_held(attribute, category, rules.groups, committee)
@@ -357,10 +346,4 @@ proof fn quotas_mean_the_same(
   }
 
   claim pool.is_met_by(seated) == are_met
-
-  if are_met {
-    prove every at in 0..order.size { pool.is_balanced(seated, order[at]) } by {
-      prove every category in 0..limits_on(pool, order, at).size { has_quota(quotas, at, category) }
-    }
-  }
 }

@@ -31,7 +31,6 @@ pub fn Selection.members_at(self, number: Nat) -> List<Size>? {
   proof valid_committee_fits(@roster, committee)
   seated = @roster.seated(committee)
   proof allows_the_same(@roster, committee, seated)
-  proof roster.marks_one_committee(@roster, committee, seated)
   seated
 }
 
@@ -42,7 +41,6 @@ pub fn Selection.number_of(self, seated: [Size]) -> Nat? {
 
   committee = @roster.committee_of(seated)
   proof allows_the_same(@roster, committee, seated)
-  proof roster.marks_one_committee(@roster, committee, seated)
   @lottery.number_of(committee)
 }
 
@@ -68,9 +66,10 @@ pub proof fn same_number_means_same_members(selection: Selection, a: [Size], b: 
     allows_the_same(selection.roster, of_b, b)
     lottery.no_number_is_shared(selection.lottery, of_a, of_b)
     partition.marked_are_picked(members, volunteers, of_a, a)
+
+    // So `b` lists the same committee's members as `a` does.
     partition.marked_are_picked(members, volunteers, of_b, b)
   } else if is_permutation(a, b) {
-    prove every member: Size { a.has(member) == b.has(member) }
     roster.marks_one_committee(selection.roster, of_a, b)
   }
 }

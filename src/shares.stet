@@ -73,11 +73,5 @@ proof fn seats_are_filled(committee: [List<Bool>], groups: [Group], at: Int, sea
 
   if at < groups.size {
     seats_are_filled(committee, groups, at + 1, seats - size_of(committee[at]))
-    first_members_are_counted(committee, at, groups[at].size)
   }
-}
-
-proof fn first_members_are_counted(committee: [List<Bool>], group: Int, members: Int) {
-  require 0 <= group < committee.size, 0 <= members <= committee[group].size
-  claim seats_of_first(committee, group, members) == size_of(committee[group][..members])
 }

@@ -18,7 +18,6 @@ pub fn choose(n: Size, k: Int) -> Nat {
 
   if k < 0 or k > n { return Nat.zero() }
   var ways = Nat.from_u64(1)
-  proof one_way_to_choose_nobody(n)
   for done in 0..k {
     // Each step gives the next entry in the row of Pascal's triangle, so the division is exact.
     invariant ways.value() == binomial(n, done)
@@ -108,11 +107,6 @@ proof fn numbering_round_trip(n: Int, k: Int, number: Int) {
       numbering_round_trip(n - 1, k, number - with_first)
     }
   }
-}
-
-proof fn one_way_to_choose_nobody(n: Int) {
-  require n >= 0
-  claim binomial(n, 0) == 1
 }
 
 proof fn next_in_row(n: Int, k: Int) {

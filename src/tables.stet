@@ -184,13 +184,6 @@ fn table_before(plan: Plan, at: Size, later: Table, weights: [Count]) -> Table {
 
   var counts = List<List<List<Count>>>()
   for seats, rows in plan.rows[at].by_seats {
-    invariant counts.size == seats
-    invariant every including: Size? {
-      if is_exact(plan, at, later, weights, including) {
-        Table { counts }.counts_endings(plan, at, including)
-      }
-    }
-
     counts.push(
       parallel.filled_by(rows.size, row => row_before(plan, at, seats, row, later, weights))
     )

@@ -81,8 +81,6 @@ pub proof fn one_count_changed(
   last = a.size - 1
   if column < last {
     one_count_changed(worth, a[..last], b[..last], seats, row, column)
-  } else {
-    prove a[..last] == b[..last]
   }
 }
 
@@ -98,11 +96,7 @@ pub proof fn one_row_changed(
     == worth.of_block(a, seats) - worth.of_row(a[row], seats, row)
 
   last = a.size - 1
-  if row < last {
-    one_row_changed(worth, a[..last], b[..last], seats, row)
-  } else {
-    prove a[..last] == b[..last]
-  }
+  if row < last { one_row_changed(worth, a[..last], b[..last], seats, row) }
 }
 
 pub proof fn one_block_changed(
@@ -118,11 +112,7 @@ pub proof fn one_block_changed(
     == worth.of_table(a) - worth.of_block(a[seats], seats)
 
   last = a.size - 1
-  if seats < last {
-    one_block_changed(worth, a[..last], b[..last], seats)
-  } else {
-    prove a[..last] == b[..last]
-  }
+  if seats < last { one_block_changed(worth, a[..last], b[..last], seats) }
 }
 
 pub spec fn is_empty(rows: [List<Count>]) -> Bool {
