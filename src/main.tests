@@ -44,6 +44,8 @@ test "bad input is reported with its file and line" with scenarios {
     expect run_command("chances x.csv q.csv --seats 5")
       == complaint(2, "x.csv: no such file or folder")
     expect run_command("chances v.csv q.csv --seats 0").exit_code == 2
+    expect run_command("chances v.csv q.csv --seats {1 << 62}")
+      == complaint(2, "--seats is too large")
   })
 }
 

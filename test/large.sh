@@ -48,3 +48,9 @@ code=0
 lot draw --number "$(sed -n 's/^Valid committees: //p' chances.txt)" 2> refusal.txt || code=$?
 [ "$code" = 1 ]
 grep -qF "numbered from 0 to $last," refusal.txt
+
+# A report that couldn't be written mustn't pass for a published one.
+code=0
+lot chances > /dev/full 2> lost.txt || code=$?
+[ "$code" = 3 ]
+grep -q 'the output is incomplete' lost.txt
