@@ -43,13 +43,25 @@ Counts are exact at any size. The time grows steeply with the number of categori
 A few more categories than that can exhaust any computer's memory. The command says so at the start if it expects a long count.
 
 ## What's proved, checked and tested
-**Proved,** for any groups and quotas, of every count that finishes (src/rules.stet and src/lottery.stet):
-- Each number below the total gives a committee that fills every seat and meets every quota, and any other number is refused.
-- Each valid committee has exactly one number, which is below the total, and no two share one. So the total is the number of valid committees.
-- Looking up a committee gives that number, and gives none for an invalid committee.
+The proofs start from the volunteers and quotas as they were read, whatever those are. `Pool.allows` in src/pool.stet says what a valid committee is. They cover every run that finishes, and don't rule out a crash or running out of memory. They rely on the claims of Stet's own libraries, such as its big numbers.
 
-**Checked on every run,** which stops without a report if the check fails:
-- The chances add up to exactly the number of seats.
-- The drawn members meet the quotas, counted afresh from the volunteers as they were read.
+**Proved**
+- **The draw** (src/selection.stet, src/lottery.stet). Each number below the total gives a committee that fills every seat, has nobody twice and meets every quota, and any other number is refused. Each valid committee has exactly one number, which is below the total, and no two share one. The total is the number of valid committees.
+- **The groups** (src/roster.stet). Each volunteer is in exactly one group, which has their own categories. Grouping the volunteers and reordering the quotas leave just the same committees valid.
+- **The chances** (src/chances.stet, src/shares.stet). Each volunteer's count is the number of valid committees that they're on. Those counts over the total add up to exactly the number of seats. Printing a count beside its name, as a fraction and a percentage, is only tested.
+- **The warnings** (src/fates.stet, src/report.stet, src/main.stet). They name everyone who is on no valid committee, everyone who is on all of them, and nobody else. The reports of `chances` and `draw` have them straight after the heading.
+- **Verifying** (src/audit.stet, src/main.stet). Once the names have been looked up, `verify` accepts them just when they're a valid committee and any `--number` is that committee's.
+- **Impossible quotas** (src/main.stet). The commands only explain why no committee meets the quotas when none does, and only go on to a report when one does.
 
-**Only tested:** reading the files, forming the groups, each volunteer's chance, the warnings, the order above and the reports. The chances, the warnings and the order are compared with a model that tries every subset of small random societies.
+**Also checked as it runs,** which stops without a report if the check fails. The proofs above don't rely on these.
+- In `chances` and `draw`, the chances add up to exactly the number of seats.
+- In `draw`, the members meet the quotas, counted afresh from the volunteers as they were read.
+
+**Only tested**
+- Reading the files, the options and the names that `verify` is given.
+- That the numbers follow the order above, and stay the same from one version to the next.
+- That volunteers with identical attributes share one group.
+- Which cause is given for impossible quotas, and which faults for an invalid committee.
+- The text of the reports apart from the warnings, writing them out, the exit codes and the notice of a long count.
+
+All three commands are compared with a model that tries every subset of small random societies (src/society.tests). Those have up to four attributes, quota rows and volunteer columns in any order, and each cause of having no valid committee. test/large.sh runs the built program on 1,202 volunteers.
