@@ -33,8 +33,7 @@ pub fn appearances(lottery: Lottery) -> List<Nat> {
     agreement.on_member(lottery.plan, group, member)
   }
 
-  // The claims don't rely on the check below, which this shows can't fail. It's cheap, and doesn't
-  // share the proof's assumptions.
+  // This proves the sum, so the claims don't rely on the check below. That's a cheap second look.
   proof shares.chances_add_up(rules, counts)
   all_seats = Nat.from_u64(u64(rules.seats)).mul(lottery.total)
   if counts.size != rules.groups.size
