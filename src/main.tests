@@ -49,6 +49,31 @@ test "bad input is reported with its file and line" with scenarios {
   })
 }
 
+test "someone who is listed twice doesn't get two chances" with scenarios {
+  (name, again) = each(
+    ("عبد الله حسن", "عبدالله حسن"),
+    ("Ali Omar", "Ali Omar\u{206c}"),
+    ("محمد", "\u{fee3}\u{fea4}\u{fee4}\u{feaa}"),  // The letters' shapes, as pasted from a PDF.
+  )
+
+  with_example(() => {
+    write_file("v.csv", volunteers + "{name},Cairo,surgery,early\n{again},Cairo,surgery,early\n")
+    advice = "If they're two people, add a membership number to each name"
+    expect run_command("chances v.csv q.csv --seats 5")
+      == complaint(2, "v.csv, line 13: \"{again}\" is also on line 12. {advice}")
+  })
+}
+
+test "an invisible character changes no blank and no number" with scenarios {
+  with_example(() => {
+    write_file("v.csv", volunteers + "\u{200b}\n")
+    write_file("q.csv", quotas.replace("Sinai,1,", "Sinai,1\u{200b},\u{200b}"))
+    result = run_command("draw v.csv q.csv --seats 5 --number 17\u{200b}")
+    expect result.stderr == ""
+    expect members_in(result.stdout) == members_in(drawn)
+  })
+}
+
 test "damaged files are refused or counted, and never crash the command" (
   position: u16,
   new_byte: u8?,
