@@ -1,3 +1,6 @@
+import random { Rng }
+import unicode
+
 const quotas = "attribute,category,min,max\nregion,Cairo,1,2\nstage,early,,\nRegion,Delta,٢,\n"
 
 fn mistake_in(quota_rows: Str, volunteers: Str) -> Text {
@@ -42,4 +45,63 @@ test "mistakes in the volunteers" {
   expect mistake_in("", header + "\u{200b},Cairo,early") == "2: the name is blank"
   expect mistake_in("", header + "Ali Omar,Cairo,early\nali  omar\u{200b},Delta,early")
     .contains("is also on line 2")
+}
+
+// A character that has this Unicode property. Each of its ranges is equally likely.
+fn any_char(edit rng: Rng, property: Str) -> Char {
+  bounds = unicode.property_ranges(property) else panic("{property} is a property")
+  at = 2 * rng.below(bounds.size / 2)
+  char(bounds[at] + rng.below(bounds[at + 1] - bounds[at] + 1))
+}
+
+fn char(code: Int) -> Char { Char.of(u32(code)) else panic("{code} is a character") }
+
+// The shapes that Arabic letters take within a word.
+const shapes: List<Text> = List.filled_by(0xfef5 - 0xfe80, at => "{char(0xfe80 + at)}")
+
+fn unseen(edit rng: Rng) -> Text {
+  properties = ["Default_Ignorable_Code_Point", "White_Space"]
+  List.filled_by(rng.below(3), _ => "{any_char(edit rng, properties[rng.below(2)])}").join("")
+}
+
+// A cell with the same letters, in any case and shape, and with anything unseen between them.
+fn retyped(edit rng: Rng, text: Str) -> Text {
+  var cell = unseen(edit rng)
+  for c in text.replace(" ", "").chars {
+    letter = "{c}"
+    ways = shapes.filter(shape => unicode.nfkc(shape) == letter)
+      + [letter, unicode.upper(letter), unicode.nfd(letter), letter + "ـ"]
+    cell += ways[rng.below(ways.size)] + unseen(edit rng)
+  }
+
+  "\"{cell}\""
+}
+
+const names: List<Text> = ["Abdel Rahman Ali", "José 17", "عبد الله", "أحمد علاء", "احمد علاء"]
+
+test "two rows are one volunteer just when their names have the same letters" (seed: u64) {
+  var rng = random.new(seed)
+  first = names[rng.below(names.size)]
+  for second in names {
+    rows = [["name", "region", "stage"], [first, "Cairo", "early"], [second, "Delta", "early"]]
+    file = rows.map(row => row.map(cell => retyped(edit rng, cell)).join(",")).join("\n")
+    expected = if first == second { "is also on line" } else { "no mistake" }
+    expect mistake_in("", file).contains(expected)
+  }
+}
+
+test "what can't be seen changes no limit, and adds no row" (seed: u64) {
+  var rng = random.new(seed)
+  rows = [["region", "Sinai", "", "12"], [""], ["", "", "", ""], ["stage", "senior", "٣", ""]]
+  plain = rows.map(row => row.join(","))
+  padded = rows.map(row => {
+    row.map(cell => "\"{unseen(edit rng)}{cell}{unseen(edit rng)}\"").join(",")
+  })
+
+  expect limits_with(padded) == limits_with(plain)
+}
+
+fn limits_with(quota_rows: [Text]) -> List<(Size, Size?)> {
+  read_quotas(quotas + quota_rows.join("\n"))
+    .flat_map(attribute => attribute.categories.map(category => (category.min, category.max)))
 }
