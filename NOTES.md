@@ -18,7 +18,7 @@
 - Columns that have no quotas are ignored, and don't split a group.
 - A blank category, or one that the quotas file doesn't list, is refused, since a misspelling would escape its maximum. A quota that has no volunteers is accepted.
 - Two volunteers can't have the same name. Namesakes need something added, such as a membership number.
-- Names, categories and headings match whatever their case, spacing, invisible characters or tatweel. Other differences in Arabic spelling, such as أ and ا, count.
+- Names, categories and headings match whatever their case, spaces, invisible characters, tatweel or letter shapes (as in text pasted from a PDF). So عبد الله and عبدالله are one name. Other differences in Arabic spelling, such as أ and ا, count.
 - Cells may be separated by commas, semicolons, tabs or bars. Blank rows are skipped. Only the first mistake in a file is reported.
 - Quotas and the drawn number may be in Western or Arabic digits. The drawn number may have commas, spaces and leading zeros.
 - A number that's too high is refused, and never wrapped around, which would favor the low numbers.

@@ -130,6 +130,6 @@ fn filled_cell(row: Row, column: Size, heading: Str) -> Text {
 // A blank cell sets no limit.
 fn limit(row: Row, column: Size) -> Size? {
   cell = row.cells[column]
-  if cell.is_empty() { return none }
+  if typed.is_blank(cell) { return none }
   some(typed.whole_number(cell) else fail row.mistake("\"{cell}\" isn't a number of seats"))
 }

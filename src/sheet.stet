@@ -42,7 +42,7 @@ fn filled_rows(text: Str) -> List<Row> {
   var reader = csv.reader(text, csv.guess_separator(text)), rows = List<Row>()
   while reader.next() {
     cells = reader.row.map(cell => typed.tidy(cell))
-    if cells.any(cell => not cell.is_empty()) { rows.push(Row { line: reader.line, cells }) }
+    if cells.any(cell => not typed.is_blank(cell)) { rows.push(Row { line: reader.line, cells }) }
   }
 
   rows

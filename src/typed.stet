@@ -12,21 +12,31 @@ pub fn tidy(text: Str) -> Text {
   out.words().list().join(" ")
 }
 
-// Two spellings have the same key if they differ only in case, spacing, invisible characters or
-// the stroke that stretches an Arabic word.
-pub fn key(text: Str) -> Text {
+// What a reader sees of the text. `tidy` keeps more, since a joiner changes how a name is drawn.
+fn visible(text: Str) -> Text {
   var out = ""
   for c in text.chars {
-    if Int(c) is not 0xad | 0x640 | 0x200b..=0x200d | 0x2060 | 0xfeff { out.push_char(c) }
+    if not unicode.is_default_ignorable(c) { out.push_char(c) }
   }
 
-  unicode.name_key(tidy(out))
+  tidy(out)
+}
+
+pub fn is_blank(text: Str) -> Bool { visible(text).is_empty() }
+
+// The stroke that stretches an Arabic word.
+const tatweel = "\u{640}"
+
+// Two spellings have the same key if they differ only in case, spaces, invisible characters,
+// tatweel or the shapes of their letters, which text from a PDF has as separate characters.
+pub fn key(text: Str) -> Text {
+  unicode.name_key(visible(unicode.nfkc(text)).replace(" ", "").replace(tatweel, ""))
 }
 
 // Returns the number in Western digits, or none if the text is anything but digits.
 fn digits(text: Str) -> Text? {
   var out = ""
-  for c in text.chars {
+  for c in visible(text).chars {
     match Int(c) {
       0x30..=0x39 => out.push_char(c)
       0x660..=0x669 => out.add_int(Int(c) - 0x660)
