@@ -186,6 +186,22 @@ test "quotas that can't be met are explained" with scenarios {
   })
 }
 
+test "a seat for each of 27 regions out of 15 is refused without a count" with scenarios {
+  var quota_text = "attribute,category,min,max\n", volunteer_text = "name,region,specialty\n"
+  for n in 0..27 { quota_text.add("region,r{n},1,2\n") }
+  for n in 0..23 { quota_text.add("specialty,s{n},0,2\n") }
+  for n in 0..600 { volunteer_text.add("V{n},r{n % 27},s{n % 23}\n") }
+
+  with_example(() => {
+    write_file("v.csv", volunteer_text)
+    expect_obstacle(
+      quota_text,
+      15,
+      "the minimums for region need 27 seats, and the committee has 15",
+    )
+  })
+}
+
 test "quotas that may be slow to count get a notice, apart from the report" with scenarios {
   var quota_text = "attribute,category,min,max\n", volunteer_text = "name,region,specialty\n"
   for n in 0..30 {
