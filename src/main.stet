@@ -169,9 +169,12 @@ fn load(setup: Setup) -> Loaded {
       and any Pool.read(_, _) returned as_read { result.selection.roster.pool == as_read }
   }
 
-  claim before obstacle.explain(refused, size) {
-    every seated: List<Size> { not refused.allows(size, seated) }
+  claim before no_committee(_) {
+    any Pool.read(_, _) returned as_read { as_read.allows_none(setup.seats) }
   }
+
+  // A count may outlast the secretary or the memory, so it never comes before a plain refusal.
+  claim before Selection.new(counted) { obstacle.find(counted.pool, setup.seats) returned none }
 
   (volunteers, quotas) = (read_text(setup.volunteers), read_text(setup.quotas))
   attributes = pool.read_quotas(quotas) catch e { fail mistake_in(setup.quotas, e) }
@@ -190,13 +193,14 @@ fn load(setup: Setup) -> Loaded {
       if selection.allows(seated) { all_valid_members_have_a_number(selection, seated) }
     }
 
-    cause = obstacle.explain(selection.roster.pool, seats)
-    fail Failure.refused("no committee meets the quotas: {cause}")
+    fail no_committee(obstacle.find(selection.roster.pool, seats) else obstacle.conflict)
   }
 
   hashes = "Volunteers SHA-256: {hash(volunteers)}\nQuotas SHA-256:     {hash(quotas)}\n"
   Loaded { heading: hashes + report.summary(selection.roster, total), selection }
 }
+
+fn no_committee(cause: Str) -> Failure { :refused("no committee meets the quotas: {cause}") }
 
 fn read_number(text: Str) -> Nat {
   typed.long_number(text) else fail Failure.bad_input("--number has to be a whole number")

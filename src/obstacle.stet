@@ -1,9 +1,13 @@
 // Tells the secretary what to change when no committee meets the quotas.
 import ./pool { Pool }
 
+// The only cause that it takes a count to find.
+pub const conflict =
+  "each attribute's quotas can be met, but these volunteers can't meet them all at once"
+
 // Looks for a cause in one attribute at a time. If there's none, each attribute's quotas can be met
 // on their own.
-pub fn explain(pool: Pool, seats: Size) -> Text {
+pub fn find(pool: Pool, seats: Size) -> Text? {
   if pool.volunteers.size < seats {
     return "there are {seats} seats and only {pool.volunteers.size.with_noun("volunteer", "volunteers")}"
   }
@@ -30,5 +34,5 @@ pub fn explain(pool: Pool, seats: Size) -> Text {
     }
   }
 
-  "each attribute's quotas can be met, but these volunteers can't meet them all at once"
+  none
 }

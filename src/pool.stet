@@ -18,6 +18,10 @@ pub spec fn Pool.allows(self, seats: Int, seated: [Size]) -> Bool {
   @has_all(seated) and are_distinct(seated) and seated.size == seats and @is_met_by(seated)
 }
 
+pub spec fn Pool.allows_none(self, seats: Int) -> Bool {
+  every seated: List<Size> { not @allows(seats, seated) }
+}
+
 pub spec fn Pool.has_all(self, seated: [Size]) -> Bool {
   every member in seated { member < @volunteers.size }
 }
