@@ -180,6 +180,8 @@ fn load(setup: Setup) -> Loaded {
   attributes = pool.read_quotas(quotas) catch e { fail mistake_in(setup.quotas, e) }
   everyone = Pool.read(volunteers, attributes) catch e { fail mistake_in(setup.volunteers, e) }
   seats = Size.of(setup.seats) else fail Failure.bad_input("--seats is too large")
+  if obstacle.find(everyone, seats) is some(cause) { fail no_committee(cause) }
+
   roster = Roster.new(everyone, seats)
   if effort.is_heavy(roster.rules) {
     advice = "Fewer categories, or no maximums where they aren't needed, make it much quicker"
@@ -193,7 +195,7 @@ fn load(setup: Setup) -> Loaded {
       if selection.allows(seated) { all_valid_members_have_a_number(selection, seated) }
     }
 
-    fail no_committee(obstacle.find(selection.roster.pool, seats) else obstacle.conflict)
+    fail no_committee(obstacle.conflict)
   }
 
   hashes = "Volunteers SHA-256: {hash(volunteers)}\nQuotas SHA-256:     {hash(quotas)}\n"

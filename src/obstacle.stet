@@ -1,5 +1,5 @@
 // Tells the secretary what to change when no committee meets the quotas.
-import ./pool { Pool }
+import ./pool { Pool, are_distinct }
 
 // The only cause that it takes a count to find.
 pub const conflict =
@@ -8,31 +8,103 @@ pub const conflict =
 // Looks for a cause in one attribute at a time. If there's none, each attribute's quotas can be met
 // on their own.
 pub fn find(pool: Pool, seats: Size) -> Text? {
+  proved require pool.is_categorized()
+  claim if result is not none { pool.allows_none(seats) }
+
   if pool.volunteers.size < seats {
+    prove every seated: List<Size> { not pool.allows(seats, seated) } by {
+      if pool.allows(seats, seated) {
+        pigeonhole_in_range(seated, each => each, 0, pool.volunteers.size)
+      }
+    }
+
     return "there are {seats} seats and only {pool.volunteers.size.with_noun("volunteer", "volunteers")}"
   }
 
-  for attribute_at, attribute in pool.attributes {
-    var needed = 0, allowed = 0
-    for category_at, category in attribute.categories {
-      supply = pool.volunteers.count(volunteer => volunteer.categories[attribute_at] == category_at)
-      if supply < category.min {
-        has = supply.with_noun("volunteer", "volunteers")
-        return "{attribute.name} \"{category.name}\" has {has} for a minimum of {category.min}"
-      }
-
-      needed += category.min
-      allowed += if category.max is some(most) { min(most, supply) } else { supply }
-    }
-
-    if needed > seats {
-      return "the minimums for {attribute.name} need {needed} seats, and the committee has {seats}"
-    }
-
-    if allowed < seats {
-      return "within the maximums for {attribute.name}, the volunteers can fill only {allowed} of the seats"
-    }
+  for attribute_at in 0..pool.attributes.size {
+    if find_in(pool, seats, attribute_at) is some(cause) { return cause }
   }
 
   none
+}
+
+fn find_in(pool: Pool, seats: Size, attribute_at: Size) -> Text? {
+  proved require pool.is_categorized() and attribute_at < pool.attributes.size
+  claim if result is not none { pool.allows_none(seats) }
+
+  attribute = pool.attributes[attribute_at]
+  var needed = 0, allowed = 0
+  for category_at, category in attribute.categories {
+    invariant every seated: List<Size> {
+      if pool.allows(seats, seated) {
+        needed <= held_below(pool, seated, attribute_at, category_at) <= allowed
+      }
+    }
+
+    supply = pool.volunteers.count(volunteer => volunteer.categories[attribute_at] == category_at)
+    prove every seated: List<Size> {
+      if pool.allows(seats, seated) { pool.held(seated, attribute_at, category_at) <= supply }
+    } by {
+      held_is_supplied(pool, seated, attribute_at, category_at, pool.volunteers.size)
+    }
+
+    if supply < category.min {
+      has = supply.with_noun("volunteer", "volunteers")
+      return "{attribute.name} \"{category.name}\" has {has} for a minimum of {category.min}"
+    }
+
+    needed += category.min
+    allowed += if category.max is some(most) { min(most, supply) } else { supply }
+    prove every seated: List<Size> {
+      if pool.allows(seats, seated) {
+        needed <= held_below(pool, seated, attribute_at, category_at + 1) <= allowed
+      }
+    } by {
+      one_more_category(pool, seated, attribute_at, category_at)
+    }
+  }
+
+  prove every seated: List<Size> {
+    if pool.allows(seats, seated) {
+      held_below(pool, seated, attribute_at, attribute.categories.size) == seats
+    }
+  }
+
+  if needed > seats {
+    return "the minimums for {attribute.name} need {needed} seats, and the committee has {seats}"
+  }
+
+  if allowed < seats {
+    return "within the maximums for {attribute.name}, the volunteers can fill only {allowed} of the seats"
+  }
+
+  none
+}
+
+// The seats of all the attribute's categories below `limit`.
+spec fn held_below(pool: Pool, seated: [Size], attribute: Int, limit: Int) -> Int {
+  seated.count(member => pool.category_of(member, attribute) is some(category) and category < limit)
+}
+
+proof fn one_more_category(pool: Pool, seated: [Size], attribute: Int, limit: Int) {
+  claim held_below(pool, seated, attribute, limit + 1)
+    == held_below(pool, seated, attribute, limit) + pool.held(seated, attribute, limit)
+}
+
+// Among the first few volunteers, a category has no more members than it has volunteers.
+proof fn held_is_supplied(pool: Pool, seated: [Size], attribute: Int, category: Int, first: Size) {
+  require are_distinct(seated), first <= pool.volunteers.size
+  claim seated.count(member => member < first and pool.category_of(member, attribute) == category)
+    <= pool.volunteers[..first].count(volunteer => volunteer.categories.get(attribute) == category)
+
+  if first == 0 { return }
+  held_is_supplied(pool, seated, attribute, category, first - 1)
+  if seated.find(first - 1) is some(at) {
+    count_differs_at(
+      seated,
+      at,
+      member => member < first and pool.category_of(member, attribute) == category,
+      member => member < first - 1 and pool.category_of(member, attribute) == category,
+    )
+  }
 }

@@ -12,6 +12,16 @@ pub data Volunteer { name: Text, categories: List<Size> }
 
 pub data Pool { attributes: List<Attribute>, volunteers: List<Volunteer> }
 
+// For each attribute, everyone is in one of the categories that the quotas file lists.
+pub spec fn Pool.is_categorized(self) -> Bool {
+  every volunteer in @volunteers { are_listed(volunteer.categories, @attributes) }
+}
+
+spec fn are_listed(categories: [Size], attributes: [Attribute]) -> Bool {
+  categories.size == attributes.size
+    and every at, category in categories { category < attributes[at].categories.size }
+}
+
 // What the two files ask of a committee. Here and elsewhere, `seated` has the members' positions in
 // the pool.
 pub spec fn Pool.allows(self, seats: Int, seated: [Size]) -> Bool {
@@ -77,6 +87,8 @@ pub fn read_quotas(text: Str) -> List<Attribute> {
 }
 
 pub fn Pool.read(volunteers_text: Str, take attributes: List<Attribute>) -> Pool {
+  claim if succeeds { result.is_categorized() }
+
   sheet = Sheet.read(volunteers_text)
   name_at = sheet.column("name")
   columns = attributes.map(attribute => sheet.column(attribute.name))
@@ -84,6 +96,8 @@ pub fn Pool.read(volunteers_text: Str, take attributes: List<Attribute>) -> Pool
 
   var volunteers = List<Volunteer>(), seen = Map<Text, Size>()
   for row in sheet.rows {
+    invariant every volunteer in volunteers { are_listed(volunteer.categories, attributes) }
+
     name = filled_cell(row, name_at, "name")
     if seen.put(typed.key(name), row.line) is some(line) {
       advice = "If they're two people, add a membership number to each name"
@@ -93,6 +107,8 @@ pub fn Pool.read(volunteers_text: Str, take attributes: List<Attribute>) -> Pool
     // A category without a quota is refused, since a misspelled one would escape its maximum.
     var categories = List<Size>()
     for at, attribute in attributes {
+      invariant are_listed(categories, attributes[..at])
+
       cell = filled_cell(row, columns[at], attribute.name)
       category = keys[at].position(typed.key(cell))
         else fail row.mistake("{attribute.name} \"{cell}\" isn't in the quotas file")
