@@ -1,13 +1,24 @@
-import ./rules { Group, Quota }
+import random
+import ./pool { Attribute, Category, Pool, Volunteer }
+import ./roster { Roster }
 
-// Each attribute has this many categories, with these limits. Only the pool's size matters here.
-fn is_heavy_with(attributes: [(Size, Size, Size)], seats: Size) -> Bool {
-  var quotas = List<Quota>()
-  for attribute, (categories, min, max) in attributes {
-    for category in 0..categories { quotas.push(Quota { attribute, category, min, max }) }
+// Each attribute has this many categories, with these limits. The volunteers are spread at random.
+fn rules_with(shape: [(Size, Size, Size)], seats: Size, volunteers: Size) -> Rules {
+  var rng = random.new(1)
+  pool = Pool {
+    attributes: shape.map(((count, min, max)) => {
+      Attribute { name: "", categories: List.filled(count, Category { name: "", min, max }) }
+    }),
+    volunteers: List.filled_by(volunteers, _ => {
+      Volunteer { name: "", categories: shape.map(((count, _, _)) => Size(rng.below(count))) }
+    }),
   }
 
-  is_heavy(Rules { groups: [Group { size: 1000, categories: [] }], quotas, seats })
+  Roster.new(pool, seats).rules
+}
+
+fn is_heavy_with(shape: [(Size, Size, Size)], seats: Size, volunteers: Size = 1000) -> Bool {
+  is_heavy(rules_with(shape, seats, volunteers))
 }
 
 expect not is_heavy_with([(8, 1, 4), (5, 2, 5), (3, 4, 8)], 18)
@@ -16,3 +27,7 @@ expect not is_heavy_with([(8, 1, 4), (7, 2, 4), (3, 5, 9)], 1 << 50)
 
 // Without maximums, few tallies have to be told apart.
 expect not is_heavy_with([(8, 1, 4), (7, 1, 21), (3, 5, 9)], 21)
+
+// Measured at over two minutes and 8 GB, and at over a minute and 5 GB.
+expect is_heavy_with([(27, 0, 2), (12, 0, 2)], 15, 600)
+expect is_heavy_with([(27, 0, 1), (20, 0, 1)], 12, 600)
