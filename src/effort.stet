@@ -8,8 +8,11 @@ import ./rules { Rules }
 // Measured: around here, listing the chances starts to take a minute and gigabytes of memory.
 const heavy_combinations = 80_000.0
 
-pub fn is_heavy(rules: Rules) -> Bool {
-  if rules.seats > rules.groups.sum(group => group.size) { return false }
+pub fn is_heavy(rules: Rules) -> Bool { heaviness(rules) > 1.0 }
+
+// The work, as a multiple of the most that gets no notice.
+fn heaviness(rules: Rules) -> F64 {
+  if rules.seats > rules.groups.sum(group => group.size) { return 0.0 }
 
   // Attribute 0 costs little, since its categories come in turn.
   var combinations = 1.0
@@ -17,7 +20,7 @@ pub fn is_heavy(rules: Rules) -> Bool {
     if attribute != 0 { combinations *= tallies_halfway(rules, attribute) }
   }
 
-  combinations > heavy_combinations
+  combinations / heavy_combinations
 }
 
 // The ways to share half of the seats among an attribute's categories, as far as they differ.
