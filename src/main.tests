@@ -202,7 +202,7 @@ test "a seat for each of 27 regions out of 15 is refused without a count" with s
   })
 }
 
-test "quotas that may be slow to count get a notice, apart from the report" with scenarios {
+test "categories that nobody is in bring no notice of a long count" with scenarios {
   var quota_text = "attribute,category,min,max\n", volunteer_text = "name,region,specialty\n"
   for n in 0..30 {
     quota_text.add("region,r{n},0,1\nspecialty,s{n},0,1\n")
@@ -213,7 +213,25 @@ test "quotas that may be slow to count get a notice, apart from the report" with
     write_file("q.csv", quota_text.replace("s0,0,1", "s0,0,"))
     write_file("v.csv", volunteer_text)
     result = run_command("chances v.csv q.csv --seats 12")
-    expect result.stderr.starts_with("lot: this may take minutes")
+    expect result.stderr == ""
     expect result.stdout.contains("Valid committees: 86,493,225\n")
+  })
+}
+
+test "quotas that may be slow to count get a notice, apart from the report" with scenarios {
+  var quota_text = "attribute,category,min,max\n", volunteer_text = "name,region,specialty\n"
+  for n in 0..30 { quota_text.add("region,r{n},0,1\nspecialty,s{n},0,1\n") }
+  for n in 0..60 { volunteer_text.add("V{n},r{n / 2},s{n % 30}\n") }
+
+  // These leave the others just one seat, so the count is quicker than it looks.
+  quota_text.add("region,last,11,\nspecialty,last,11,\n")
+  for n in 60..71 { volunteer_text.add("V{n},last,last\n") }
+
+  with_example(() => {
+    write_file("q.csv", quota_text)
+    write_file("v.csv", volunteer_text)
+    result = run_command("chances v.csv q.csv --seats 12")
+    expect result.stderr.starts_with("lot: this may take minutes")
+    expect result.stdout.contains("Valid committees: 60\n")
   })
 }

@@ -89,7 +89,7 @@ pub fn tally_count(quotas: [Quota], attribute: Size, seats: Size) -> Nat {
 
 // Divides the attributes so that the diagrams are of similar size. This only affects speed.
 // Attribute 0 costs little, since the groups are sorted by it and so its categories come in turn.
-fn row_attributes(quotas: [Quota], seats: Size) -> List<Size> {
+pub fn row_attributes(quotas: [Quota], seats: Size) -> List<Size> {
   var in_rows = List<Size>(), rows = Nat.from_u64(1), columns = Nat.from_u64(1)
   for attribute in Set.of(quotas.map(quota => quota.attribute)) {
     if attribute == 0 { continue }

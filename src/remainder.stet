@@ -44,7 +44,7 @@ spec fn volunteers_in(attribute: Int, category: Int, groups: [Group]) -> Int {
   groups.sum(group => if group.categories.get(attribute) == category { group.size } else { 0 })
 }
 
-fn Supply.under(self, quota: Quota) -> Int {
+pub fn Supply.under(self, quota: Quota) -> Int {
   @volunteers.get((quota.attribute, quota.category)) else 0
 }
 
