@@ -3,6 +3,10 @@
 ## Open questions about the spec
 - **Is it the committees or the volunteers that should be equally likely?** The spec gives each valid committee one number, so the committees are. Volunteers' chances can then be very uneven. The program publishes them, and doesn't even them out.
 - **Who draws the number?** The spec says that it's drawn in public, so the program has no randomness of its own. It says how to roll a number, and takes the one that was rolled.
+- **Should near spellings be one name?** أحمد and احمد are two volunteers. So are names that differ in vowel marks, look-alike letters such as ي and ی, or 12 and ١٢. Someone who is entered both ways gets two chances. The program could refuse or warn of those, or ask for a column of membership numbers.
+- **Should a column without quotas get a warning?** It's ignored, so that the file can hold phone numbers. But if the quotas file has lost all of an attribute's rows, the draw goes ahead without them. The report could name the columns that it ignored.
+- **Should a cell be allowed to span lines?** CSV allows it, as for an address. But two stray `"` marks in a hand-typed file, such as ditto marks, can then join rows and drop volunteers without a warning. The program could refuse such cells.
+- **Should `verify` ask for what was published?** Without `--number` it accepts any valid committee, and it prints the hashes without checking them. So a secretary who reorders the rows after the roll is only caught by a member who uses the published files or compares the hashes. It could require the number and the hashes.
 
 ## Rules that must always hold
 1. A drawn committee fills every seat and meets every quota.
@@ -23,6 +27,6 @@
 - Quotas and the drawn number may be in Western or Arabic digits. The drawn number may have commas, spaces and leading zeros.
 - A number that's too high is refused, and never wrapped around, which would favor the low numbers.
 - The chance in lowest terms is exact. The percentage is rounded to two places, but is 0% or 100% only when that's exact.
-- If no committee meets the quotas, every command prints no report, and gives the first cause that it finds.
+- If no committee meets the quotas, every command prints no report, and gives the first cause that it finds. That comes at once, unless the cause is a conflict between attributes, which takes a count.
 - `verify` doesn't repeat the warnings.
 - The numbering follows the order of the rows in both files, so reordering them changes which committee a number gives, though not anyone's chance.

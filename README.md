@@ -12,17 +12,17 @@ Build it with `stet build -o tmp/lot`.
 
     tmp/lot chances example/volunteers.csv example/quotas.csv --seats 5
 
-[The report](example/chances.txt) gives the number of valid committees, names anyone who is shut out or guaranteed a seat, and says how to roll a number with a ten-sided die. It starts with each file's SHA-256, so that a later change to either one shows.
+[The report](example/chances.txt) gives the number of valid committees, names anyone who is shut out or guaranteed a seat, and says how to roll a number with a ten-sided die. It starts with each file's SHA-256, so that a later change to either one shows. Check that it lists every volunteer once, and has a column for every attribute.
 
 **3. Draw the number in public,** and turn it into [the committee](example/draw.txt).
 
     tmp/lot draw example/volunteers.csv example/quotas.csv --seats 5 --number 17
 
-**4. Any member can check the result,** by repeating step 3, or from [the announced names](example/committee.txt). Without `--number`, this finds the number of any valid committee.
+**4. Any member can check the result,** by repeating step 3, or from [the announced names](example/committee.txt). Without `--number`, this finds the number of any valid committee, whether or not it was drawn. Use the files that were published in step 2.
 
     tmp/lot verify example/volunteers.csv example/quotas.csv --seats 5 --committee example/committee.txt --number 17
 
-The exit code is 1 if no committee meets the quotas, the number is too high or `verify` refuses the committee. It's 2 for a mistake in a file or an option, and 3 if the output couldn't be written.
+The exit code is 1 if no committee meets the quotas, the number is too high or `verify` refuses the committee. It's 2 for a mistake in a file or an option, 3 if the output couldn't be written, and above 100 if it crashes or runs out of memory.
 
 ## How committees are numbered
 The valid committees are put in order and numbered from 0. This is enough to check a draw with a program of your own.
@@ -40,28 +40,28 @@ Counts are exact at any size. The time grows steeply with the number of categori
 | 600 | 15 | 27, 6, 3 | 17 s | 0.4 GB |
 | 2,000 | 21 | 7, 8, 3 | 2.5 min | 5 GB |
 
-A few more categories than that can exhaust any computer's memory. The command says so at the start if it expects a long count.
+A few more categories than that can exhaust any computer's memory. The command says so at the start if it expects a long count, though that's only a guess. Two long lists of categories are enough: 600 volunteers for 15 seats, with at most two from each of 27 regions and 12 specialties, take over 2 minutes and 8 GB.
 
 ## What's proved, checked and tested
-The proofs start from the volunteers and quotas as they were read, whatever those are. `Pool.allows` in src/pool.stet says what a valid committee is. They cover every run that finishes, and don't rule out a crash or running out of memory. They rely on the claims of Stet's own libraries, such as its big numbers.
+The proofs start from the volunteers and quotas as they were read, whatever those are. To them a volunteer is a row, so someone who is listed under two spellings counts as two people. `Pool.allows` in src/pool.stet says what a valid committee is. The proofs cover every run that finishes, and don't rule out a crash or running out of memory. They rely on the claims of Stet's own libraries, such as its big numbers.
 
 **Proved**
-- **The draw** (src/selection.stet, src/lottery.stet). Each number below the total gives a committee that fills every seat, has nobody twice and meets every quota, and any other number is refused. Each valid committee has exactly one number, which is below the total, and no two share one. The total is the number of valid committees.
+- **The draw** (src/selection.stet, src/lottery.stet). Each number below the total gives a committee that fills every seat, has no row twice and meets every quota, and any other number is refused. Each valid committee has exactly one number, which is below the total, and no two share one. The total is the number of valid committees.
 - **The groups** (src/roster.stet). Each volunteer is in exactly one group, which has their own categories. Grouping the volunteers and reordering the quotas leave just the same committees valid.
 - **The chances** (src/chances.stet, src/shares.stet). Each volunteer's count is the number of valid committees that they're on. Those counts over the total add up to exactly the number of seats. Printing a count beside its name, as a fraction and a percentage, is only tested.
 - **The warnings** (src/fates.stet, src/report.stet, src/main.stet). They name everyone who is on no valid committee, everyone who is on all of them, and nobody else. The reports of `chances` and `draw` have them straight after the heading.
 - **Verifying** (src/audit.stet, src/main.stet). Once the names have been looked up, `verify` accepts them just when they're a valid committee and any `--number` is that committee's.
-- **Impossible quotas** (src/main.stet). The commands only explain why no committee meets the quotas when none does, and only go on to a report when one does.
+- **Impossible quotas** (src/obstacle.stet, src/main.stet). The commands only say that no committee meets the quotas when none does, and only go on to a report when one does.
 
 **Also checked as it runs,** which stops without a report if the check fails. The proofs above don't rely on these.
 - In `chances` and `draw`, the chances add up to exactly the number of seats.
 - In `draw`, the members meet the quotas, counted afresh from the volunteers as they were read.
 
 **Only tested**
-- Reading the files, the options and the names that `verify` is given.
+- Reading the files, the options and the names that `verify` is given, and refusing a name that's listed twice.
 - That the numbers follow the order above, and stay the same from one version to the next.
 - That volunteers with identical attributes share one group.
-- Which cause is given for impossible quotas, and which faults for an invalid committee.
+- Which cause is given for impossible quotas, that one within a single attribute is found without a count, and which faults are given for an invalid committee.
 - The text of the reports apart from the warnings, writing them out, the exit codes and the notice of a long count.
 
 All three commands are compared with a model that tries every subset of small random societies (src/society.tests). Those have up to four attributes, quota rows and volunteer columns in any order, and each cause of having no valid committee. test/large.sh runs the built program on 1,202 volunteers.
