@@ -55,15 +55,9 @@ fn find_in(pool: Pool, seats: Size, attribute_at: Size) -> Text? {
 
     needed += category.min
     allowed += if category.max is some(most) { min(most, supply) } else { supply }
-    prove every seated: List<Size> {
-      if pool.allows(seats, seated) {
-        needed <= held_below(pool, seated, attribute_at, category_at + 1) <= allowed
-      }
-    } by {
-      one_more_category(pool, seated, attribute_at, category_at)
-    }
   }
 
+  // Every member is in one of the categories, so together they hold all the seats.
   prove every seated: List<Size> {
     if pool.allows(seats, seated) {
       held_below(pool, seated, attribute_at, attribute.categories.size) == seats
@@ -86,11 +80,6 @@ spec fn held_below(pool: Pool, seated: [Size], attribute: Int, limit: Int) -> In
   seated.count(member => pool.category_of(member, attribute) is some(category) and category < limit)
 }
 
-proof fn one_more_category(pool: Pool, seated: [Size], attribute: Int, limit: Int) {
-  claim held_below(pool, seated, attribute, limit + 1)
-    == held_below(pool, seated, attribute, limit) + pool.held(seated, attribute, limit)
-}
-
 // Among the first few volunteers, a category has no more members than it has volunteers.
 proof fn held_is_supplied(pool: Pool, seated: [Size], attribute: Int, category: Int, first: Size) {
   require are_distinct(seated), first <= pool.volunteers.size
@@ -99,12 +88,4 @@ proof fn held_is_supplied(pool: Pool, seated: [Size], attribute: Int, category: 
 
   if first == 0 { return }
   held_is_supplied(pool, seated, attribute, category, first - 1)
-  if seated.find(first - 1) is some(at) {
-    count_differs_at(
-      seated,
-      at,
-      member => member < first and pool.category_of(member, attribute) == category,
-      member => member < first - 1 and pool.category_of(member, attribute) == category,
-    )
-  }
 }

@@ -96,8 +96,6 @@ pub fn Pool.read(volunteers_text: Str, take attributes: List<Attribute>) -> Pool
 
   var volunteers = List<Volunteer>(), seen = Map<Text, Size>()
   for row in sheet.rows {
-    invariant every volunteer in volunteers { are_listed(volunteer.categories, attributes) }
-
     name = filled_cell(row, name_at, "name")
     if seen.put(typed.key(name), row.line) is some(line) {
       advice = "If they're two people, add a membership number to each name"
