@@ -59,11 +59,10 @@ fn tallies(rules: Rules, attribute: Size, earlier: Supply, later: Supply) -> Lis
   for quota in rules.quotas {
     if quota.attribute != attribute { continue }
     to_come = later.under(quota)
+    fewest = max(quota.min - to_come, 0)
+    most = min(min(earlier.under(quota), quota.max), rules.seats)
     var next = List.filled(ways.size, 0.0), unsettled = 0, can_be_settled = false
-    for held in max(quota.min - to_come, 0)..=min(
-      min(earlier.under(quota), quota.max),
-      rules.seats,
-    ) {
+    for held in fewest..=most {
       for filled in held..ways.size { next[filled] += ways[filled - held] }
 
       // The tallies at which the quota can no longer be broken are all alike.
