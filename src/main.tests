@@ -7,9 +7,18 @@ const published: Str = embed "../example/chances.txt"
 const drawn: Str = embed "../example/draw.txt"
 const committee: Str = embed "../example/committee.txt"
 
-fn with_example(scene: fn()) {
-  scenarios.run(main, autostart: false, files: [("v.csv", volunteers), ("q.csv", quotas)], scene)
+const one_from_each = "attribute,category,min,max\nregion,Cairo,1,1\nregion,Delta,1,1\n"
+
+fn with_files(volunteer_text: Str, quota_text: Str, scene: fn()) {
+  scenarios.run(
+    main,
+    autostart: false,
+    files: [("v.csv", volunteer_text), ("q.csv", quota_text)],
+    scene,
+  )
 }
+
+fn with_example(scene: fn()) { with_files(volunteers, quotas, scene) }
 
 fn complaint(exit_code: u8, message: Str) -> CommandResult {
   CommandResult { exit_code, stderr: "lot: {message}\n" }
@@ -46,6 +55,36 @@ test "bad input is reported with its file and line" with scenarios {
     expect run_command("chances v.csv q.csv --seats 0").exit_code == 2
     expect run_command("chances v.csv q.csv --seats {1 << 62}")
       == complaint(2, "--seats is too large")
+  })
+}
+
+const spans_lines = "a quote isn't closed on this line, so a cell spans lines. Look for a stray \""
+
+test "ditto marks don't drop a volunteer" with scenarios {
+  rows = "Mona,Cairo,Kasr\nKarim,Cairo,\"\nHoda,Cairo,\"\nSalma,Delta,Tanta\n"
+  with_files("name,region,hospital\n" + rows, one_from_each, () => {
+    expect run_command("chances v.csv q.csv --seats 2")
+      == complaint(2, "v.csv, line 3: {spans_lines}")
+  })
+}
+
+test "ditto marks don't drop a quota" with scenarios {
+  rows = "region,Cairo,1,1,bylaw 4\nregion,Delta,1,1,\"\nregion,Sinai,1,1,\"\n"
+  with_files(
+    "name,region\nMona,Cairo\nSalma,Delta\n",
+    "attribute,category,min,max,why\n" + rows,
+    () => {
+      expect run_command("chances v.csv q.csv --seats 2")
+        == complaint(2, "q.csv, line 3: {spans_lines}")
+    },
+  )
+}
+
+test "a real two-line address is refused too" with scenarios {
+  rows = "Mona,Cairo,\"1 Nile St\r\nGiza\"\r\nSalma,Delta,Tanta\r\n"
+  with_files("name,region,address\r\n" + rows, one_from_each, () => {
+    expect run_command("draw v.csv q.csv --seats 2 --number 0")
+      == complaint(2, "v.csv, line 2: {spans_lines}")
   })
 }
 
