@@ -105,3 +105,33 @@ fn limits_with(quota_rows: [Text]) -> List<(Size, Size?)> {
   read_quotas(quotas + quota_rows.join("\n"))
     .flat_map(attribute => attribute.categories.map(category => (category.min, category.max)))
 }
+
+// What a secretary may type in a column that has no quotas.
+table Remark | typed: Str                        | has_stray_quote: Bool {
+  blank      | ""                                | false
+  plain      | "Kasr"                            | false
+  quoted     | `"1 Nile St, the ""old"" clinic"` | false
+  ditto      | `"`                               | true
+  unclosed   | `"Kasr`                           | true
+  unopened   | `Kasr"`                           | true
+}
+
+// A line with no remark is left blank.
+test "each filled line of an accepted file is one volunteer" (remarks: List<Remark?>) {
+  ending = each("\n", "\r\n")
+  var file = "name,region,hospital,stage{ending}Mona,Cairo,,early", listed: List<Text> = ["Mona"]
+  for at, remark in remarks {
+    file += ending
+    if remark is some(cell) {
+      file += "V{at},Cairo,{cell.typed},early"
+      listed.push("V{at}")
+    }
+  }
+
+  pool = Pool.read(file, read_quotas(quotas)) catch _ {
+    expect remarks.any(remark => remark?.has_stray_quote == true)
+    return
+  }
+
+  expect pool.volunteers.map(volunteer => volunteer.name) == listed
+}

@@ -22,3 +22,28 @@ expect Sheet.read("a,A\n").column("a") fails Mistake {
   line: 1,
   message: "two columns are called \"a\"",
 }
+
+test "a cell that spans lines is refused at the start of its row, wherever it is" {
+  var rows: List<List<Text>> = [["a", "b", ""], ["1", `"2"`, "3"], ["", "", ""], ["4", "5", "6"]]
+  (row, column) = (each(0..4), each(0..3))
+  line_break = each("\n", "\r\n", "\r")
+  rows[row][column] = each("\"{line_break}\"", "\"x{line_break}{line_break}y\"")
+
+  (separator, ending) = (each(",", ";", "\t", "|"), each("\n", "\r\n"))
+  file = ending + rows.map(cells => cells.join(separator)).join(ending)
+  expect spanning_line(file) == row + 2
+}
+
+test "the first ditto mark is reported, whatever quotes come after it" {
+  later = each("x", `"`, `" `, `"x y"`, `x"`)
+  file = "a,b\n1,\"\n2,{later}\n3,{each("x", `"`)}\n"
+  expect spanning_line(file.replace(",", each(",", ";", "\t", "|"))) == 2
+}
+
+fn spanning_line(file: Str) -> Size? {
+  _ = Sheet.read(file) catch mistake {
+    if mistake.message.contains("spans lines") { return mistake.line }
+  }
+
+  none
+}
