@@ -4,7 +4,7 @@
 Build it with `stet build -o tmp/lot`.
 
 ## Holding a draw
-**1. Write two CSV files,** in UTF-8. Names and categories may be in Arabic.
+**1. Write two CSV files,** in UTF-8. Names and categories may be in Arabic. Keep each row on one line, and don't type `"` for "same as above": a file is refused if any cell spans lines.
 - [The volunteers](example/volunteers.csv) have a `name` column, and a column for each attribute.
 - [The quotas](example/quotas.csv) have the columns `attribute,category,min,max`. Every category of those attributes needs a row, and a blank sets no limit.
 

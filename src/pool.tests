@@ -59,9 +59,13 @@ fn char(code: Int) -> Char { Char.of(u32(code)) else panic("{code} is a characte
 // The shapes that Arabic letters take within a word.
 const shapes: List<Text> = List.filled_by(0xfef5 - 0xfe80, at => "{char(0xfe80 + at)}")
 
+// This has no LF or CR, since a cell that spans lines is refused.
 fn unseen(edit rng: Rng) -> Text {
   properties = ["Default_Ignorable_Code_Point", "White_Space"]
-  List.filled_by(rng.below(3), _ => "{any_char(edit rng, properties[rng.below(2)])}").join("")
+  List
+    .filled_by(rng.below(3), _ => "{any_char(edit rng, properties[rng.below(2)])}")
+    .filter(c => c != "\n" and c != "\r")
+    .join("")
 }
 
 // A cell with the same letters, in any case and shape, and with anything unseen between them.

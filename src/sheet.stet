@@ -13,10 +13,7 @@ pub data Sheet { header: Row, rows: List<Row> }
 pub fn Row.mistake(self, take message: Text) -> Mistake { Mistake { line: @line, message } }
 
 pub fn Sheet.read(text: Str) -> Sheet {
-  var rows = filled_rows(text) catch e {
-    fail Mistake { line: e.line, message: "{e.kind.message()}" }
-  }
-
+  var rows = filled_rows(text)
   if rows.is_empty() { fail Mistake { line: 1, message: "the file is empty" } }
   header = rows.remove(0)
   for row in rows {
@@ -38,12 +35,28 @@ pub fn Sheet.column(self, heading: Str) -> Size {
   at
 }
 
+// Each line is parsed by itself, so that no stray quote can join two rows.
 fn filled_rows(text: Str) -> List<Row> {
-  var reader = csv.reader(text, csv.guess_separator(text)), rows = List<Row>()
-  while reader.next() {
+  (lines, separator) = (text.lines(), csv.guess_separator(text))
+  var rows = List<Row>()
+  for at, written in lines {
+    line = at + 1
+    var reader = csv.reader_with_blank_lines(written, separator)
+    _ = reader.next() catch e {
+      if e.kind is :unclosed_quote and line < lines.size { fail spans_lines(line) }
+      fail Mistake { line, message: "{e.kind.message()}" }
+    }
+
+    // `lines` doesn't split at a lone CR, though an editor does.
+    if reader.row.any(cell => cell.has('\r')) { fail spans_lines(line) }
     cells = reader.row.map(cell => typed.tidy(cell))
-    if cells.any(cell => not typed.is_blank(cell)) { rows.push(Row { line: reader.line, cells }) }
+    if cells.any(cell => not typed.is_blank(cell)) { rows.push(Row { line, cells }) }
   }
 
   rows
+}
+
+fn spans_lines(line: Size) -> Mistake {
+  message = `a quote isn't closed on this line, so a cell spans lines. Look for a stray "`
+  Mistake { line, message }
 }
