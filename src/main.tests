@@ -88,18 +88,28 @@ test "a real two-line address is refused too" with scenarios {
   })
 }
 
+const namesake_advice = "If they're two people, add a membership number to each name"
+
 test "someone who is listed twice doesn't get two chances" with scenarios {
   (name, again) = each(
     ("عبد الله حسن", "عبدالله حسن"),
     ("Ali Omar", "Ali Omar\u{206c}"),
     ("محمد", "\u{fee3}\u{fea4}\u{fee4}\u{feaa}"),  // The letters' shapes, as pasted from a PDF.
+    ("أحمد علي", "احمد على"),
+    ("مُنى كمال 12", "منی کمال ١٢"),
   )
 
   with_example(() => {
     write_file("v.csv", volunteers + "{name},Cairo,surgery,early\n{again},Cairo,surgery,early\n")
-    advice = "If they're two people, add a membership number to each name"
     expect run_command("chances v.csv q.csv --seats 5")
-      == complaint(2, "v.csv, line 13: \"{again}\" is also on line 12. {advice}")
+      == complaint(2, "v.csv, line 13: \"{again}\" is also on line 12. {namesake_advice}")
+  })
+}
+
+test "one doctor doesn't take two seats under two spellings" with scenarios {
+  with_files("name,region\nأحمد علي,Cairo\nMona,Cairo\nاحمد على,Delta\n", one_from_each, () => {
+    expect run_command("draw v.csv q.csv --seats 2 --number 0")
+      == complaint(2, "v.csv, line 4: \"احمد على\" is also on line 2. {namesake_advice}")
   })
 }
 
@@ -177,6 +187,34 @@ test "verify finds the number of each committee that can be drawn" with scenario
       expect verify("\u{feff}{names}\n\n")
         == CommandResult { stdout: without_warnings.join("\n\n") }
     }
+  })
+}
+
+test "verify matches other spellings, and prints those of the files" with scenarios {
+  volunteer_text = "name,region\nأحمد علي,القاهرة\nفاطمة,القاهره\nإيمان,الدلتا\n"
+  quota_text = "attribute,category,min,max\nregion,القاهرة,1,1\nregion,الدلتا,1,1\n"
+  stdout = """
+    Volunteers SHA-256: 5c283fd4fca00bea7c69d9fae30f7caa6727a9729892b49baf5a6a6bfce36919
+    Quotas SHA-256:     0849f5191947cf7d440b99d223e707d9224d4c748e083c5e1ccc53df3961eb87
+    Volunteers: 3, in 2 groups
+    Seats: 2
+    Valid committees: 2
+
+    Committee number 1:
+    name   region
+    فاطمة  القاهرة
+    إيمان  الدلتا
+
+    attribute  category  min  seats  max
+    region     القاهرة     1      1    1
+    region     الدلتا      1      1    1
+
+    """
+
+  with_files(volunteer_text, quota_text, () => {
+    write_file("c.txt", "ايمان\nفاطمه\n")
+    expect run_command("verify v.csv q.csv --seats 2 --committee c.txt --number 1")
+      == CommandResult { stdout }
   })
 }
 
