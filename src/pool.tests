@@ -68,29 +68,77 @@ fn unseen(edit rng: Rng) -> Text {
     .join("")
 }
 
-// A cell with the same letters, in any case and shape, and with anything unseen between them.
-fn retyped(edit rng: Rng, text: Str) -> Text {
-  var cell = unseen(edit rng)
-  for c in text.replace(" ", "").chars {
-    letter = "{c}"
-    ways = shapes.filter(shape => unicode.nfkc(shape) == letter)
-      + [letter, unicode.upper(letter), unicode.nfd(letter), letter + "ـ"]
-    cell += ways[rng.below(ways.size)] + unseen(edit rng)
-  }
+// Each of these lists the ways to write one letter or digit.
+const variants: List<Text> =
+  ["اأإآٱ", "يىی", "هة", "كک"] + List.filled_by(10, n => "{n}{char(0x660 + n)}{char(0x6f0 + n)}")
 
-  "\"{cell}\""
+const vowel_marks: List<Text> = List.filled_by(8, at => "{char(0x64b + at)}") + ["\u{670}"]
+
+fn variants_of(letter: Str) -> List<Text> {
+  (variants.first_where(each => each.contains(letter)) else letter).char_list().map(c => "{c}")
 }
 
-const names: List<Text> = ["Abdel Rahman Ali", "José 17", "عبد الله", "أحمد علاء", "احمد علاء"]
+fn any_of(edit rng: Rng, choices: [Text]) -> Text { choices[rng.below(choices.size)] }
+
+// The same letters, in any variant, case and shape, with anything that's ignored between them. That
+// may even come between a letter and its hamza or accent.
+fn respelled(edit rng: Rng, text: Str) -> Text {
+  var out = unseen(edit rng)
+  for c in text.replace(" ", "").chars {
+    letter = any_of(edit rng, variants_of("{c}"))
+    ways = shapes.filter(shape => unicode.nfkc(shape) == letter)
+      + [letter, unicode.upper(letter), unicode.nfd(letter), letter + "ـ"]
+    for part in any_of(edit rng, ways).chars {
+      marks = List.filled_by(rng.below(3), _ => any_of(edit rng, vowel_marks))
+      out += "{part}{marks.join("")}{unseen(edit rng)}"
+    }
+  }
+
+  out
+}
+
+fn respelled_file(edit rng: Rng, file: Str) -> Text {
+  rows = file.lines().map(line => line.split(',').map(cell => "\"{respelled(edit rng, cell)}\""))
+  rows.map(cells => cells.join(",")).join("\n")
+}
+
+// No two of these are the same person.
+const names: List<Text> = [
+  "Abdel Rahman Ali", "José 17", "Jose 17", "عبد الله", "أحمد علاء", "أحمد علا", "عمر", "عمرو",
+  "فاطمة كمال 1234", "فاطمة كمال 567890", "هانئ", "هاني", "رؤى", "روى",
+]
 
 test "two rows are one volunteer just when their names have the same letters" (seed: u64) {
   var rng = random.new(seed)
   first = names[rng.below(names.size)]
   for second in names {
-    rows = [["name", "region", "stage"], [first, "Cairo", "early"], [second, "Delta", "early"]]
-    file = rows.map(row => row.map(cell => retyped(edit rng, cell)).join(",")).join("\n")
+    file = respelled_file(edit rng, "name,region,stage\n{first},Cairo,early\n{second},Delta,early")
     expected = if first == second { "is also on line" } else { "no mistake" }
     expect mistake_in("", file).contains(expected)
+  }
+}
+
+test "headings, categories and a committee's names match in any spelling" (seed: u64) {
+  var rng = random.new(seed)
+  quota_file = "attribute,category,min,max\n"
+    + ["الإسكندرية 1", "الإسكندرية 2"]
+      .map(category => { respelled_file(edit rng, "المنطقة,{category}") + ",,\n" })
+      .join("")
+
+  file = respelled_file(edit rng, "name,المنطقة\nإيمان,الإسكندرية 2\nزكي,الإسكندرية 1")
+  pool = Pool.read(file, read_quotas(quota_file))
+  expect pool.volunteers.map(volunteer => volunteer.categories) == [[1], [0]]
+  expect pool.find_names(respelled(edit rng, "زكي") + "\n" + respelled(edit rng, "إيمان")) == [1, 0]
+}
+
+test "every other Arabic letter, mark and digit still tells two names apart" {
+  characters = List.filled_by(0x700 - 0x620, at => "{char(0x620 + at)}") + [""]
+  ignored = vowel_marks + ["ـ", ""]
+  keys = characters.map(c => typed.key("ب{c}"))
+  for at, c in characters {
+    matches =
+      List.filled_by(keys.size, n => n).filter(n => keys[n] == keys[at]).map(n => characters[n])
+    expect Set.of(matches) == Set.of(if ignored.has(c) { ignored } else { variants_of(c) })
   }
 }
 
