@@ -3,7 +3,6 @@
 ## Open questions about the spec
 - **Is it the committees or the volunteers that should be equally likely?** The spec gives each valid committee one number, so the committees are. Volunteers' chances can then be very uneven. The program publishes them, and doesn't even them out.
 - **Who draws the number?** The spec says that it's drawn in public, so the program has no randomness of its own. It says how to roll a number, and takes the one that was rolled.
-- **Should near spellings be one name?** أحمد and احمد are two volunteers. So are names that differ in vowel marks, look-alike letters such as ي and ی, or 12 and ١٢. Someone who is entered both ways gets two chances. The program could refuse or warn of those, or ask for a column of membership numbers.
 - **Should a column without quotas get a warning?** It's ignored, so that the file can hold phone numbers. But if the quotas file has lost all of an attribute's rows, the draw goes ahead without them. The report could name the columns that it ignored.
 - **Should `verify` ask for what was published?** Without `--number` it accepts any valid committee, and it prints the hashes without checking them. So a secretary who reorders the rows after the roll is only caught by a member who uses the published files or compares the hashes. It could require the number and the hashes.
 
@@ -15,6 +14,7 @@
 5. If the quotas shut me out or guarantee me a seat, I'm named before any committee is.
 6. Anyone with the same files, seats and number gets the same committee.
 7. If a volunteers file is accepted, each line below its header that has a filled cell is exactly one volunteer.
+8. No two volunteers of an accepted file have names that match.
 
 ## Other rules
 - The seats are given on the command line, and a committee has exactly that many members.
@@ -22,7 +22,8 @@
 - Columns that have no quotas are ignored, and don't split a group.
 - A blank category, or one that the quotas file doesn't list, is refused, since a misspelling would escape its maximum. A quota that has no volunteers is accepted.
 - Two volunteers can't have the same name. Namesakes need something added, such as a membership number.
-- Names, categories and headings match whatever their case, spaces, invisible characters, tatweel or letter shapes (as in text pasted from a PDF). So عبد الله and عبدالله are one name. Other differences in Arabic spelling, such as أ and ا, count.
+- README.md says when names, categories and headings match. So عبد الله and عبدالله are one name. A hamza is only ignored on an alef, so ئ and ي differ, as do ؤ and و. A name or a category that has nothing but ignored characters is blank.
+- Names are printed as the volunteers file has them, and categories as the quotas file does.
 - Cells may be separated by commas, semicolons, tabs or bars. Blank rows are skipped. Only the first mistake in a file is reported.
 - Either file is refused if any cell spans lines, even in a blank row or an ignored column. The message gives the line on which that row begins. A cell spans lines if it has an LF or a CR, or if its quote is still open when another line begins. Unicode's other breaks, such as U+2028, count as spaces.
 - Quotas and the drawn number may be in Western or Arabic digits. The drawn number may have commas, spaces and leading zeros.

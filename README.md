@@ -24,6 +24,17 @@ Build it with `stet build -o tmp/lot`.
 
 The exit code is 1 if no committee meets the quotas, the number is too high or `verify` refuses the committee. It's 2 for a mistake in a file or an option, 3 if the output couldn't be written, and above 100 if it crashes or runs out of memory.
 
+## When two names are one person
+A file is refused if two of its names match. Matching ignores case, spaces, invisible characters, tatweel and letter shapes, and these everyday differences:
+- أ, إ, آ and ٱ against ا
+- ى and ی against ي
+- ة against ه
+- ک against ك
+- the vowel marks U+064B to U+0652, and U+0670
+- Arabic digits (٠ to ٩, and ۰ to ۹) against Western ones
+
+**Someone who is listed under spellings that differ in any other way counts as two people.** Categories, headings and the names that `verify` is given are matched in the same way.
+
 ## How committees are numbered
 The valid committees are put in order and numbered from 0. This is enough to check a draw with a program of your own.
 1. Each attribute has a weight, which is the product over its categories of max + 1, or of min + 1 where the maximum is blank or isn't below the number of seats. The heaviest attribute comes first, and a tie goes to the one that the quotas file names first.
@@ -43,7 +54,7 @@ Counts are exact at any size. The time grows steeply with the number of categori
 A few more categories than that can exhaust any computer's memory. The command says so at the start if it expects a long count, though that's only a guess. Two long lists of categories are enough: 600 volunteers for 15 seats, with at most two from each of 27 regions and 12 specialties, take over 2 minutes and 8 GB.
 
 ## What's proved, checked and tested
-The proofs start from the volunteers and quotas as they were read, whatever those are. To them a volunteer is a row, so someone who is listed under two spellings counts as two people. `Pool.allows` in src/pool.stet says what a valid committee is. The proofs cover every run that finishes, and don't rule out a crash or running out of memory. They rely on the claims of Stet's own libraries, such as its big numbers.
+The proofs start from the volunteers and quotas as they were read, whatever those are. To them a volunteer is a row. `Pool.allows` in src/pool.stet says what a valid committee is. The proofs cover every run that finishes, and don't rule out a crash or running out of memory. They rely on the claims of Stet's own libraries, such as its big numbers.
 
 **Proved**
 - **The draw** (src/selection.stet, src/lottery.stet). Each number below the total gives a committee that fills every seat, has no row twice and meets every quota, and any other number is refused. Each valid committee has exactly one number, which is below the total, and no two share one. The total is the number of valid committees.

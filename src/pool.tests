@@ -132,7 +132,8 @@ test "headings, categories and a committee's names match in any spelling" (seed:
 }
 
 test "every other Arabic letter, mark and digit still tells two names apart" {
-  characters = List.filled_by(0x700 - 0x620, at => "{char(0x620 + at)}") + [""]
+  arabic = List.filled_by(0x700 - 0x620, at => "{char(0x620 + at)}")
+  characters = arabic + List.filled_by(10, n => "{n}") + [""]
   ignored = vowel_marks + ["ـ", ""]
   keys = characters.map(c => typed.key("ب{c}"))
   for at, c in characters {

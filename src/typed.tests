@@ -3,6 +3,9 @@ expect tidy("red\u{1b}[31m") == "red[31m"
 expect key("Upper  EGYPT ") == key("upper egypt")
 expect key("محـــمد\u{200b}") == key("محمد")
 expect key("Amr") != key("Amir")
+expect key("عمر") != key("عمرو") and key("علا") != key("علاء")
+expect key("أ\u{656}") == key("ا\u{656}") and key("ٱ\u{654}") == key("أ")
+expect key("وائل") != key("وايل") and key("هانى\u{654}") == key("هانئ")
 expect whole_number("١٢") == 12 and whole_number("۳0") == 30 and whole_number("007") == 7
 
 test "only plain digits are a whole number" {
