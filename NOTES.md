@@ -1,11 +1,5 @@
 # Notes
 
-## Open questions about the spec
-- **Is it the committees or the volunteers that should be equally likely?** The spec gives each valid committee one number, so the committees are. Volunteers' chances can then be very uneven. The program publishes them, and doesn't even them out.
-- **Who draws the number?** The spec says that it's drawn in public, so the program has no randomness of its own. It says how to roll a number, and takes the one that was rolled.
-- **Should a column without quotas get a warning?** It's ignored, so that the file can hold phone numbers. But if the quotas file has lost all of an attribute's rows, the draw goes ahead without them. The report could name the columns that it ignored.
-- **Should `verify` ask for what was published?** Without `--number` it accepts any valid committee, and it prints the hashes without checking them. So a secretary who reorders the rows after the roll is only caught by a member who uses the published files or compares the hashes. It could require the number and the hashes.
-
 ## Rules that must always hold
 1. A drawn committee fills every seat and meets every quota.
 2. Each valid committee has exactly one number, and each number in the published range gives a committee.
@@ -15,11 +9,13 @@
 6. Anyone with the same files, seats and number gets the same committee.
 7. If a volunteers file is accepted, each line below its header that has a filled cell is exactly one volunteer.
 8. No two volunteers of an accepted file have names that match.
+9. Every column with a heading, apart from the names, either has its quotas applied or is named in the report as having none.
 
 ## Other rules
+- Committees are equally likely, so volunteers' chances may differ. The program doesn't even them out.
 - The seats are given on the command line, and a committee has exactly that many members.
 - A volunteer has one category for each attribute. For someone with two specialties, use a yes-or-no column for each.
-- Columns that have no quotas are ignored, and don't split a group.
+- Columns that have no quotas are ignored, and don't split a group. Every report names them straight after "Valid committees", in the volunteers file's order and spelling. Blank headings are left out, and so is the whole line if it would name nothing.
 - A blank category, or one that the quotas file doesn't list, is refused, since a misspelling would escape its maximum. A quota that has no volunteers is accepted.
 - Two volunteers can't have the same name. Namesakes need something added, such as a membership number.
 - README.md says when names, categories and headings match. So عبد الله and عبدالله are one name. A hamza is only ignored on an alef, so ئ and ي differ, as do ؤ and و. A name or a category that has nothing but ignored characters is blank.
@@ -30,5 +26,5 @@
 - A number that's too high is refused, and never wrapped around, which would favor the low numbers.
 - The chance in lowest terms is exact. The percentage is rounded to two places, but is 0% or 100% only when that's exact.
 - If no committee meets the quotas, every command prints no report, and gives the first cause that it finds. That comes at once, unless the cause is a conflict between attributes, which takes a count.
-- `verify` doesn't repeat the warnings.
+- `verify` doesn't repeat the warnings, and takes no hashes. Without `--number` it exits with 0 for any valid committee, and ends by saying that this doesn't show that the committee was drawn.
 - The numbering follows the order of the rows in both files, so reordering them changes which committee a number gives, though not anyone's chance.
