@@ -12,7 +12,7 @@ Build it with `stet build -o tmp/lot`.
 
     tmp/lot chances example/volunteers.csv example/quotas.csv --seats 5
 
-[The report](example/chances.txt) gives the number of valid committees, names anyone who is shut out or guaranteed a seat, and says how to roll a number with a ten-sided die. It starts with each file's SHA-256, so that a later change to either one shows. Check that it lists every volunteer once, and has a column for every attribute.
+[The report](example/chances.txt) gives the number of valid committees, names anyone who is shut out or guaranteed a seat, and says how to roll a number with a ten-sided die. It starts with each file's SHA-256, so that a later change to either one shows. Check that it lists every volunteer once. Every report also names any "Columns without quotas". Those are ignored, so check that no attribute is among them.
 
 **3. Draw the number in public,** and turn it into [the committee](example/draw.txt).
 

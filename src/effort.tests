@@ -13,6 +13,7 @@ fn rules_with(shape: [(Size, Size, Size)], seats: Size, volunteers: Size) -> Rul
     volunteers: List.filled_by(volunteers, _ => {
       Volunteer { name: "", categories: shape.map(((count, _, _)) => Size(rng.below(count))) }
     }),
+    ignored_columns: [],
   }
 
   Roster.new(pool, seats).rules

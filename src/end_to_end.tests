@@ -33,7 +33,7 @@ test "the count, the warnings, the chances and a draw match the model" (seed: u6
   total = committees.size
   everyone = society.everyone()
   counts = everyone.map(n => committees.count(members => members.has(n)))
-  opening = "Valid committees: {total}\n\n"
+  opening = "Valid committees: {total}\nColumns without quotas: phone\n\n"
     + warning(everyone.filter(n => counts[n] == 0), "shut out by the quotas")
     + warning(everyone.filter(n => counts[n] == total), "guaranteed a seat")
 
@@ -86,6 +86,25 @@ test "verify gives a valid committee the model's number, and no other" (seed: u6
     other = (number + 1 + rng.below(committees.size)) % (committees.size + 1)
     expect verify(society, members, "--number {other}")
       == refusal("this committee is valid, but its number is {number} and not {other}")
+  })
+}
+
+test "every report names the columns whose quotas have gone missing" (seed: u64) with scenarios {
+  var society = random_society(seed, has_a_committee), rng = random.new(seed)
+  lost = society.attributes().filter(_ => rng.below(2) == 0)
+  society.limits.retain(limit => not lost.has(limit.attribute))
+  headings = society.columns.filter_map(column => match column {
+    :name => none
+    :phone => some(copy "phone")
+    :attribute(attribute) => if lost.has(attribute) { some("a{attribute}") } else { none }
+  })
+
+  committees = society.committees()
+  lines = "\nValid committees: {committees.size}\nColumns without quotas: {headings.join(", ")}\n\n"
+  with_files(society, () => {
+    expect lot("chances", society).stdout.contains(lines)
+    expect lot("draw", society, "--number 0").stdout.contains(lines)
+    expect verify(society, committees[0]).stdout.contains(lines)
   })
 }
 

@@ -40,6 +40,51 @@ test "with no quotas, everyone has the same chance" with scenarios {
   })
 }
 
+test "an attribute that has lost its quotas is named" with scenarios {
+  with_files(volunteers, quotas.cut_text("stage,").0, () => {
+    expect run_command("chances v.csv q.csv --seats 5").stdout
+      .contains("Valid committees: 36\nColumns without quotas: stage\n\n")
+  })
+}
+
+test "columns without quotas are named as the volunteers file has them" with scenarios {
+  volunteer_text = """
+    Stage,name,REGION,,phone
+    early,Mona,Cairo,,0100
+    senior,Karim,Cairo,x,0111
+    early,Salma,Delta,,
+
+    """
+
+  stdout = """
+    Volunteers SHA-256: 3f276ca7c4550524fbeff4caf983dde04707466334ec2cefba5dcb9c98303202
+    Quotas SHA-256:     e69e715c1cce25fe769566c5866e065e8168f5b56360e77e322e822d81064f45
+    Volunteers: 3, in 2 groups
+    Seats: 2
+    Valid committees: 2
+    Columns without quotas: Stage, phone
+
+    Nobody is shut out by the quotas.
+    WARNING: 1 volunteer is guaranteed a seat:
+      Salma
+
+    group  name   region  chance  exactly
+        1  Mona   Cairo   50.00%  1/2
+        1  Karim  Cairo   50.00%  1/2
+        2  Salma  Delta     100%  1
+    The chances add up to exactly 2, the number of seats.
+
+    To draw, pick a number from 0 to 1 in public.
+    Roll a ten-sided die 1 time, for its digits from left to right.
+    As soon as the number is bound to be too high, start again from the first digit.
+
+    """
+
+  with_files(volunteer_text, one_from_each, () => {
+    expect run_command("chances v.csv q.csv --seats 2") == CommandResult { stdout }
+  })
+}
+
 test "bad input is reported with its file and line" with scenarios {
   with_example(() => {
     write_file("typo.csv", volunteers + "Ali,Ciaro,surgery,early\n")
@@ -110,6 +155,43 @@ test "one doctor doesn't take two seats under two spellings" with scenarios {
   with_files("name,region\nأحمد علي,Cairo\nMona,Cairo\nاحمد على,Delta\n", one_from_each, () => {
     expect run_command("draw v.csv q.csv --seats 2 --number 0")
       == complaint(2, "v.csv, line 4: \"احمد على\" is also on line 2. {namesake_advice}")
+  })
+}
+
+test "near names stay apart, and a cell may be quoted within its line" with scenarios {
+  volunteer_text = """
+    name,region,address
+    عمر,Cairo,"1 Nile St, Giza"
+    عمرو,Cairo,"the ""old"" clinic"
+    علا,Delta,Tanta
+    علاء,Delta,
+
+    """
+
+  stdout = """
+    Volunteers SHA-256: 6e90e42e4adfe3aad6afc5852e74839a0e6324c65a6c4b39d8878657412054ba
+    Quotas SHA-256:     e69e715c1cce25fe769566c5866e065e8168f5b56360e77e322e822d81064f45
+    Volunteers: 4, in 2 groups
+    Seats: 2
+    Valid committees: 4
+    Columns without quotas: address
+
+    Nobody is shut out by the quotas.
+    Nobody is guaranteed a seat.
+
+    Committee number 2:
+    name  region
+    عمرو  Cairo
+    علا   Delta
+
+    attribute  category  min  seats  max
+    region     Cairo       1      1    1
+    region     Delta       1      1    1
+
+    """
+
+  with_files(volunteer_text, one_from_each, () => {
+    expect run_command("draw v.csv q.csv --seats 2 --number 2") == CommandResult { stdout }
   })
 }
 

@@ -10,7 +10,12 @@ pub data Attribute { name: Text, categories: List<Category> }
 // `categories` has the position of this volunteer's category in each attribute.
 pub data Volunteer { name: Text, categories: List<Size> }
 
-pub data Pool { attributes: List<Attribute>, volunteers: List<Volunteer> }
+// `ignored_columns` has the headings of the volunteers file's columns that have no quotas.
+pub data Pool {
+  attributes: List<Attribute>,
+  volunteers: List<Volunteer>,
+  ignored_columns: List<Text>,
+}
 
 // For each attribute, everyone is in one of the categories that the quotas file lists.
 pub spec fn Pool.is_categorized(self) -> Bool {
@@ -120,7 +125,7 @@ pub fn Pool.read(volunteers_text: Str, take attributes: List<Attribute>) -> Pool
     fail sheet.header.mistake("there are no volunteers below the header")
   }
 
-  Pool { attributes, volunteers }
+  Pool { attributes, volunteers, ignored_columns: sheet.headings_except([name_at] + columns) }
 }
 
 // Reads a name from each line that isn't blank, and returns those volunteers' positions.

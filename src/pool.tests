@@ -25,6 +25,15 @@ test "quotas are gathered by attribute, and a blank sets no limit" {
 test "columns are found by name, and those without quotas are ignored" {
   pool = Pool.read("Stage,phone,Name,region\nEarly,010,منى,delta\n", read_quotas(quotas))
   expect pool.volunteers == [Volunteer { name: "منى", categories: [1, 0] }]
+  expect pool.ignored_columns == ["phone"]
+}
+
+test "a repeated heading is listed each time, and an invisible one isn't" {
+  pool = Pool.read(
+    "Phone,name, ,region,\u{200b},stage,phone\n1,A,2,Cairo,3,early,4",
+    read_quotas(quotas),
+  )
+  expect pool.ignored_columns == ["Phone", "phone"]
 }
 
 test "mistakes in the quotas" {
@@ -128,6 +137,7 @@ test "headings, categories and a committee's names match in any spelling" (seed:
   file = respelled_file(edit rng, "name,المنطقة\nإيمان,الإسكندرية 2\nزكي,الإسكندرية 1")
   pool = Pool.read(file, read_quotas(quota_file))
   expect pool.volunteers.map(volunteer => volunteer.categories) == [[1], [0]]
+  expect pool.ignored_columns.is_empty()
   expect pool.find_names(respelled(edit rng, "زكي") + "\n" + respelled(edit rng, "إيمان")) == [1, 0]
 }
 

@@ -11,8 +11,13 @@ pub fn summary(roster: Roster, total: Nat) -> Text {
     Volunteers: {roster.pool.volunteers.size}, in {roster.members.size.with_noun("group", "groups")}
     Seats: {roster.rules.seats}
     Valid committees: {with_commas(total)}
-
+    {ignored_columns(roster.pool)}
     """
+}
+
+fn ignored_columns(pool: Pool) -> Text {
+  if pool.ignored_columns.is_empty() { return "" }
+  "Columns without quotas: {pool.ignored_columns.join(", ")}\n"
 }
 
 // Names those who are on no valid committee, and those who are on all of them. `appearances` has a

@@ -35,6 +35,16 @@ pub fn Sheet.column(self, heading: Str) -> Size {
   at
 }
 
+// Returns the headings of the other columns, apart from blank ones.
+pub fn Sheet.headings_except(self, columns: [Size]) -> List<Text> {
+  var headings = List<Text>()
+  for at, heading in @header.cells {
+    if not columns.has(at) and not typed.is_blank(heading) { headings.push(heading) }
+  }
+
+  headings
+}
+
 // Each line is parsed by itself, so that no stray quote can join two rows.
 fn filled_rows(text: Str) -> List<Row> {
   (lines, separator) = (text.lines(), csv.guess_separator(text))
