@@ -18,7 +18,7 @@ Build it with `stet build -o tmp/lot`.
 
     tmp/lot draw example/volunteers.csv example/quotas.csv --seats 5 --number 17
 
-**4. Any member can check the result,** by repeating step 3, or from [the announced names](example/committee.txt). Without `--number`, this finds the number of any valid committee, whether or not it was drawn. Use the files that were published in step 2.
+**4. Any member can check the result,** by repeating step 3, or from [the announced names](example/committee.txt). Without `--number`, this finds the number of any valid committee, and ends by saying that it doesn't show that the committee was drawn. It takes no hashes, so use the files that were published in step 2, or compare the printed hashes yourself.
 
     tmp/lot verify example/volunteers.csv example/quotas.csv --seats 5 --committee example/committee.txt --number 17
 

@@ -81,7 +81,10 @@ test "verify gives a valid committee the model's number, and no other" (seed: u6
     found = verify(society, members)
     expect found.exit_code == 0
     expect members_after("\nCommittee number {number}:\n", found.stdout) == committees[number]
-    expect verify(society, members, "--number {number}") == found
+
+    confirmed = verify(society, members, "--number {number}")
+    caveat = "No --number was given, so this doesn't show that this committee was drawn."
+    expect found == CommandResult { ..confirmed, stdout: "{confirmed.stdout}\n{caveat}\n" }
 
     other = (number + 1 + rng.below(committees.size)) % (committees.size + 1)
     expect verify(society, members, "--number {other}")

@@ -158,7 +158,8 @@ fn verify_members(announced: Nat?, seated: [Size], loaded: Loaded) -> Text {
     fail Failure.refused("this committee is valid, but its number is {actual} and not {claimed}")
   }
 
-  [loaded.heading, report.committee(roster.pool, number, seated.sorted())].join("\n")
+  output = [loaded.heading, report.committee(roster.pool, number, seated.sorted())].join("\n")
+  if announced is none { "{output}\n{report.draw_unchecked}" } else { output }
 }
 
 // Refuses rules that no committee meets.

@@ -266,9 +266,46 @@ test "verify finds the number of each committee that can be drawn" with scenario
       output = run_command("draw v.csv q.csv --seats 5 --number {number}").stdout
       names = members_in(output).reversed().join("\r\n").upper_ascii()
       without_warnings = output.split_text("\n\n").filter(part => not part.contains("WARNING"))
+      caveat = "No --number was given, so this doesn't show that this committee was drawn."
       expect verify("\u{feff}{names}\n\n")
-        == CommandResult { stdout: without_warnings.join("\n\n") }
+        == CommandResult { stdout: without_warnings.join("\n\n") + "\n{caveat}\n" }
     }
+  })
+}
+
+test "verify without a number says that it doesn't show a draw" with scenarios {
+  volunteer_text = """
+    name,region,phone
+    Mona,Cairo,0100
+    Karim,Cairo,0111
+    Salma,Delta,0122
+
+    """
+
+  stdout = """
+    Volunteers SHA-256: 53983ddcb3d9228235f4d9283605f9fd54055357328f352339e61aa23eab48e9
+    Quotas SHA-256:     e69e715c1cce25fe769566c5866e065e8168f5b56360e77e322e822d81064f45
+    Volunteers: 3, in 2 groups
+    Seats: 2
+    Valid committees: 2
+    Columns without quotas: phone
+
+    Committee number 1:
+    name   region
+    Karim  Cairo
+    Salma  Delta
+
+    attribute  category  min  seats  max
+    region     Cairo       1      1    1
+    region     Delta       1      1    1
+
+    No --number was given, so this doesn't show that this committee was drawn.
+
+    """
+
+  with_files(volunteer_text, one_from_each, () => {
+    write_file("c.txt", "Salma\nKarim\n")
+    expect run_command("verify v.csv q.csv --seats 2 --committee c.txt") == CommandResult { stdout }
   })
 }
 

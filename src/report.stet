@@ -106,6 +106,9 @@ pub fn committee(pool: Pool, number: Nat, seated: [Size]) -> Text {
   if pool.attributes.is_empty() { text } else { "{text}\n{tallies(pool, seated)}" }
 }
 
+pub const draw_unchecked =
+  "No --number was given, so this doesn't show that this committee was drawn.\n"
+
 fn tallies(pool: Pool, seated: [Size]) -> Text {
   var rows: List<List<Text>> = [["attribute", "category", "min", "seats", "max"]]
   for attribute_at, attribute in pool.attributes {
