@@ -54,9 +54,10 @@ Counts are exact at any size. The time grows steeply with the number of categori
 A few more categories than that can exhaust any computer's memory. The command says so at the start if it expects a long count, though that's only a guess. Two long lists of categories are enough: 600 volunteers for 15 seats, with at most two from each of 27 regions and 12 specialties, take over 2 minutes and 8 GB.
 
 ## What's proved, checked and tested
-The proofs start from the volunteers and quotas as they were read, whatever those are. To them a volunteer is a row. `Pool.allows` in src/pool.stet says what a valid committee is. The proofs cover every run that finishes, and don't rule out a crash or running out of memory. They rely on the claims of Stet's own libraries, such as its big numbers.
+Apart from the first item below, the proofs start from the volunteers and quotas as they were read, whatever those are. To them a volunteer is a row. `Pool.allows` in src/pool.stet says what a valid committee is. The proofs cover every run that finishes, and don't rule out a crash or running out of memory. They rely on the claims of Stet's own libraries, such as its big numbers.
 
 **Proved**
+- **The volunteers** (src/pool.stet, src/sheet.stet). Once an accepted file has been split into rows, each row is one volunteer, and no two volunteers' names match. Each heading is blank, is that of the names or of an attribute with quotas, or is put on the list of columns without quotas. Which spellings match or are blank, and printing that list, are only tested.
 - **The draw** (src/selection.stet, src/lottery.stet). Each number below the total gives a committee that fills every seat, has no row twice and meets every quota, and any other number is refused. Each valid committee has exactly one number, which is below the total, and no two share one. The total is the number of valid committees.
 - **The groups** (src/roster.stet). Each volunteer is in exactly one group, which has their own categories. Grouping the volunteers and reordering the quotas leave just the same committees valid.
 - **The chances** (src/chances.stet, src/shares.stet). Each volunteer's count is the number of valid committees that they're on. Those counts over the total add up to exactly the number of seats. Printing a count beside its name, as a fraction and a percentage, is only tested.
@@ -69,7 +70,8 @@ The proofs start from the volunteers and quotas as they were read, whatever thos
 - In `draw`, the members meet the quotas, counted afresh from the volunteers as they were read.
 
 **Only tested**
-- Reading the files, the options and the names that `verify` is given, and refusing a name that's listed twice.
+- That each filled line is one row, and that a cell that spans lines is refused.
+- The rest of reading the files, such as that a correct one is accepted, and reading the options and the names that `verify` is given.
 - That the numbers follow the order above, and stay the same from one version to the next.
 - That volunteers with identical attributes share one group.
 - Which cause is given for impossible quotas, that one within a single attribute is found without a count, and which faults are given for an invalid committee.

@@ -27,6 +27,22 @@ spec fn are_listed(categories: [Size], attributes: [Attribute]) -> Bool {
     and every at, category in categories { category < attributes[at].categories.size }
 }
 
+spec fn have_distinct_names(volunteers: [Volunteer]) -> Bool {
+  volunteers.all_distinct(volunteer => typed.key(volunteer.name))
+}
+
+spec fn are_one_per_row(volunteers: [Volunteer], rows: [Row]) -> Bool {
+  volunteers.size == rows.size and every at, row in rows { row.cells.has(volunteers[at].name) }
+}
+
+// A column with this heading has the names, has quotas, or is listed as having none.
+spec fn Pool.accounts_for(self, heading: Text) -> Bool {
+  typed.is_blank(heading)
+    or typed.key(heading) == typed.key("name")
+    or @attributes.any(attribute => typed.key(attribute.name) == typed.key(heading))
+    or @ignored_columns.has(heading)
+}
+
 // What the two files ask of a committee. Here and elsewhere, `seated` has the members' positions in
 // the pool.
 pub spec fn Pool.allows(self, seats: Int, seated: [Size]) -> Bool {
@@ -92,7 +108,18 @@ pub fn read_quotas(text: Str) -> List<Attribute> {
 }
 
 pub fn Pool.read(volunteers_text: Str, take attributes: List<Attribute>) -> Pool {
-  claim if succeeds { result.is_categorized() }
+  claim if succeeds {
+    result.is_categorized() and result.attributes == old attributes
+  }
+
+  claim if succeeds { have_distinct_names(result.volunteers) }
+
+  claim if succeeds {
+    any Sheet.read(_) returned as_read {
+      are_one_per_row(result.volunteers, as_read.rows)
+        and every heading in as_read.header.cells { result.accounts_for(heading) }
+    }
+  }
 
   sheet = Sheet.read(volunteers_text)
   name_at = sheet.column("name")
@@ -100,7 +127,11 @@ pub fn Pool.read(volunteers_text: Str, take attributes: List<Attribute>) -> Pool
   keys = attributes.map(attribute => Set.of(attribute.categories.map(each => typed.key(each.name))))
 
   var volunteers = List<Volunteer>(), seen = Map<Text, Size>()
-  for row in sheet.rows {
+  for done, row in sheet.rows {
+    invariant are_one_per_row(volunteers, sheet.rows[..done])
+    invariant every volunteer in volunteers { seen.has(typed.key(volunteer.name)) }
+    invariant have_distinct_names(volunteers)
+
     name = filled_cell(row, name_at, "name")
     if seen.put(typed.key(name), row.line) is some(line) {
       advice = "If they're two people, add a membership number to each name"

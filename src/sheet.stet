@@ -28,6 +28,12 @@ pub fn Sheet.read(text: Str) -> Sheet {
 
 // Returns the position of the one column that has this heading.
 pub fn Sheet.column(self, heading: Str) -> Size {
+  claim if succeeds {
+    result < @header.cells.size and every at, cell in @header.cells {
+      (typed.key(cell) == typed.key(heading)) == (at == result)
+    }
+  }
+
   keys = @header.cells.map(cell => typed.key(cell))
   wanted = typed.key(heading)
   at = keys.find(wanted) else fail @header.mistake("there's no column called \"{heading}\"")
@@ -37,6 +43,10 @@ pub fn Sheet.column(self, heading: Str) -> Size {
 
 // Returns the headings of the other columns, apart from blank ones.
 pub fn Sheet.headings_except(self, columns: [Size]) -> List<Text> {
+  claim every at, heading in @header.cells {
+    columns.has(at) or typed.is_blank(heading) or result.has(heading)
+  }
+
   var headings = List<Text>()
   for at, heading in @header.cells {
     if not columns.has(at) and not typed.is_blank(heading) { headings.push(heading) }
