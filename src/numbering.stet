@@ -164,6 +164,7 @@ pub proof fn numbers_differ(
 
     // They're in the same block, so the group takes the same number of seats in both.
     prove size_of(a[0]) == size_of(b[0]) by {
+      // Each number lies in the block for its own count of seats.
       stays_in_block(plan, at, position, a[0], rest_a)
       stays_in_block(plan, at, position, b[0], rest_b)
 

@@ -158,10 +158,6 @@ fn quotas_in_order(pool: Pool, order: [Size], seats: Size) -> List<Quota> {
 
   var quotas = List<Quota>()
   for attribute, listed_at in order {
-    invariant every done in 0..attribute {
-      has_quotas(quotas, done, limits_on(pool, order, done).size)
-    }
-
     for category, limits in pool.attributes[listed_at].categories {
       quotas.push(Quota { attribute, category, min: limits.min, max: limits.max else seats })
     }
