@@ -47,3 +47,8 @@ fn spanning_line(file: Str) -> Size? {
 
   none
 }
+
+test "tabs inside quoted cells aren't taken for separators" {
+  expect Sheet.read("\"name\",\"\tregion\"\n\"Mona\",\"\tCairo\"\n").rows
+    == [Row { line: 2, cells: ["Mona", "Cairo"] }]
+}
