@@ -52,3 +52,19 @@ test "tabs inside quoted cells aren't taken for separators" {
   expect Sheet.read("\"name\",\"\tregion\"\n\"Mona\",\"\tCairo\"\n").rows
     == [Row { line: 2, cells: ["Mona", "Cairo"] }]
 }
+
+test "a quoted cell may hold any of the separators, even in the header" {
+  (separator, inside) = (each(",", ";", "\t", "|"), each(",", ";", "\t", "|"))
+  var cells: List<Text> = ["a", "b", "c"]
+  (at, quotes_all) = (each(0..3), each(false, true))
+  cells[at] += "{inside}x".repeat(each(1, 2, 5))
+  line = cells
+    .map(cell => if quotes_all or cell.size > 1 { "\"{cell}\"" } else { copy cell })
+    .join(separator)
+  sheet = Sheet.read("{separator}\n{line}\n{line}\n")
+  expect sheet.rows == [Row { line: 3, cells: cells.map(cell => cell.replace("\t", " ")) }]
+}
+
+test "a stray quote in the header spans lines with any separator" {
+  expect spanning_line("a,\"\n1,2\n".replace(",", each(",", ";", "\t", "|"))) == 1
+}
