@@ -22,7 +22,7 @@
 - Names are printed as the volunteers file has them, and categories as the quotas file does.
 - Cells may be separated by commas, semicolons, tabs or bars. Blank rows are skipped. Only the first mistake in a file is reported.
 - Either file is refused if any cell spans lines, even in a blank row or an ignored column. The message gives the line on which that row begins. A cell spans lines if it has an LF or a CR, or if its quote is still open when another line begins. Unicode's other breaks, such as U+2028, count as spaces.
-- Any other stray quote is refused as invalid CSV, on its own line. So is one in the header that hides which separator is used, and a lone CR outside quotes.
+- Any other stray quote is refused as invalid CSV, on its own line. So is a lone CR outside quotes.
 - Quotas and the drawn number may be in Western or Arabic digits. The drawn number may have commas, spaces and leading zeros.
 - A number that's too high is refused, and never wrapped around, which would favor the low numbers.
 - The chance in lowest terms is exact. The percentage is rounded to two places, but is 0% or 100% only when that's exact.

@@ -1,5 +1,6 @@
 // Reads a CSV file that was saved from a spreadsheet.
 import csv
+import unicode
 import ./typed
 
 // Something that the secretary has to correct in a file.
@@ -57,7 +58,7 @@ pub fn Sheet.headings_except(self, columns: [Size]) -> List<Text> {
 
 // Each line is parsed by itself, so that no stray quote can join two rows.
 fn filled_rows(text: Str) -> List<Row> {
-  (lines, separator) = (text.lines(), csv.guess_separator(text))
+  (lines, separator) = (text.lines(), find_separator(text))
   var rows = List<Row>()
   for at, written in lines {
     line = at + 1
@@ -74,6 +75,21 @@ fn filled_rows(text: Str) -> List<Row> {
   }
 
   rows
+}
+
+// The library may guess a character that's inside a quoted cell. That leaves the header's quotes in
+// the middle of its cells, which the real separator doesn't.
+fn find_separator(text: Str) -> csv.Separator {
+  guess = csv.guess_separator(text)
+  lines = text.lines()
+  header = lines.first_where(line => line.chars.any(unicode.is_letter)) else return guess
+  candidates: List<csv.Separator> = [guess, ',', ';', '\t', '|']
+  candidates.first_where(separator => not misplaces_a_quote(header, separator)) else guess
+}
+
+fn misplaces_a_quote(line: Str, separator: csv.Separator) -> Bool {
+  _ = csv.rows(line, separator) catch e { return e.kind is :bare_quote | :text_after_quote }
+  false
 }
 
 fn spans_lines(line: Size) -> Mistake {
