@@ -68,3 +68,8 @@ test "a quoted cell may hold any of the separators, even in the header" {
 test "a stray quote in the header spans lines with any separator" {
   expect spanning_line("a,\"\n1,2\n".replace(",", each(",", ";", "\t", "|"))) == 1
 }
+
+test "a ditto mark doesn't turn the commas in later quoted cells into separators" {
+  file = "region|note|name\nCairo|\"|V0\nCairo|\"a, b\"|V1\nCairo|\"a, b\"|V2\nCairo||V3"
+  expect spanning_line(file.replace("|", each(",", ";", "\t", "|"))) == 2
+}
