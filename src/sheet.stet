@@ -77,19 +77,20 @@ fn filled_rows(text: Str) -> List<Row> {
   rows
 }
 
-// The library may guess a character that's inside a quoted cell. That leaves the header's quotes in
-// the middle of its cells, which the real separator doesn't.
+// Quotes can mislead the library's guess, so it gives way if only another separator fits the
+// header.
 fn find_separator(text: Str) -> csv.Separator {
   guess = csv.guess_separator(text)
   lines = text.lines()
   header = lines.first_where(line => line.chars.any(unicode.is_letter)) else return guess
   candidates: List<csv.Separator> = [guess, ',', ';', '\t', '|']
-  candidates.first_where(separator => not misplaces_a_quote(header, separator)) else guess
+  candidates.first_where(separator => fits_header(header, separator)) else guess
 }
 
-fn misplaces_a_quote(line: Str, separator: csv.Separator) -> Bool {
-  _ = csv.rows(line, separator) catch e { return e.kind is :bare_quote | :text_after_quote }
-  false
+// It splits the line into headings, and leaves no quote in the middle of one.
+fn fits_header(line: Str, separator: csv.Separator) -> Bool {
+  rows = csv.rows(line, separator) catch e { return e.kind is :unclosed_quote }
+  rows.any(cells => cells.count(cell => not typed.is_blank(cell)) > 1)
 }
 
 fn spans_lines(line: Size) -> Mistake {
