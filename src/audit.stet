@@ -1,4 +1,4 @@
-// Checks a committee against the two files as they were read, without using the groups.
+// Checks a committee against the files as they were read, without using the groups.
 import ./pool { Pool, are_distinct }
 
 pub fn seats_held(pool: Pool, seated: [Size], attribute: Size, category: Size) -> Int {
@@ -24,7 +24,20 @@ pub fn breaches(pool: Pool, seats: Size, seated: [Size]) -> List<Text> {
     if not seen.add(member) { found.push("{pool.volunteers[member].name} is listed twice") }
   }
 
-  found + broken_quotas(pool, seated)
+  found + broken_standings(pool, seen) + broken_quotas(pool, seated)
+}
+
+fn broken_standings(pool: Pool, seated: Set<Size>) -> List<Text> {
+  var found = List<Text>()
+  for at, volunteer in pool.volunteers {
+    match volunteer.standing {
+      :sitting if not seated.has(at) => found.push("it lacks {volunteer.name}, who is sitting")
+      :withdrawn if seated.has(at) => found.push("it has {volunteer.name}, who withdrew")
+      else => {}
+    }
+  }
+
+  found
 }
 
 fn broken_quotas(pool: Pool, seated: [Size]) -> List<Text> {

@@ -11,3 +11,11 @@ expect breaches_of([0, 1]) == [
   "region \"Cairo\" has 2 seats, above its maximum of 1",
   "region \"Delta\" has 0 seats, below its minimum of 1",
 ]
+
+test "a missing member is named, and so is someone who withdrew" {
+  var everyone = Pool.read("name\nA\nB\nC", [])
+  everyone.volunteers[0].standing = :sitting
+  everyone.volunteers[1].standing = :withdrawn
+  expect breaches(everyone, 2, [2, 0]).is_empty()
+  expect breaches(everyone, 2, [2, 1]) == ["it lacks A, who is sitting", "it has B, who withdrew"]
+}

@@ -18,10 +18,12 @@ pub spec fn has_fate(pool: Pool, seats: Int, volunteer: Size, fate: Fate) -> Boo
   }
 }
 
-// Everyone who has this fate, in the pool's order.
+// Everyone who is available and has this fate, in the pool's order.
 pub spec fn all_with_fate(roster: Roster, fate: Fate) -> [Size] {
-  positions(roster.pool.volunteers.size)
-    .filter(volunteer => has_fate(roster.pool, roster.rules.seats, volunteer, fate))
+  positions(roster.pool.volunteers.size).filter(
+    volunteer => roster.pool.has_standing(volunteer, :available)
+      and has_fate(roster.pool, roster.seats, volunteer, fate)
+  )
 }
 
 spec fn positions(size: Size) -> [Size] {
@@ -42,16 +44,16 @@ pub fn find(roster: Roster, appearances: [Nat], total: Nat, fate: Fate) -> List<
 
   count = if fate == :guaranteed { total } else { Nat.zero() }
   var affected = Set<Size>()
-  for group, members in roster.members {
+  for group, members in roster.available {
     invariant every volunteer: Size {
       affected.has(volunteer)
         == (partition.times_listed(roster.members[..group], volunteer) > 0
-          and has_fate(roster.pool, roster.rules.seats, volunteer, fate))
+          and has_fate(roster.pool, roster.seats, volunteer, fate))
     }
 
     is_affected = appearances[group].compare(count) == 0
     prove every at, volunteer in members {
-      has_fate(roster.pool, roster.rules.seats, volunteer, fate) == is_affected
+      has_fate(roster.pool, roster.seats, volunteer, fate) == is_affected
     } by {
       count_decides_fate(roster, group, at)
     }
@@ -70,9 +72,9 @@ pub proof fn count_decides_fate(roster: Roster, group: Size, member: Size) {
 
   spec volunteer = roster.members[group][member]
   spec count = committees_with(roster.rules, group, member)
-  claim (count == 0) == has_fate(roster.pool, roster.rules.seats, volunteer, :shut_out)
+  claim (count == 0) == has_fate(roster.pool, roster.seats, volunteer, :shut_out)
   claim (count == valid_committees(roster.rules).size)
-    == has_fate(roster.pool, roster.rules.seats, volunteer, :guaranteed)
+    == has_fate(roster.pool, roster.seats, volunteer, :guaranteed)
 
   list_decides_fate(roster, group, member, :shut_out)
 
@@ -88,9 +90,9 @@ proof fn list_decides_fate(roster: Roster, group: Size, member: Size, fate: Fate
     is_on(committee, group, member) == (fate == :guaranteed)
   }
 
-  claim has_fate(roster.pool, roster.rules.seats, volunteer, fate) == is_settled
+  claim has_fate(roster.pool, roster.seats, volunteer, fate) == is_settled
 
-  if has_fate(roster.pool, roster.rules.seats, volunteer, fate) {
+  if has_fate(roster.pool, roster.seats, volunteer, fate) {
     prove every committee in valid_committees(roster.rules) {
       is_on(committee, group, member) == (fate == :guaranteed)
     } by {
@@ -104,9 +106,7 @@ proof fn list_decides_fate(roster: Roster, group: Size, member: Size, fate: Fate
     }
   } else if is_settled {
     prove every seated: List<Size> {
-      if roster.pool.allows(roster.rules.seats, seated) {
-        seated.has(volunteer) == (fate == :guaranteed)
-      }
+      if roster.pool.allows(roster.seats, seated) { seated.has(volunteer) == (fate == :guaranteed) }
     } by {
       committee = roster.marking(seated)
       allows_the_same(roster, committee, seated)

@@ -115,7 +115,7 @@ fn publish_draw(number: Nat, loaded: Loaded) -> Text {
     fail Failure.refused("the committees are numbered from 0 to {last}, so draw the number again")
   }
 
-  if not audit.breaches(roster.pool, roster.rules.seats, seated).is_empty() {
+  if not audit.breaches(roster.pool, roster.seats, seated).is_empty() {
     panic("a drawn committee meets every quota")
   }
 
@@ -147,7 +147,7 @@ fn verify_members(announced: Nat?, seated: [Size], loaded: Loaded) -> Text {
   }
 
   roster = loaded.selection.roster
-  breaches = audit.breaches(roster.pool, roster.rules.seats, seated)
+  breaches = audit.breaches(roster.pool, roster.seats, seated)
   if not breaches.is_empty() {
     fail Failure.refused("this committee isn't valid: {breaches.join("; ")}")
   }
@@ -165,7 +165,7 @@ fn verify_members(announced: Nat?, seated: [Size], loaded: Loaded) -> Text {
 // Refuses rules that no committee meets.
 fn load(setup: Setup) -> Loaded {
   claim if succeeds {
-    result.selection.roster.rules.seats == setup.seats
+    result.selection.roster.seats == setup.seats
       and result.selection.lottery.total.value() > 0
       and any Pool.read(_, _) returned as_read { result.selection.roster.pool == as_read }
   }

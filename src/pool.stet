@@ -7,8 +7,11 @@ pub data Category { name: Text, min: Size, max: Size? }
 // A column of the volunteers file, such as region, and its categories in the quotas file's order.
 pub data Attribute { name: Text, categories: List<Category> }
 
+// A draw fills the vacant seats from those who are available. Only a record changes a standing.
+pub type Standing = available | sitting | withdrawn
+
 // `categories` has the position of this volunteer's category in each attribute.
-pub data Volunteer { name: Text, categories: List<Size> }
+pub data Volunteer { name: Text, categories: List<Size>, standing: Standing = :available }
 
 // `ignored_columns` has the headings of the volunteers file's columns that have no quotas.
 pub data Pool {
@@ -43,10 +46,27 @@ spec fn Pool.accounts_for(self, heading: Text) -> Bool {
     or @ignored_columns.has(heading)
 }
 
-// What the two files ask of a committee. Here and elsewhere, `seated` has the members' positions in
+// What the files ask of a committee. Here and elsewhere, `seated` has the members' positions in
 // the pool.
 pub spec fn Pool.allows(self, seats: Int, seated: [Size]) -> Bool {
-  @has_all(seated) and are_distinct(seated) and seated.size == seats and @is_met_by(seated)
+  @can_seat(seated) and seated.size == seats and @is_met_by(seated)
+}
+
+// These volunteers could sit together, but for the number of seats and the quotas.
+pub spec fn Pool.can_seat(self, seated: [Size]) -> Bool {
+  @has_all(seated) and are_distinct(seated) and @is_respected_by(seated)
+}
+
+// The members include everyone who is sitting, and nobody who withdrew.
+pub spec fn Pool.is_respected_by(self, seated: [Size]) -> Bool {
+  every volunteer: Size {
+    (if @has_standing(volunteer, :sitting) { seated.has(volunteer) })
+      and (if @has_standing(volunteer, :withdrawn) { not seated.has(volunteer) })
+  }
+}
+
+pub spec fn Pool.has_standing(self, volunteer: Size, standing: Standing) -> Bool {
+  volunteer < @volunteers.size and @volunteers[volunteer].standing == standing
 }
 
 pub spec fn Pool.allows_none(self, seats: Int) -> Bool {
@@ -171,6 +191,16 @@ pub fn Pool.find_names(self, text: Str) -> List<Size> {
     position = keys.find(key)
       else fail Mistake { line: at + 1, message: "\"{typed.tidy(line)}\" isn't a volunteer" }
     found.push(position)
+  }
+
+  found
+}
+
+// Returns their positions, in order.
+pub fn Pool.everyone_who_is(self, standing: Standing) -> List<Size> {
+  var found = List<Size>()
+  for at, volunteer in @volunteers {
+    if volunteer.standing == standing { found.push(at) }
   }
 
   found

@@ -9,7 +9,7 @@ import ./roster { Roster }
 pub fn summary(roster: Roster, total: Nat) -> Text {
   """
     Volunteers: {roster.pool.volunteers.size}, in {roster.members.size.with_noun("group", "groups")}
-    Seats: {roster.rules.seats}
+    Seats: {roster.seats}
     Valid committees: {with_commas(total)}
     {ignored_columns(roster.pool)}
     """
@@ -81,7 +81,7 @@ pub fn chances(roster: Roster, appearances: [Nat], total: Nat) -> Text {
   alignments[0] = :right
   alignments[rows[0].size - 2] = :right
   unicode.format_table(rows, alignments)
-    + "The chances add up to exactly {roster.rules.seats}, the number of seats.\n"
+    + "The chances add up to exactly {roster.seats}, the number of seats.\n"
 }
 
 // Starting again, unlike taking a remainder, leaves every number equally likely.

@@ -2,22 +2,28 @@
 //
 // A change to this order changes which committee each number gives, so that past draws could no
 // longer be verified. README.md publishes it.
+import ./audit
 import ./partition { fits, is_partition, marks, picked, picked_from, times_listed }
 import ./plan { tally_count }
 import ./pool { Category, Pool, are_distinct }
 import ./rules { Committee, Group, Quota, Rules, fills, meets, seats_held }
 import ./subsets { size_of }
 
-// `members` has the volunteers of each of the rules' groups, by their positions in the pool. The
-// rules' attribute `a` is the pool's attribute `order[a]`.
+// `members` has the volunteers of each group, by their positions in the pool, and `available` those
+// of them who can be drawn. The rules cover just the vacant seats: their groups have only those who
+// are available, and their quotas are what the sitting members leave. The rules' attribute `a` is
+// the pool's attribute `order[a]`.
 pub type Roster {
   pub readonly pool: Pool,
-  pub readonly rules: Rules,
+  pub readonly seats: Size,
+  pub readonly sitting: List<Size>,
   pub readonly members: List<List<Size>>,
+  pub readonly available: List<List<Size>>,
+  pub readonly rules: Rules,
   order: ProofOnly<List<Size>>,
 }
   claim is_partition(@members, @pool.volunteers.size)
-  claim describe(@rules.groups, @members, @pool, @order)
+  claim describe(@rules.groups, @available, @pool, @order)
   claim has_each_attribute(@order, @pool)
   claim are_quotas(@rules.quotas, @pool, @order, @rules.seats)
 
@@ -63,20 +69,28 @@ spec fn limits_on(pool: Pool, order: [Size], attribute: Int) -> [Category] {
 }
 
 pub fn Roster.new(take pool: Pool, seats: Size) -> Roster {
-  claim result.pool == old pool and result.rules.seats == seats
+  claim result.pool == old pool and result.seats == seats
 
   order = attribute_order(pool, seats)
   (groups, members) = form_groups(pool, order)
-  rules = Rules { groups, quotas: quotas_in_order(pool, order, seats), seats }
-  Roster { pool, rules, members, order: proof_only(order) }
+  sitting = pool.everyone_who_is(:sitting)
+  available = members.map(group => group.filter(at => pool.volunteers[at].standing == :available))
+  rules = Rules {
+    groups: List.filled_by(groups.size, at => Group { ..groups[at], size: available[at].size }),
+    quotas: quotas_in_order(pool, order, seats, sitting),
+    seats: seats - sitting.size,
+  }
+
+  Roster { pool, seats, sitting, members, available, rules, order: proof_only(order) }
 }
 
 // Counting is quickest if the attribute with the most tallies is dealt with a category at a time.
+// The sitting members are left out of this, so that every draw has the same order.
 fn attribute_order(pool: Pool, seats: Size) -> List<Size> {
   claim has_each_attribute(result, pool)
 
   as_listed = List.filled_by(pool.attributes.size, at => Size(at))
-  listed_quotas = quotas_in_order(pool, as_listed, seats)
+  listed_quotas = quotas_in_order(pool, as_listed, seats, [])
   tallies = as_listed.map(attribute => tally_count(listed_quotas, attribute, seats))
   var order = copy as_listed
   order.sort_with((a, b) => tallies[a].compare(tallies[b]) > 0)
@@ -152,31 +166,35 @@ proof fn listed_under_own_key(
   }
 }
 
-// Each quota's attribute is its position in `order`.
-fn quotas_in_order(pool: Pool, order: [Size], seats: Size) -> List<Quota> {
+// Returns the quotas on the seats that `sitting` leave vacant. Each quota's attribute is its
+// position in `order`.
+fn quotas_in_order(pool: Pool, order: [Size], seats: Size, sitting: [Size]) -> List<Quota> {
   claim are_quotas(result, pool, order, seats)
 
   var quotas = List<Quota>()
   for attribute, listed_at in order {
     for category, limits in pool.attributes[listed_at].categories {
-      quotas.push(Quota { attribute, category, min: limits.min, max: limits.max else seats })
+      held = audit.seats_held(pool, sitting, listed_at, category)
+      (fewest, most) = (max(limits.min - held, 0), (limits.max else seats) - held)
+      quotas.push(Quota { attribute, category, min: fewest, max: most })
     }
   }
 
   quotas
 }
 
-// Returns the committee's members by their positions in the pool, in the pool's order.
+// Returns the sitting members and those whom `committee` chooses, by their positions in the pool,
+// in the pool's order.
 pub fn Roster.seated(self, committee: Committee) -> List<Size> {
   claim result.is_sorted() and is_permutation(result, picked(@members, committee))
   claim if fits(@members, committee) { @is_same(committee, result) }
 
-  var seated = List<Size>()
+  var seated = @sitting
   for group, chosen in committee {
     invariant group <= @members.size
     invariant seated + picked(@members[group..], committee[group..]) == picked(@members, committee)
 
-    seated.append(chosen_members(@members[group], chosen))
+    seated.append(chosen_members(@available[group], chosen))
   }
 
   seated.sort()
@@ -205,7 +223,7 @@ pub fn Roster.committee_of(self, seated: [Size]) -> Committee {
   claim marks(@members, result, seated)
 
   chosen = Set.of(seated)
-  @members.map(group => group.map(volunteer => chosen.has(volunteer)))
+  @available.map(group => group.map(volunteer => chosen.has(volunteer)))
 }
 
 // The committee that has these members.

@@ -35,3 +35,15 @@ test "volunteers become a committee, and back" {
   expect committee == [[true], [true], [false, true]]
   expect roster.seated(committee) == [1, 2, 3]
 }
+
+test "sitting members come off the seats and the quotas, and the groups stay as they were" {
+  var everyone = roster_with("1,", "0,2").pool
+  everyone.volunteers[0].standing = :sitting
+  everyone.volunteers[1].standing = :withdrawn
+  roster = Roster.new(everyone, 3)
+  expect roster.members == [[2], [1], [0, 3]] and roster.available == [[2], [], [3]]
+  expect roster.rules.seats == 2
+  expect roster.rules.quotas.map(quota => (quota.min, quota.max))
+    == [(0, 2), (0, 1), (1, 3), (0, 2)]
+  expect roster.seated([[true], [], [true]]) == [0, 2, 3]
+}

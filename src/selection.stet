@@ -1,4 +1,4 @@
-// Joins the roster to its lottery, and states the draw's rules in terms of the two files.
+// Joins the roster to its lottery, and states the draw's rules in terms of the files.
 import big { Nat }
 import ./lottery { Lottery }
 import ./partition
@@ -9,7 +9,7 @@ pub type Selection { pub readonly roster: Roster, pub readonly lottery: Lottery 
   claim @lottery.plan.rules == @roster.rules
 
 pub spec fn Selection.allows(self, seated: [Size]) -> Bool {
-  @roster.pool.allows(@roster.rules.seats, seated)
+  @roster.pool.allows(@roster.seats, seated)
 }
 
 pub spec fn Selection.number(self, seated: [Size]) -> Int {
