@@ -1,28 +1,46 @@
 // Tells the secretary what to change when no committee meets the quotas.
-import ./pool { Pool, are_distinct }
+import ./pool { Attribute, Category, Pool, are_distinct }
 
 // The only cause that it takes a count to find.
 pub const conflict =
   "each attribute's quotas can be met, but these volunteers can't meet them all at once"
 
 // Looks for a cause in one attribute at a time. If there's none, each attribute's quotas can be met
-// on their own.
+// on their own. The sitting members never stand in the way of that, since they come from a valid
+// committee.
 pub fn find(pool: Pool, seats: Size) -> Text? {
   proved require pool.is_categorized()
   claim if result is not none { pool.allows_none(seats) }
 
-  if pool.volunteers.size < seats {
+  left = pool.volunteers.count(volunteer => volunteer.standing != :withdrawn)
+  if left < seats {
     prove every seated: List<Size> { not pool.allows(seats, seated) } by {
       if pool.allows(seats, seated) {
         pigeonhole_in_range(seated, each => each, 0, pool.volunteers.size)
       }
     }
 
-    return "there are {seats} seats and only {pool.volunteers.size.with_noun("volunteer", "volunteers")}"
+    return "there are {seats} seats and only {left.with_noun("volunteer", "volunteers")}"
   }
 
   for attribute_at in 0..pool.attributes.size {
     if find_in(pool, seats, attribute_at) is some(cause) { return cause }
+  }
+
+  none
+}
+
+// Looks in all the attributes for a category that has too few volunteers left for its minimum.
+pub fn find_shortage(pool: Pool) -> Text? {
+  claim if result is not none {
+    every seats: Size { pool.allows_none(seats) }
+  }
+
+  for attribute_at, attribute in pool.attributes {
+    for category_at, category in attribute.categories {
+      supply = volunteers_left(pool, attribute_at, category_at)
+      if supply < category.min { return shortage(attribute, category, supply) }
+    }
   }
 
   none
@@ -41,17 +59,8 @@ fn find_in(pool: Pool, seats: Size, attribute_at: Size) -> Text? {
       }
     }
 
-    supply = pool.volunteers.count(volunteer => volunteer.categories[attribute_at] == category_at)
-    prove every seated: List<Size> {
-      if pool.allows(seats, seated) { pool.held(seated, attribute_at, category_at) <= supply }
-    } by {
-      held_is_supplied(pool, seated, attribute_at, category_at, pool.volunteers.size)
-    }
-
-    if supply < category.min {
-      has = supply.with_noun("volunteer", "volunteers")
-      return "{attribute.name} \"{category.name}\" has {has} for a minimum of {category.min}"
-    }
+    supply = volunteers_left(pool, attribute_at, category_at)
+    if supply < category.min { return shortage(attribute, category, supply) }
 
     needed += category.min
     allowed += if category.max is some(most) { min(most, supply) } else { supply }
@@ -73,6 +82,23 @@ fn find_in(pool: Pool, seats: Size, attribute_at: Size) -> Text? {
   }
 
   none
+}
+
+fn volunteers_left(pool: Pool, attribute: Size, category: Size) -> Int {
+  claim every seated: List<Size> {
+    if pool.can_seat(seated) { pool.held(seated, attribute, category) <= result }
+  } by {
+    held_is_supplied(pool, seated, attribute, category, pool.volunteers.size)
+  }
+
+  pool.volunteers.count(
+    each => each.standing != :withdrawn and each.categories[attribute] == category
+  )
+}
+
+fn shortage(attribute: Attribute, category: Category, supply: Int) -> Text {
+  has = supply.with_noun("volunteer", "volunteers")
+  "{attribute.name} \"{category.name}\" has {has} for a minimum of {category.min}"
 }
 
 // The seats of all the attribute's categories below `limit`.
