@@ -7,12 +7,9 @@ import sha256
 import system
 import ./audit
 import ./chances { appearances }
-import ./effort
-import ./obstacle
 import ./pool { Pool }
 import ./report
-import ./roster { Roster }
-import ./selection { Selection, all_valid_members_have_a_number }
+import ./selection { Selection }
 import ./sheet
 import ./typed
 
@@ -170,40 +167,27 @@ fn load(setup: Setup) -> Loaded {
       and any Pool.read(_, _) returned as_read { result.selection.roster.pool == as_read }
   }
 
-  claim before no_committee(_) {
+  claim if fails Failure.refused(_) {
     any Pool.read(_, _) returned as_read { as_read.allows_none(setup.seats) }
   }
-
-  // A count may outlast the secretary or the memory, so it never comes before a plain refusal.
-  claim before Selection.new(counted) { obstacle.find(counted.pool, setup.seats) returned none }
 
   (volunteers, quotas) = (read_text(setup.volunteers), read_text(setup.quotas))
   attributes = pool.read_quotas(quotas) catch e { fail mistake_in(setup.quotas, e) }
   everyone = Pool.read(volunteers, attributes) catch e { fail mistake_in(setup.volunteers, e) }
   seats = Size.of(setup.seats) else fail Failure.bad_input("--seats is too large")
-  if obstacle.find(everyone, seats) is some(cause) { fail no_committee(cause) }
-
-  roster = Roster.new(everyone, seats)
-  if effort.is_heavy(roster.rules) {
-    advice = "Fewer categories, or no maximums where they aren't needed, make it much quicker"
-    io.print_error("lot: this may take minutes, or more memory than there is. {advice}.")
+  selection = Selection.count(everyone, seats, warn_of_long_count) catch e {
+    fail Failure.refused(e.message)
   }
 
-  selection = Selection.new(roster)
   total = selection.lottery.total
-  if total.is_zero() {
-    prove every seated: List<Size> { not selection.allows(seated) } by {
-      if selection.allows(seated) { all_valid_members_have_a_number(selection, seated) }
-    }
-
-    fail no_committee(obstacle.conflict)
-  }
-
   hashes = "Volunteers SHA-256: {hash(volunteers)}\nQuotas SHA-256:     {hash(quotas)}\n"
   Loaded { heading: hashes + report.summary(selection.roster, total), selection }
 }
 
-fn no_committee(cause: Str) -> Failure { :refused("no committee meets the quotas: {cause}") }
+fn warn_of_long_count() {
+  advice = "Fewer categories, or no maximums where they aren't needed, make it much quicker"
+  io.print_error("lot: this may take minutes, or more memory than there is. {advice}.")
+}
 
 fn read_number(text: Str) -> Nat {
   typed.long_number(text) else fail Failure.bad_input("--number has to be a whole number")

@@ -1,12 +1,16 @@
 // Joins the roster to its lottery, and states the draw's rules in terms of the files.
 import big { Nat }
+import ./effort
 import ./lottery { Lottery }
+import ./obstacle
 import ./partition
-import ./pool { are_distinct }
+import ./pool { Pool, are_distinct }
 import ./roster { Roster, allows_the_same, valid_committee_fits }
 
 pub type Selection { pub readonly roster: Roster, pub readonly lottery: Lottery }
   claim @lottery.plan.rules == @roster.rules
+
+pub data NoCommittee { message: Text }
 
 pub spec fn Selection.allows(self, seated: [Size]) -> Bool {
   @roster.pool.allows(@roster.seats, seated)
@@ -16,7 +20,42 @@ pub spec fn Selection.number(self, seated: [Size]) -> Int {
   @lottery.number(@roster.marking(seated))
 }
 
-pub fn Selection.new(take roster: Roster) -> Selection {
+// Counts the valid committees, and fails if there are none.
+pub fn Selection.count(take pool: Pool, seats: Size, before_long_count: fn()) -> Selection {
+  proved require pool.is_categorized()
+  claim if succeeds {
+    result.roster.pool == old pool
+      and result.roster.seats == seats
+      and result.lottery.total.value() > 0
+  }
+
+  claim if fails { (old pool).allows_none(seats) }
+
+  // A count may outlast the secretary or the memory, so it never comes before a plain refusal.
+  claim before Selection.new(counted) { obstacle.find(counted.pool, seats) returned none }
+
+  if obstacle.find(pool, seats) is some(cause) { fail no_committee(cause) }
+
+  roster = Roster.new(pool, seats)
+  if effort.is_heavy(roster.rules) { before_long_count() }
+
+  selection = Selection.new(roster)
+  if selection.lottery.total.is_zero() {
+    prove every seated: List<Size> { not selection.allows(seated) } by {
+      if selection.allows(seated) { all_valid_members_have_a_number(selection, seated) }
+    }
+
+    fail no_committee(obstacle.conflict)
+  }
+
+  selection
+}
+
+fn no_committee(cause: Str) -> NoCommittee {
+  NoCommittee { message: "no committee meets the quotas: {cause}" }
+}
+
+fn Selection.new(take roster: Roster) -> Selection {
   claim identical(result.roster, old roster)
 
   Selection { lottery: Lottery.new(roster.rules), roster }
