@@ -107,10 +107,8 @@ fn publish_draw(number: Nat, loaded: Loaded) -> Text {
   }
 
   (roster, total) = (loaded.selection.roster, loaded.selection.lottery.total)
-  seated = loaded.selection.members_at(number) else {
-    last = report.with_commas(report.last_number(total))
-    fail Failure.refused("the committees are numbered from 0 to {last}, so draw the number again")
-  }
+  seated = loaded.selection.members_at(number)
+    else fail Failure.refused("{report.number_range(total)}, so draw the number again")
 
   if not audit.breaches(roster.pool, roster.seats, seated).is_empty() {
     panic("a drawn committee meets every quota")

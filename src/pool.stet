@@ -206,6 +206,11 @@ pub fn Pool.everyone_who_is(self, standing: Standing) -> List<Size> {
   found
 }
 
+// The members who aren't sitting yet.
+pub fn Pool.newcomers(self, seated: [Size]) -> List<Size> {
+  seated.filter(member => @volunteers[member].standing != :sitting)
+}
+
 fn filled_cell(row: Row, column: Size, heading: Str) -> Text {
   if typed.key(row.cells[column]).is_empty() { fail row.mistake("the {heading} is blank") }
   row.cells[column]

@@ -122,7 +122,13 @@ fn tallies(pool: Pool, seated: [Size]) -> Text {
   unicode.format_table(rows, [:left, :left, :right, :right, :right])
 }
 
-pub fn last_number(total: Nat) -> Nat {
+pub const no_vacancy = "no seat is vacant"
+
+pub fn number_range(total: Nat) -> Text {
+  "the committees are numbered from 0 to {with_commas(last_number(total))}"
+}
+
+fn last_number(total: Nat) -> Nat {
   total.checked_sub(Nat.from_u64(1)) else panic("only a lottery with committees is reported")
 }
 

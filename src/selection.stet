@@ -34,7 +34,7 @@ pub fn Selection.count(take pool: Pool, seats: Size, before_long_count: fn()) ->
   // A count may outlast the secretary or the memory, so it never comes before a plain refusal.
   claim before Selection.new(counted) { obstacle.find(counted.pool, seats) returned none }
 
-  if obstacle.find(pool, seats) is some(cause) { fail no_committee(cause) }
+  if obstacle.find(pool, seats) is some(cause) { fail no_committee(pool, cause) }
 
   roster = Roster.new(pool, seats)
   if effort.is_heavy(roster.rules) { before_long_count() }
@@ -45,14 +45,21 @@ pub fn Selection.count(take pool: Pool, seats: Size, before_long_count: fn()) ->
       if selection.allows(seated) { all_valid_members_have_a_number(selection, seated) }
     }
 
-    fail no_committee(obstacle.conflict)
+    fail no_committee(selection.roster.pool, obstacle.conflict)
   }
 
   selection
 }
 
-fn no_committee(cause: Str) -> NoCommittee {
-  NoCommittee { message: "no committee meets the quotas: {cause}" }
+pub fn no_committee(pool: Pool, cause: Str) -> NoCommittee {
+  withdrawn = pool.everyone_who_is(:withdrawn).size
+  context = if withdrawn == 0 {
+    ""
+  } else {
+    "after {withdrawn.with_noun("withdrawal", "withdrawals")}, "
+  }
+
+  NoCommittee { message: "no committee meets the quotas: {context}{cause}" }
 }
 
 fn Selection.new(take roster: Roster) -> Selection {

@@ -1,0 +1,54 @@
+import ./sheet { Mistake }
+
+// There are two seats: one for the first three volunteers, and one for the last two.
+fn replayed(rows: Str, header: Str = "event,value\n") -> Record {
+  quotas = pool.read_quotas("attribute,category,min,max\nregion,Cairo,1,1\nregion,Delta,1,1")
+  everyone = Pool.read("name,region\nA,Cairo\nB,Cairo\nC,Cairo\nD,Delta\nإيمان,Delta", quotas)
+  Record.replay(header + rows, everyone, 2, () => {})
+}
+
+fn drawn(number: u64, total: u64, take newly_seated: List<Size>) -> Event {
+  :drawn(Draw { number: Nat.from_u64(number), total: Nat.from_u64(total), newly_seated })
+}
+
+test "each draw fills the vacant seats, and is numbered afresh" {
+  record = replayed("drawn,2\nwithdrew,B\ndrawn,1\nwithdrew,A")
+  expect record.history == [drawn(2, 6, [1, 3]), :withdrew(1), drawn(1, 2, [2]), :withdrew(0)]
+  expect record.pool.volunteers.map(volunteer => volunteer.standing)
+    == [:withdrawn, :withdrawn, :sitting, :sitting, :available]
+}
+
+test "a record is read as the other files are" {
+  record =
+    replayed("1 May;ايمان;With Drew\r\n\r\n2 May;0,00٢;DRAWN\r\n", "\u{feff}Date;Value;Event\r\n")
+  expect record.history == [:withdrew(4), drawn(2, 3, [2, 3])]
+  expect replayed("drawn,\"0,005\"").history == [drawn(5, 6, [2, 4])]
+  expect replayed("").history.is_empty()
+}
+
+fn mistake(rows: Str, header: Str = "event,value\n") -> Text {
+  _ = replayed(rows, header) catch Mistake(e) { return "{e.line}: {e.message}" }
+  "accepted"
+}
+
+expect mistake("", "") == "1: the file is empty"
+expect mistake("", "event,name") == "1: there's no column called \"value\""
+expect mistake("drawn,0,005") == "2: this row has 3 cells, but the header has 2"
+expect mistake("left,A") == "2: the event has to be \"withdrew\" or \"drawn\", and not \"left\""
+expect mistake("withdrew,Z") == "2: \"Z\" isn't a volunteer"
+expect mistake("withdrew,") == "2: \"\" isn't a volunteer"
+expect mistake("withdrew,A\n\ndrawn,0\nwithdrew,a") == "5: A has already withdrawn"
+expect mistake("drawn,-1") == "2: \"-1\" isn't a whole number"
+expect mistake("drawn,") == "2: \"\" isn't a whole number"
+expect mistake("drawn,0\nwithdrew,B\ndrawn,0") == "4: no seat is vacant"
+expect mistake("drawn,0\nwithdrew,A\ndrawn,2") == "4: the committees are numbered from 0 to 1"
+
+test "a draw that has no valid committee is a mistake" {
+  expect mistake("withdrew,D\nwithdrew,إيمان\ndrawn,0")
+    == "4: no committee meets the quotas: after 2 withdrawals, "
+      + "region \"Delta\" has 0 volunteers for a minimum of 1"
+}
+
+test "the first mistake is reported, even if it takes a count to find" {
+  expect mistake("drawn,6\nwithdrew,Z") == "2: the committees are numbered from 0 to 5"
+}
