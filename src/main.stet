@@ -7,9 +7,11 @@ import sha256
 import system
 import ./audit
 import ./chances { appearances }
+import ./obstacle
 import ./pool { Pool }
+import ./record { Event, Record }
 import ./report
-import ./selection { Selection }
+import ./selection { Selection, no_committee }
 import ./sheet
 import ./typed
 
@@ -23,7 +25,8 @@ type Command =
 data Setup {
   volunteers: cli.File,
   quotas: cli.File,
-  seats: Seats,  // the size of the committee
+  seats: Seats,       // the size of the committee
+  record: cli.File?,  // the draws and withdrawals so far, in the columns event and value
 }
 
 data Draw {
@@ -40,7 +43,7 @@ type Seats = Int where it >= 1
 Command is cli.Cli
 
 Setup is cli.Cli {
-  volunteers as "VOLUNTEERS", quotas as "QUOTAS", seats as "--seats N"
+  volunteers as "VOLUNTEERS", quotas as "QUOTAS", seats as "--seats N", record as "--record FILE"
 }
 
 Draw is cli.Cli { number as "--number DIGITS" }
@@ -49,8 +52,9 @@ Verify is cli.Cli { committee as "--committee FILE", number as "--number DIGITS"
 // `refused` means that the input was understood, and the answer is no.
 type Failure = refused(Text) | bad_input(Text)
 
-// `heading` opens every report, and identifies all that the numbering depends on.
-data Loaded { selection: Selection, heading: Text }
+// `heading` opens every report, and identifies all that the numbering depends on. `history` is
+// none without a record.
+data Loaded { selection: Selection, heading: Text, history: List<Event>? }
 
 fn main() -> u8 {
   command = cli.read<Command>("lot") catch e { return cli.report(e) }
@@ -84,21 +88,39 @@ spec fn Loaded.warns_first(self, output: Str) -> Bool {
   (@heading.bytes + "\n".bytes + report.due_warnings(@selection.roster)).is_prefix_of(output.bytes)
 }
 
-fn publish_chances(loaded: Loaded) -> Text {
-  claim loaded.warns_first(result)
+fn Loaded.has_vacancy(self) -> Bool { @selection.roster.sitting.size < @selection.roster.seats }
 
+fn Loaded.history_section(self) -> Text {
+  if @history is some(events) { report.history(@selection.roster.pool, events) } else { "" }
+}
+
+fn Loaded.newly_seated_section(self, seated: [Size]) -> Text {
+  if @history is none { "" } else { report.newly_seated(@selection.roster.pool, seated) }
+}
+
+// Puts a blank line before each section that isn't empty.
+fn spaced(sections: [Text]) -> Text {
+  sections.map(section => if section.is_empty() { "" } else { "\n{section}" }).join("")
+}
+
+fn publish_chances(loaded: Loaded) -> Text {
+  claim succeeds == loaded.has_vacancy()
+  claim if succeeds { loaded.warns_first(result) }
+
+  if not loaded.has_vacancy() { fail Failure.refused(report.no_vacancy) }
   (roster, lottery) = (loaded.selection.roster, loaded.selection.lottery)
   counts = appearances(lottery)
-  [
-    loaded.heading,
-    report.warnings(roster, counts, lottery.total),
+  warnings = report.warnings(roster, counts, lottery.total)
+  "{loaded.heading}\n{warnings}" + spaced([
+    loaded.history_section(),
     report.chances(roster, counts, lottery.total),
     report.how_to_draw(lottery.total),
-  ].join("\n")
+  ])
 }
 
 fn publish_draw(number: Nat, loaded: Loaded) -> Text {
-  claim fails == (number.value() >= loaded.selection.lottery.total.value())
+  claim fails
+    == (not loaded.has_vacancy() or number.value() >= loaded.selection.lottery.total.value())
   claim if succeeds { loaded.warns_first(result) }
   claim before report.committee(_, shown, members) {
     shown == number
@@ -106,6 +128,7 @@ fn publish_draw(number: Nat, loaded: Loaded) -> Text {
       and loaded.selection.number(members) == number.value()
   }
 
+  if not loaded.has_vacancy() { fail Failure.refused(report.no_vacancy) }
   (roster, total) = (loaded.selection.roster, loaded.selection.lottery.total)
   seated = loaded.selection.members_at(number)
     else fail Failure.refused("{report.number_range(total)}, so draw the number again")
@@ -114,11 +137,12 @@ fn publish_draw(number: Nat, loaded: Loaded) -> Text {
     panic("a drawn committee meets every quota")
   }
 
-  [
-    loaded.heading,
-    report.warnings(roster, appearances(loaded.selection.lottery), total),
+  warnings = report.warnings(roster, appearances(loaded.selection.lottery), total)
+  "{loaded.heading}\n{warnings}" + spaced([
+    loaded.history_section(),
+    loaded.newly_seated_section(seated),
     report.committee(roster.pool, number, seated),
-  ].join("\n")
+  ])
 }
 
 fn verify_committee(announced: Nat?, file: cli.File, loaded: Loaded) -> Text {
@@ -157,7 +181,7 @@ fn verify_members(announced: Nat?, seated: [Size], loaded: Loaded) -> Text {
   if announced is none { "{output}\n{report.draw_unchecked}" } else { output }
 }
 
-// Refuses rules that no committee meets.
+// Prepares the draw that follows any record, and refuses it if no committee is valid.
 fn load(setup: Setup) -> Loaded {
   claim if succeeds {
     result.selection.roster.seats == setup.seats
@@ -171,18 +195,39 @@ fn load(setup: Setup) -> Loaded {
 
   (volunteers, quotas) = (read_text(setup.volunteers), read_text(setup.quotas))
   attributes = pool.read_quotas(quotas) catch e { fail mistake_in(setup.quotas, e) }
-  everyone = Pool.read(volunteers, attributes) catch e { fail mistake_in(setup.volunteers, e) }
+  var everyone = Pool.read(volunteers, attributes) catch e { fail mistake_in(setup.volunteers, e) }
   seats = Size.of(setup.seats) else fail Failure.bad_input("--seats is too large")
-  selection = Selection.count(everyone, seats, warn_of_long_count) catch e {
+  var hashes = "Volunteers SHA-256: {hash(volunteers)}\nQuotas SHA-256:     {hash(quotas)}\n"
+  var history: List<Event>? = none, has_warned = false
+  if setup.record is some(file) {
+    text = read_text(file)
+    hashes.add("Record SHA-256:     {hash(text)}\n")
+    record = Record.replay(
+      text,
+      everyone,
+      seats,
+      () => warn_of_long_count(edit has_warned),
+    ) catch e {
+      fail mistake_in(file, e)
+    }
+
+    (everyone, history) = (record.pool, record.history)
+    if obstacle.find_shortage(everyone) is some(cause) {
+      fail Failure.refused(no_committee(everyone, cause).message)
+    }
+  }
+
+  selection = Selection.count(everyone, seats, () => warn_of_long_count(edit has_warned)) catch e {
     fail Failure.refused(e.message)
   }
 
-  total = selection.lottery.total
-  hashes = "Volunteers SHA-256: {hash(volunteers)}\nQuotas SHA-256:     {hash(quotas)}\n"
-  Loaded { heading: hashes + report.summary(selection.roster, total), selection }
+  summary = report.summary(selection.roster, selection.lottery.total, history is not none)
+  Loaded { heading: hashes + summary, selection, history }
 }
 
-fn warn_of_long_count() {
+fn warn_of_long_count(edit has_warned: Bool) {
+  if has_warned { return }
+  has_warned = true
   advice = "Fewer categories, or no maximums where they aren't needed, make it much quicker"
   io.print_error("lot: this may take minutes, or more memory than there is. {advice}.")
 }

@@ -429,5 +429,8 @@ test "quotas that may be slow to count get a notice, apart from the report" with
     result = run_command("chances v.csv q.csv --seats 12")
     expect result.stderr.starts_with("lot: this may take minutes")
     expect result.stdout.contains("Valid committees: 60\n")
+
+    write_file("r.csv", "event,value\ndrawn,59\nwithdrew,V0\n")
+    expect run_command("chances v.csv q.csv --seats 12 --record r.csv").stderr == result.stderr
   })
 }

@@ -4,13 +4,15 @@ import unicode
 import ./audit
 import ./fates { Fate, all_with_fate, are_exact }
 import ./pool { Pool }
+import ./record { Event }
 import ./roster { Roster }
 
-pub fn summary(roster: Roster, total: Nat) -> Text {
+pub fn summary(roster: Roster, total: Nat, has_record: Bool) -> Text {
+  to_fill = if has_record { "Seats to fill: {roster.rules.seats}\n" } else { "" }
   """
     Volunteers: {roster.pool.volunteers.size}, in {roster.members.size.with_noun("group", "groups")}
     Seats: {roster.seats}
-    Valid committees: {with_commas(total)}
+    {to_fill}Valid committees: {with_commas(total)}
     {ignored_columns(roster.pool)}
     """
 }
@@ -20,8 +22,8 @@ fn ignored_columns(pool: Pool) -> Text {
   "Columns without quotas: {pool.ignored_columns.join(", ")}\n"
 }
 
-// Names those who are on no valid committee, and those who are on all of them. `appearances` has a
-// count for each group.
+// Of those who are available, names any who are on no valid committee, and any who are on all of
+// them. `appearances` has a count for each group.
 pub fn warnings(roster: Roster, appearances: [Nat], total: Nat) -> Text {
   proved require are_exact(roster, appearances, total)
   claim result.bytes == due_warnings(roster)
@@ -57,14 +59,40 @@ fn warning(pool: Pool, affected: [Size], fate: Fate) -> Text {
   claim result.bytes == naming(pool, affected, fate)
 
   if affected.is_empty() { return "Nobody is {fate.wording}.\n" }
+  names = list_names(pool, affected)
+  "WARNING: {affected.size.with_noun("volunteer is", "volunteers are")} {fate.wording}:\n{names}"
+}
+
+fn list_names(pool: Pool, volunteers: [Size]) -> Text {
+  claim result.bytes == name_lines(pool, volunteers)
+
   var names = ""
-  for done, at in affected {
-    invariant names.bytes == name_lines(pool, affected[..done])
+  for done, at in volunteers {
+    invariant names.bytes == name_lines(pool, volunteers[..done])
 
     names.add("  {pool.volunteers[at].name}\n")
   }
 
-  "WARNING: {affected.size.with_noun("volunteer is", "volunteers are")} {fate.wording}:\n{names}"
+  names
+}
+
+pub fn history(pool: Pool, events: [Event]) -> Text {
+  var text = ""
+  for event in events {
+    match event {
+      :withdrew(at) => text.add("Withdrew: {pool.volunteers[at].name}\n")
+      :drawn(draw) => {
+        text.add("Number {with_commas(draw.number)} of {with_commas(draw.total)} seated:\n")
+        text.add(list_names(pool, draw.newly_seated))
+      }
+    }
+  }
+
+  text
+}
+
+pub fn newly_seated(pool: Pool, seated: [Size]) -> Text {
+  "Newly seated:\n{list_names(pool, pool.newcomers(seated))}"
 }
 
 // Lists the volunteers in the order that the numbering follows.
@@ -73,8 +101,16 @@ pub fn chances(roster: Roster, appearances: [Nat], total: Nat) -> Text {
 
   var rows: List<List<Text>> = [["group"] + headings(roster.pool) + ["chance", "exactly"]]
   for group, members in roster.members {
-    chance = [percentage(appearances[group], total), fraction(appearances[group], total)]
-    for at in members { rows.push(["{group + 1}"] + cells(roster.pool, at) + chance) }
+    if_available = chance_cells(appearances[group], total)
+    for at in members {
+      chance = match roster.pool.volunteers[at].standing {
+        :available => if_available
+        :sitting => chance_cells(total, total)
+        :withdrawn => chance_cells(Nat.zero(), total)
+      }
+
+      rows.push(["{group + 1}"] + cells(roster.pool, at) + chance)
+    }
   }
 
   var alignments = List.filled(rows[0].size, unicode.Align.left)
@@ -155,6 +191,10 @@ fn cells(pool: Pool, at: Size) -> List<Text> {
   }
 
   row
+}
+
+fn chance_cells(part: Nat, total: Nat) -> List<Text> {
+  [percentage(part, total), fraction(part, total)]
 }
 
 // Rounds to two places, but never shows an open chance as none or as certain.

@@ -1,0 +1,4 @@
+event,value
+drawn,17
+withdrew,Nadia Lotfy
+withdrew,Omar Shawky

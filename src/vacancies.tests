@@ -1,0 +1,127 @@
+// These tests run the commands with a record, on the example's volunteers.
+import server/scenarios { CommandResult, run_command, write_file }
+import ./main
+
+const volunteers: Str = embed "../example/volunteers.csv"
+const quotas: Str = embed "../example/quotas.csv"
+const example_record: Str = embed "../example/record.csv"
+const new_chances: Str = embed "../example/new_chances.txt"
+
+fn with_record(record: Str, scene: fn()) {
+  scenarios.run(
+    main.main,
+    autostart: false,
+    files: [("v.csv", volunteers), ("q.csv", quotas), ("r.csv", record)],
+    scene,
+  )
+}
+
+fn with_rows(rows: Str, scene: fn()) { with_record("event,value\n{rows}", scene) }
+
+fn lot(command: Str, options: Str = "") -> CommandResult {
+  run_command("{command} v.csv q.csv --seats 5 --record r.csv {options}".trim())
+}
+
+fn complaint(exit_code: u8, message: Str) -> CommandResult {
+  CommandResult { exit_code, stderr: "lot: {message}\n" }
+}
+
+test "chances are for the next draw, and still list everyone" with scenarios {
+  with_record(example_record, () => {
+    expect lot("chances") == CommandResult { stdout: new_chances }
+  })
+}
+
+test "a replacement keeps the order of the first draw" with scenarios {
+  stdout = """
+    Volunteers SHA-256: 24483de6f5332658e031e2df0218d35ca7cfbdc454f5fe0dede47fe7250ed015
+    Quotas SHA-256:     099c66bcd7b71d5d9ce2bf9f0f34317d21aee357b058ea4f432e477ff5d7b0a0
+    Record SHA-256:     7cd00df00672156a300cdf8638c0cddb6a5648c1035bb206c30d5ebcdc2fa275
+    Volunteers: 10, in 8 groups
+    Seats: 5
+    Seats to fill: 1
+    Valid committees: 3
+
+    WARNING: 2 volunteers are shut out by the quotas:
+      Hoda Mansour
+      Tarek Nabil
+    Nobody is guaranteed a seat.
+
+    Number 17 of 25 seated:
+      Karim Fahmy
+      Salma Ezzat
+      Nadia Lotfy
+      Omar Shawky
+      Laila Soliman
+    Withdrew: Nadia Lotfy
+
+    Newly seated:
+      Mariam Girgis
+
+    Committee number 0:
+    name           stage   region       specialty
+    Karim Fahmy    early   Cairo        medicine
+    Salma Ezzat    early   Delta        surgery
+    Omar Shawky    senior  Upper Egypt  surgery
+    Mariam Girgis  early   Upper Egypt  medicine
+    Laila Soliman  senior  Sinai        psychiatry
+
+    attribute  category     min  seats  max
+    stage      early          2      3    3
+    stage      senior         2      2    3
+    region     Cairo          1      1    2
+    region     Delta          1      1    2
+    region     Upper Egypt    1      2    2
+    region     Sinai          1      1    -
+    specialty  medicine       1      2    3
+    specialty  surgery        1      2    2
+    specialty  psychiatry     0      1    1
+
+    """
+
+  stages = "stage,early,2,3\nstage,senior,2,3\n"
+  with_rows("drawn,17\nwithdrew,Nadia Lotfy\n", () => {
+    write_file("q.csv", quotas.replace(stages, "").replace("max\n", "max\n{stages}"))
+    expect lot("draw", "--number 0") == CommandResult { stdout }
+    expect lot("draw", "--number 3")
+      == complaint(1, "the committees are numbered from 0 to 2, so draw the number again")
+  })
+}
+
+test "a record without rows has no history" with scenarios {
+  with_rows("", () => {
+    output = lot("draw", "--number 17").stdout
+    expect output.contains("\nSeats: 5\nSeats to fill: 5\nValid committees: 25\n\n")
+    expect output.contains("a seat:\n  Laila Soliman\n\nNewly seated:\n  Karim Fahmy\n")
+  })
+}
+
+test "long numbers in the history have commas" with scenarios {
+  with_rows("drawn,1234\nwithdrew,V0\n", () => {
+    write_file("v.csv", "name\n" + List.filled_by(20, n => "V{n}\n").join(""))
+    write_file("q.csv", "attribute,category,min,max\n")
+    expect lot("chances").stdout.contains("\nNumber 1,234 of 15,504 seated:\n")
+  })
+}
+
+test "a category that has too few volunteers left is named" with scenarios {
+  cause = "after 1 withdrawal, region \"Sinai\" has 0 volunteers for a minimum of 1"
+  with_rows("drawn,17\nwithdrew,Laila Soliman\n", () => {
+    expect lot("chances") == complaint(1, "no committee meets the quotas: {cause}")
+  })
+}
+
+test "there's no draw unless a seat is vacant" with scenarios {
+  with_rows("drawn,17\nwithdrew,Mona Adel\n", () => {
+    expect lot("chances") == complaint(1, "no seat is vacant")
+    expect lot("draw", "--number {each(0, 99)}") == complaint(1, "no seat is vacant")
+  })
+}
+
+test "a mistake in the record is reported with its file and line" with scenarios {
+  with_rows("drawn,17\nwithdrew,Nadia Lotfy\ndrawn,3\nwithdrew,Karim Fahmy\n", () => {
+    expect lot("chances") == complaint(2, "r.csv, line 4: the committees are numbered from 0 to 2")
+    expect run_command("chances v.csv q.csv --seats 5 --record x.csv")
+      == complaint(2, "x.csv: no such file or folder")
+  })
+}
