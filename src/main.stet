@@ -156,7 +156,7 @@ fn verify_members(announced: Nat?, seated: [Size], loaded: Loaded) -> Text {
   claim succeeds
     == (loaded.selection.allows(seated)
       and (if announced is some(given) {
-        given.value() == loaded.selection.number(seated)
+        loaded.has_vacancy() and given.value() == loaded.selection.number(seated)
       } else {
         true
       }))
@@ -165,10 +165,18 @@ fn verify_members(announced: Nat?, seated: [Size], loaded: Loaded) -> Text {
     is_permutation(members, seated) and shown.value() == loaded.selection.number(seated)
   }
 
+  if announced is not none and not loaded.has_vacancy() { fail Failure.refused(report.no_vacancy) }
+
   roster = loaded.selection.roster
   breaches = audit.breaches(roster.pool, roster.seats, seated)
   if not breaches.is_empty() {
     fail Failure.refused("this committee isn't valid: {breaches.join("; ")}")
+  }
+
+  members = seated.sorted()
+  if not loaded.has_vacancy() {
+    return loaded.heading
+      + spaced([loaded.history_section(), report.sitting_committee(roster.pool, members)])
   }
 
   number = loaded.selection.number_of(seated) else panic("every valid committee has a number")
@@ -177,7 +185,12 @@ fn verify_members(announced: Nat?, seated: [Size], loaded: Loaded) -> Text {
     fail Failure.refused("this committee is valid, but its number is {actual} and not {claimed}")
   }
 
-  output = [loaded.heading, report.committee(roster.pool, number, seated.sorted())].join("\n")
+  output = loaded.heading + spaced([
+    loaded.history_section(),
+    loaded.newly_seated_section(members),
+    report.committee(roster.pool, number, members),
+  ])
+
   if announced is none { "{output}\n{report.draw_unchecked}" } else { output }
 }
 

@@ -135,11 +135,18 @@ pub fn how_to_draw(total: Nat) -> Text {
     """
 }
 
-// Lists the members, and then the seats that each category has beside its quota.
 pub fn committee(pool: Pool, number: Nat, seated: [Size]) -> Text {
+  "Committee number {with_commas(number)}:\n{membership(pool, seated)}"
+}
+
+pub fn sitting_committee(pool: Pool, seated: [Size]) -> Text {
+  "Sitting committee:\n{membership(pool, seated)}"
+}
+
+// Lists the members, and then the seats that each category has beside its quota.
+fn membership(pool: Pool, seated: [Size]) -> Text {
   members = unicode.format_table([headings(pool)] + seated.map(at => cells(pool, at)), [])
-  text = "Committee number {with_commas(number)}:\n{members}"
-  if pool.attributes.is_empty() { text } else { "{text}\n{tallies(pool, seated)}" }
+  if pool.attributes.is_empty() { members } else { "{members}\n{tallies(pool, seated)}" }
 }
 
 pub const draw_unchecked =

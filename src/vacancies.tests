@@ -4,6 +4,7 @@ import ./main
 
 const volunteers: Str = embed "../example/volunteers.csv"
 const quotas: Str = embed "../example/quotas.csv"
+const first_committee: Str = embed "../example/committee.txt"
 const example_record: Str = embed "../example/record.csv"
 const new_chances: Str = embed "../example/new_chances.txt"
 
@@ -123,5 +124,137 @@ test "a mistake in the record is reported with its file and line" with scenarios
     expect lot("chances") == complaint(2, "r.csv, line 4: the committees are numbered from 0 to 2")
     expect run_command("chances v.csv q.csv --seats 5 --record x.csv")
       == complaint(2, "x.csv: no such file or folder")
+  })
+}
+
+fn verify(names: Str, options: Str = "") -> CommandResult {
+  write_file("c.txt", names)
+  lot("verify", "--committee c.txt {options}")
+}
+
+test "verify numbers a committee afresh after a withdrawal" with scenarios {
+  stdout = """
+    Volunteers SHA-256: 24483de6f5332658e031e2df0218d35ca7cfbdc454f5fe0dede47fe7250ed015
+    Quotas SHA-256:     309d2d7c92e677720b6c0cb8c8fa7fa3c2f623ce287326766c9779c6a32a779b
+    Record SHA-256:     9b845b2462ee7e83b1ca878de3ba186c0312432a3fe2e40a015a1a962d212964
+    Volunteers: 10, in 8 groups
+    Seats: 5
+    Seats to fill: 5
+    Valid committees: 12
+
+    Withdrew: Mona Adel
+
+    Newly seated:
+      Karim Fahmy
+      Salma Ezzat
+      Nadia Lotfy
+      Omar Shawky
+      Laila Soliman
+
+    Committee number 7:
+    name           region       specialty   stage
+    Karim Fahmy    Cairo        medicine    early
+    Salma Ezzat    Delta        surgery     early
+    Nadia Lotfy    Delta        medicine    senior
+    Omar Shawky    Upper Egypt  surgery     senior
+    Laila Soliman  Sinai        psychiatry  senior
+
+    attribute  category     min  seats  max
+    region     Cairo          1      1    2
+    region     Delta          1      2    2
+    region     Upper Egypt    1      1    2
+    region     Sinai          1      1    -
+    specialty  medicine       1      2    3
+    specialty  surgery        1      2    2
+    specialty  psychiatry     0      1    1
+    stage      early          2      2    3
+    stage      senior         2      3    3
+
+    No --number was given, so this doesn't show that this committee was drawn.
+
+    """
+
+  with_rows("withdrew,Mona Adel\n", () => {
+    expect verify(first_committee) == CommandResult { stdout }
+    expect verify(first_committee, "--number 17")
+      == complaint(1, "this committee is valid, but its number is 7 and not 17")
+  })
+}
+
+test "verify names a missing member, and someone who withdrew" with scenarios {
+  faults = "it has Nadia Lotfy, who withdrew"
+  with_rows("drawn,17\nwithdrew,Nadia Lotfy\ndrawn,1\nwithdrew,Youssef Hanna\n", () => {
+    expect verify(first_committee) == complaint(1, "this committee isn't valid: {faults}")
+    expect verify(first_committee.replace("Karim Fahmy", "Mona Adel"))
+      == complaint(1, "this committee isn't valid: it lacks Karim Fahmy, who is sitting; {faults}")
+  })
+}
+
+test "with no seat vacant, verify accepts only the sitting committee" with scenarios {
+  record = """
+    Date;Value;Event
+    3 May;٠١٧;Drawn
+    9 May;omar shawky;withdrew
+    10 May;NADIA  LOTFY;Withdrew
+
+    17 May;1;drawn
+    2 July;Karim Fahmy;withdrew
+    9 July;0;drawn
+    1 August;Tarek Nabil;withdrew
+
+    """
+
+  stdout = """
+    Volunteers SHA-256: 24483de6f5332658e031e2df0218d35ca7cfbdc454f5fe0dede47fe7250ed015
+    Quotas SHA-256:     309d2d7c92e677720b6c0cb8c8fa7fa3c2f623ce287326766c9779c6a32a779b
+    Record SHA-256:     0ffc130977a3b195527f06c8ef3cdc65f942b2d6c77f4c5e33ad7dc641024764
+    Volunteers: 10, in 8 groups
+    Seats: 5
+    Seats to fill: 0
+    Valid committees: 1
+
+    Number 17 of 25 seated:
+      Karim Fahmy
+      Salma Ezzat
+      Nadia Lotfy
+      Omar Shawky
+      Laila Soliman
+    Withdrew: Omar Shawky
+    Withdrew: Nadia Lotfy
+    Number 1 of 2 seated:
+      Hoda Mansour
+      Mariam Girgis
+    Withdrew: Karim Fahmy
+    Number 0 of 2 seated:
+      Youssef Hanna
+    Withdrew: Tarek Nabil
+
+    Sitting committee:
+    name           region       specialty   stage
+    Hoda Mansour   Cairo        surgery     senior
+    Salma Ezzat    Delta        surgery     early
+    Youssef Hanna  Delta        medicine    senior
+    Mariam Girgis  Upper Egypt  medicine    early
+    Laila Soliman  Sinai        psychiatry  senior
+
+    attribute  category     min  seats  max
+    region     Cairo          1      1    2
+    region     Delta          1      2    2
+    region     Upper Egypt    1      1    2
+    region     Sinai          1      1    -
+    specialty  medicine       1      2    3
+    specialty  surgery        1      2    2
+    specialty  psychiatry     0      1    1
+    stage      early          2      2    3
+    stage      senior         2      3    3
+
+    """
+
+  names = "Laila Soliman\nYoussef Hanna\nHoda Mansour\nSalma Ezzat\nMariam Girgis\n"
+  with_record(record, () => {
+    expect verify(names) == CommandResult { stdout }
+    expect verify(names, "--number 0") == complaint(1, "no seat is vacant")
+    expect verify(names.replace("Hoda Mansour", "Mona Adel"))
+      == complaint(1, "this committee isn't valid: it lacks Hoda Mansour, who is sitting")
   })
 }
