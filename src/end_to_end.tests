@@ -1,8 +1,9 @@
-// Compares the commands with the model in society.tests, on random files.
+// Compares the commands with the models in society.tests and term.tests, on random files.
 import random
 import server/scenarios { CommandResult, run_command, write_file }
 import ./main
 import ./society { Society, has_a_committee, random_society }
+import ./term { Term, random_term }
 
 fn with_files(society: Society, scene: fn()) {
   scenarios.run(main.main, autostart: false, () => {
@@ -27,6 +28,27 @@ fn members_after(opening: Str, output: Str) -> List<Int> {
   rest.lines().filter_map(line => (try line.cut(' ').0.strip_prefix("V")).to_int())
 }
 
+// The table of chances, without its padding and percentages.
+fn chance_rows(output: Str) -> List<Text> {
+  rows = output.lines().filter(line => line.contains("%"))
+  rows.map(row => row.words().filter(word => not word.ends_with("%")).join(" "))
+}
+
+// `counts` has the number of committees that each volunteer is on.
+fn Society.chance_rows(self, counts: [Int], total: Int) -> List<Text> {
+  var rows = List<List<Text>>()
+  for at, group in @groups() {
+    for n in group {
+      common = counts[n].gcd(total)
+      chance = "{counts[n] / common}" + if common == total { "" } else { "/{total / common}" }
+      categories = @attributes().map(attribute => "c{@volunteers[n][attribute]}")
+      rows.push(["{at + 1}", "V{n}"] + categories + [chance])
+    }
+  }
+
+  rows.map(cells => cells.join(" "))
+}
+
 test "the count, the warnings, the chances and a draw match the model" (seed: u64) with scenarios {
   society = random_society(seed, has_a_committee)
   committees = society.committees()
@@ -37,22 +59,10 @@ test "the count, the warnings, the chances and a draw match the model" (seed: u6
     + warning(everyone.filter(n => counts[n] == 0), "shut out by the quotas")
     + warning(everyone.filter(n => counts[n] == total), "guaranteed a seat")
 
-  var expected_rows = List<List<Text>>()
-  for at, group in society.groups() {
-    for n in group {
-      common = counts[n].gcd(total)
-      chance = "{counts[n] / common}" + if common == total { "" } else { "/{total / common}" }
-      categories = society.attributes().map(attribute => "c{society.volunteers[n][attribute]}")
-      expected_rows.push(["{at + 1}", "V{n}"] + categories + [chance])
-    }
-  }
-
   with_files(society, () => {
     published = lot("chances", society).stdout
     expect published.contains(opening + "\ngroup ")
-    rows = published.lines().filter(line => line.contains("%"))
-    expect rows.map(row => row.words().filter(word => not word.ends_with("%")).join(" "))
-      == expected_rows.map(cells => cells.join(" "))
+    expect chance_rows(published) == society.chance_rows(counts, total)
 
     number = Int(seed % u64(total))
     drawn = lot("draw", society, "--number {number}").stdout
@@ -201,4 +211,107 @@ test "with no valid committee, every command gives the model's cause" (seed: u64
     expect lot("draw", society, "--number 0") == expected
     expect verify(society, [0]) == expected
   })
+}
+
+// Runs the scene on the first society and record from this seed that are wanted.
+fn with_term(seed: u64, is_wanted: fn(Term) -> Bool, scene: fn(Society, Term)) {
+  var rng = random.new(seed)
+  loop {
+    society = random_society(u64(rng.below(1 << 40)), found => found.committees().size > 1)
+    term = random_term(society, edit rng)
+    if not is_wanted(term) { continue }
+    with_files(society, () => {
+      write_file("r.csv", term.record)
+      scene(society, term)
+    })
+
+    return
+  }
+}
+
+const recorded = "--record r.csv"
+
+fn Term.has_next_draw(self) -> Bool { @vacant() > 0 and not @committees().is_empty() }
+
+// A report from the middle of its heading to the end of the history.
+fn Term.opening(self, warnings: Str) -> Text {
+  counts = "Seats to fill: {@vacant()}\nValid committees: {@committees().size}\n"
+  var text = "{counts}Columns without quotas: phone\n\n"
+  if not warnings.is_empty() { text.add("{warnings}\n") }
+  if not @history.is_empty() { text.add("{@history}\n") }
+  text
+}
+
+test "the draw that follows a record matches the model" (seed: u64) with scenarios {
+  with_term(
+    seed,
+    term => term.has_next_draw(),
+    (society, term) => {
+      committees = term.committees()
+      total = committees.size
+      counts = society.everyone().map(n => term.committees_with(n))
+      available =
+        society.everyone().filter(n => not term.sitting.has(n) and not term.withdrawn.has(n))
+      warnings = warning(available.filter(n => counts[n] == 0), "shut out by the quotas")
+        + warning(available.filter(n => counts[n] == total), "guaranteed a seat")
+
+      published = lot("chances", society, recorded).stdout
+      expect published.contains(term.opening(warnings) + "group ")
+      expect chance_rows(published) == society.chance_rows(counts, total)
+
+      number = Int(seed % u64(total))
+      members = committees[number]
+      result = "Newly seated:\n{term.newcomer_lines(members)}\nCommittee number {number}:\n"
+      drawn = lot("draw", society, "{recorded} --number {number}").stdout
+      expect members_after(term.opening(warnings) + result, drawn) == members
+
+      verified = verify(society, members.reversed(), recorded).stdout
+      expect members_after(term.opening("") + result, verified) == members
+    },
+  )
+}
+
+test "verify refuses a committee that ignores the record" (seed: u64) with scenarios {
+  with_term(
+    seed,
+    term => 0 < term.committees().size < term.at_first.size,
+    (society, term) => {
+      struck_out = term.at_first.filter(members => not term.faults(members).is_empty())
+      members = struck_out[Int(seed % u64(struck_out.size))]
+      expect verify(society, members, recorded)
+        == refusal("this committee isn't valid: {term.faults(members).join("; ")}")
+    },
+  )
+}
+
+test "a record that leaves no seat vacant has the model's committee" (seed: u64) with scenarios {
+  with_term(
+    seed,
+    term => term.vacant() == 0,
+    (society, term) => {
+      verified = verify(society, term.sitting.reversed(), recorded).stdout
+      expect members_after(term.opening("") + "Sitting committee:\n", verified) == term.sitting
+      expect lot("chances", society, recorded) == refusal("no seat is vacant")
+    },
+  )
+}
+
+test "if withdrawals leave no committee, any short category is named" (seed: u64) with scenarios {
+  with_term(
+    seed,
+    term => term.committees().is_empty(),
+    (society, term) => {
+      found = lot("chances", society, recorded)
+      expect found.exit_code == 1 and found.stdout == ""
+      expect found.stderr.starts_with("lot: no committee meets the quotas: ")
+      expect lot("draw", society, "{recorded} --number 0") == found
+      expect verify(society, [0], recorded) == found
+
+      left = society.everyone().filter(n => not term.withdrawn.has(n))
+      short = society.limits.filter(limit => society.held(left, limit) < limit.min)
+      expect found.stderr.contains("for a minimum of") == not short.is_empty()
+      expect short.is_empty()
+        or short.any(limit => found.stderr.contains("a{limit.attribute} \"c{limit.category}\""))
+    },
+  )
 }
