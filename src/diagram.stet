@@ -68,7 +68,7 @@ pub fn Diagram.new(groups: [Group], quotas: [Quota], seats: Size) -> Diagram {
   claim result.layers.size == groups.size + 1
   claim decides(result.layers, result.root, groups, seats, quotas)
 
-  Built { layers, node_of } = build(groups, [Remainder { seats, quotas }])
+  Built { layers, node_of } = build(groups, Supply.of(groups), [Remainder { seats, quotas }])
   Diagram { layers, root: node_of[0] }
 }
 
@@ -78,7 +78,8 @@ data Built { layers: List<Layer>, node_of: List<Size?> }
 // A node before merging, whose edges are positions in the next layer's list of remainders.
 data Draft { seats: Size, node: Node }
 
-fn build(groups: [Group], take remainders: List<Remainder>) -> Built {
+fn build(groups: [Group], take supply: Supply, take remainders: List<Remainder>) -> Built {
+  proved require supply.counts(groups)
   claim result.layers.size == groups.size + 1 and result.node_of.size == (old remainders).size
   claim every at, remainder in old remainders {
     decides(result.layers, result.node_of[at], groups, remainder.seats, remainder.quotas)
@@ -89,9 +90,11 @@ fn build(groups: [Group], take remainders: List<Remainder>) -> Built {
     return Built { layers: [Layer { by_seats: [[Node { edges: [] }]] }], node_of }
   }
 
-  (drafts, next) = explore(groups, take remainders)
+  supply.remove_first(groups)
+  (drafts, next) = explore(groups, supply, take remainders)
   spec next_remainders = next
-  Built { layers: later_layers, node_of: later_node_of } = build(groups[1..], take next)
+  Built { layers: later_layers, node_of: later_node_of } =
+    build(groups[1..], take supply, take next)
   (layer, node_of) = merge(drafts, later_node_of)
   var layers = later_layers
   layers.insert(0, layer)
@@ -117,12 +120,15 @@ fn is_finished(remainder: Remainder) -> Bool {
 }
 
 // Returns a draft for each remainder, and the remainders that they lead to.
-fn explore(groups: [Group], take remainders: List<Remainder>) -> (List<Draft>, List<Remainder>) {
-  proved require groups.size > 0
+fn explore(
+  groups: [Group],
+  supply: Supply,
+  take remainders: List<Remainder>,
+) -> (List<Draft>, List<Remainder>) {
+  proved require groups.size > 0 and supply.counts(groups[1..])
   claim result.0.size == (old remainders).size
   claim every at, remainder in old remainders { result.0[at].follows(remainder, groups, result.1) }
 
-  supply = Supply.of(groups[1..])
   var drafts = List<Draft>(), next = Set<Remainder>()
   for at, remainder in remainders {
     invariant drafts.size == at

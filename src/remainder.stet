@@ -14,24 +14,39 @@ pub type Supply { volunteers: Map<(Size, Size), Int> }
 pub fn Supply.of(groups: [Group]) -> Supply {
   claim result.counts(groups)
 
-  var volunteers = Map<(Size, Size), Int>()
+  var supply = Supply { volunteers: Map() }
   for at, group in groups {
-    invariant every a: Size, c: Size {
-      (volunteers.get((a, c)) else 0) == volunteers_in(a, c, groups[..at])
-    }
+    invariant supply.counts(groups[..at])
 
-    for attribute, category in group.categories {
-      invariant every a: Size, c: Size {
-        (volunteers.get((a, c)) else 0)
-          == volunteers_in(a, c, groups[..at])
-            + if a < attribute and group.categories[a] == c { group.size } else { 0 }
-      }
-
-      volunteers.get_or_insert((attribute, category), 0) += group.size
-    }
+    supply.add(group.categories, group.size)
   }
 
-  Supply { volunteers }
+  supply
+}
+
+// Takes out the first of the groups that it counts.
+pub fn Supply.remove_first(edit self, groups: [Group]) {
+  proved require groups.size > 0 and @counts(groups)
+  claim @counts(groups[1..])
+
+  @add(groups[0].categories, -groups[0].size)
+}
+
+fn Supply.add(edit self, categories: [Size], volunteers: Int) {
+  claim @is_raised(old self, categories, volunteers)
+
+  for attribute, category in categories {
+    invariant @is_raised(old self, categories[..attribute], volunteers)
+
+    @volunteers.get_or_insert((attribute, category), 0) += volunteers
+  }
+}
+
+spec fn Supply.is_raised(self, before: Supply, categories: [Size], amount: Int) -> Bool {
+  every a: Size, c: Size {
+    (@volunteers.get((a, c)) else 0)
+      == (before.volunteers.get((a, c)) else 0) + if categories.get(a) == c { amount } else { 0 }
+  }
 }
 
 pub spec fn Supply.counts(self, groups: [Group]) -> Bool {
