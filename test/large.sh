@@ -24,6 +24,10 @@ lot() {
   "$PROGRAM" "$command" volunteers.csv quotas.csv --seats 17 "$@"
 }
 
+members_in() {
+  sed -n '/^Committee number/,/^$/p' "$1" | awk 'NR > 2 && NF { print $1 }'
+}
+
 lot chances > chances.txt
 grep -qx "Volunteers SHA-256: $(sha256sum volunteers.csv | cut -d ' ' -f 1)" chances.txt
 grep -A 1 '1 volunteer is shut out' chances.txt | grep -qx '  Rival'
@@ -33,7 +37,7 @@ grep -A 1 '1 volunteer is guaranteed' chances.txt | grep -qx '  Only'
 last=$(sed -n 's/^To draw, pick a number from 0 to \(.*\) in public\.$/\1/p' chances.txt)
 for number in "$last" 31415926535897932384626433; do
   lot draw --number "$number" > draw.txt
-  sed -n '/^Committee number/,/^$/p' draw.txt | awk 'NR > 2 && NF { print $1 }' > committee.txt
+  members_in draw.txt > committee.txt
   [ "$(wc -l < committee.txt)" -eq 17 ]
   grep -qx Only committee.txt
   lot verify --committee committee.txt --number "$number" > verified.txt
@@ -54,3 +58,18 @@ code=0
 lot chances > /dev/full 2> lost.txt || code=$?
 [ "$code" = 3 ]
 grep -q 'the output is incomplete' lost.txt
+
+# Ten members are replaced one at a time, and the other seven keep their seats.
+printf 'event,value\ndrawn,"31,415,926,535,897,932,384,626,433"\n' > record.csv
+head -n 9 committee.txt | awk '{ print "withdrew," $1; print "drawn," NR }' >> record.csv
+echo "withdrew,$(sed -n 10p committee.txt)" >> record.csv
+lot draw --record record.csv --number 10 > replaced.txt
+grep -q '^Number 31,415,926,535,897,932,384,626,433 of 16,666,349,959,888,419,' replaced.txt
+members_in replaced.txt > sitting.txt
+[ "$(wc -l < sitting.txt)" -eq 17 ]
+[ "$(grep -xF -f committee.txt sitting.txt)" = "$(tail -n 7 committee.txt)" ]
+
+# Once it's recorded, that number seats just those whom `draw` did.
+echo 'drawn,10' >> record.csv
+lot verify --record record.csv --committee sitting.txt > verified.txt
+grep -qx 'Sitting committee:' verified.txt
