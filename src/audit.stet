@@ -28,6 +28,8 @@ pub fn breaches(pool: Pool, seats: Size, seated: [Size]) -> List<Text> {
 }
 
 fn broken_standings(pool: Pool, seated: Set<Size>) -> List<Text> {
+  claim result.is_empty() == pool.is_respected_by(seated.keys())
+
   var found = List<Text>()
   for at, volunteer in pool.volunteers {
     match volunteer.standing {

@@ -47,7 +47,7 @@ pub fn find(roster: Roster, appearances: [Nat], total: Nat, fate: Fate) -> List<
   for group, members in roster.available {
     invariant every volunteer: Size {
       affected.has(volunteer)
-        == (partition.times_listed(roster.members[..group], volunteer) > 0
+        == (partition.times_listed(roster.available[..group], volunteer) > 0
           and has_fate(roster.pool, roster.seats, volunteer, fate))
     }
 
@@ -68,9 +68,9 @@ pub fn find(roster: Roster, appearances: [Nat], total: Nat, fate: Fate) -> List<
 
 // A count is 0 just when no valid committee has that volunteer, and the total just when all do.
 pub proof fn count_decides_fate(roster: Roster, group: Size, member: Size) {
-  require group < roster.members.size, member < roster.members[group].size
+  require group < roster.available.size, member < roster.available[group].size
 
-  spec volunteer = roster.members[group][member]
+  spec volunteer = roster.available[group][member]
   spec count = committees_with(roster.rules, group, member)
   claim (count == 0) == has_fate(roster.pool, roster.seats, volunteer, :shut_out)
   claim (count == valid_committees(roster.rules).size)
@@ -83,9 +83,9 @@ pub proof fn count_decides_fate(roster: Roster, group: Size, member: Size) {
 }
 
 proof fn list_decides_fate(roster: Roster, group: Size, member: Size, fate: Fate) {
-  require group < roster.members.size, member < roster.members[group].size
+  require group < roster.available.size, member < roster.available[group].size
 
-  spec volunteer = roster.members[group][member]
+  spec volunteer = roster.available[group][member]
   spec is_settled = every committee in valid_committees(roster.rules) {
     is_on(committee, group, member) == (fate == :guaranteed)
   }
@@ -96,9 +96,9 @@ proof fn list_decides_fate(roster: Roster, group: Size, member: Size, fate: Fate
     prove every committee in valid_committees(roster.rules) {
       is_on(committee, group, member) == (fate == :guaranteed)
     } by {
-      seated = picked(roster.members, committee)
+      seated = roster.sitting + picked(roster.available, committee)
       valid_committee_fits(roster, committee)
-      partition.picked_are_marked(roster.members, roster.pool.volunteers.size, committee, seated)
+      partition.picked_are_marked(roster.available, roster.pool, roster.sitting, committee, seated)
       allows_the_same(roster, committee, seated)
 
       // The list is short enough for the `every` in `has_fate` to cover it.

@@ -199,11 +199,25 @@ fn load(setup: Setup) -> Loaded {
   claim if succeeds {
     result.selection.roster.seats == setup.seats
       and result.selection.lottery.total.value() > 0
-      and any Pool.read(_, _) returned as_read { result.selection.roster.pool == as_read }
+      and if setup.record is none {
+        any Pool.read(_, _) returned as_read { result.selection.roster.pool == as_read }
+      } else {
+        any Record.replay(_, _, _, _) returned replayed {
+          result.selection.roster.pool == replayed.pool
+        }
+      }
+  }
+
+  claim before Record.replay(_, start, size, _) {
+    size == setup.seats and any Pool.read(_, _) returned as_read { start == as_read }
   }
 
   claim if fails Failure.refused(_) {
-    any Pool.read(_, _) returned as_read { as_read.allows_none(setup.seats) }
+    if setup.record is none {
+      any Pool.read(_, _) returned as_read { as_read.allows_none(setup.seats) }
+    } else {
+      any Record.replay(_, _, _, _) returned replayed { replayed.pool.allows_none(setup.seats) }
+    }
   }
 
   (volunteers, quotas) = (read_text(setup.volunteers), read_text(setup.quotas))

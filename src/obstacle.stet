@@ -1,5 +1,5 @@
 // Tells the secretary what to change when no committee meets the quotas.
-import ./pool { Attribute, Category, Pool, are_distinct }
+import ./pool { Attribute, Category, Pool, Volunteer, are_distinct }
 
 // The only cause that it takes a count to find.
 pub const conflict =
@@ -16,7 +16,12 @@ pub fn find(pool: Pool, seats: Size) -> Text? {
   if left < seats {
     prove every seated: List<Size> { not pool.allows(seats, seated) } by {
       if pool.allows(seats, seated) {
-        pigeonhole_in_range(seated, each => each, 0, pool.volunteers.size)
+        members_are_supplied(
+          pool,
+          seated,
+          pool.volunteers.size,
+          each => each.standing != :withdrawn,
+        )
       }
     }
 
@@ -88,7 +93,12 @@ fn volunteers_left(pool: Pool, attribute: Size, category: Size) -> Int {
   claim every seated: List<Size> {
     if pool.can_seat(seated) { pool.held(seated, attribute, category) <= result }
   } by {
-    held_is_supplied(pool, seated, attribute, category, pool.volunteers.size)
+    members_are_supplied(
+      pool,
+      seated,
+      pool.volunteers.size,
+      each => each.standing != :withdrawn and each.categories.get(attribute) == category,
+    )
   }
 
   pool.volunteers.count(
@@ -106,12 +116,17 @@ spec fn held_below(pool: Pool, seated: [Size], attribute: Int, limit: Int) -> In
   seated.count(member => pool.category_of(member, attribute) is some(category) and category < limit)
 }
 
-// Among the first few volunteers, a category has no more members than it has volunteers.
-proof fn held_is_supplied(pool: Pool, seated: [Size], attribute: Int, category: Int, first: Size) {
+// Among the first few volunteers, no more members pass a test than volunteers do.
+proof fn members_are_supplied(
+  pool: Pool,
+  seated: [Size],
+  first: Size,
+  passes: fn(Volunteer) -> Bool,
+) {
   require are_distinct(seated), first <= pool.volunteers.size
-  claim seated.count(member => member < first and pool.category_of(member, attribute) == category)
-    <= pool.volunteers[..first].count(volunteer => volunteer.categories.get(attribute) == category)
+  claim seated.count(member => member < first and passes(pool.volunteers[member]))
+    <= pool.volunteers[..first].count(passes)
 
   if first == 0 { return }
-  held_is_supplied(pool, seated, attribute, category, first - 1)
+  members_are_supplied(pool, seated, first - 1, passes)
 }

@@ -1,11 +1,18 @@
 // Facts about a division of the volunteers into groups, for the claims in roster.stet.
-import ./pool { are_distinct }
+import ./pool { Pool }
 import ./subsets { size_of }
 
 // Each of this many volunteers is in exactly one group, just once, and nobody else is in any.
 pub spec fn is_partition(members: [List<Size>], volunteers: Int) -> Bool {
   every volunteer: Size {
     times_listed(members, volunteer) == Int(volunteer < volunteers)
+  }
+}
+
+// Likewise for just the volunteers who are available.
+pub spec fn divides_available(members: [List<Size>], pool: Pool) -> Bool {
+  every volunteer: Size {
+    times_listed(members, volunteer) == Int(pool.has_standing(volunteer, :available))
   }
 }
 
@@ -47,17 +54,25 @@ pub spec fn picked_from(group: [Size], chosen: [Bool]) -> [Size] {
 // Listing a committee's members loses nothing, and names nobody twice.
 pub proof fn picked_are_marked(
   members: [List<Size>],
-  volunteers: Int,
+  pool: Pool,
+  sitting: [Size],
   committee: [List<Bool>],
   seated: [Size],
 ) {
-  require is_partition(members, volunteers), fits(members, committee)
-  require is_permutation(seated, picked(members, committee))
+  require divides_available(members, pool), pool.lists_all(sitting, :sitting)
+  require fits(members, committee), is_permutation(seated, sitting + picked(members, committee))
   claim marks(members, committee, seated)
-  claim every member in seated { member < volunteers }
-  claim are_distinct(seated)
+  claim pool.can_seat(seated)
 
-  prove every member: Size { seated.count_of(member) <= Int(member < volunteers) } by {
+  prove every member: Size {
+    seated.count_of(member)
+      == sitting.count_of(member) + picked(members, committee).count_of(member)
+  }
+
+  prove every member: Size {
+    seated.count_of(member)
+      <= Int(member < pool.volunteers.size and not pool.has_standing(member, :withdrawn))
+  } by {
     times_picked(members, committee, member)
   }
 
@@ -103,19 +118,20 @@ proof fn times_picked_from(group: [Size], chosen: [Bool], member: Size) {
   if group.size > 0 and chosen.size > 0 { times_picked_from(group[1..], chosen[1..], member) }
 }
 
-// The members of the committee that marks some volunteers are just those volunteers.
+// The committee that marks some volunteers picks just those of them who aren't sitting.
 pub proof fn marked_are_picked(
   members: [List<Size>],
-  volunteers: Int,
+  pool: Pool,
+  sitting: [Size],
   committee: [List<Bool>],
   seated: [Size],
 ) {
-  require is_partition(members, volunteers), marks(members, committee, seated)
-  require are_distinct(seated), every member in seated { member < volunteers }
-  claim is_permutation(picked(members, committee), seated)
+  require divides_available(members, pool), pool.lists_all(sitting, :sitting)
+  require marks(members, committee, seated), pool.can_seat(seated)
+  claim is_permutation(sitting + picked(members, committee), seated)
 
   prove every member: Size {
-    picked(members, committee).count_of(member) == seated.count_of(member)
+    (sitting + picked(members, committee)).count_of(member) == seated.count_of(member)
   } by {
     times_marked(members, committee, seated, member)
     prove seated.count_of(member) == Int(seated.has(member))

@@ -69,6 +69,13 @@ pub spec fn Pool.has_standing(self, volunteer: Size, standing: Standing) -> Bool
   volunteer < @volunteers.size and @volunteers[volunteer].standing == standing
 }
 
+// The list has everyone with this standing, once each, and nobody else.
+pub spec fn Pool.lists_all(self, listed: [Size], standing: Standing) -> Bool {
+  every volunteer: Size {
+    listed.count_of(volunteer) == Int(@has_standing(volunteer, standing))
+  }
+}
+
 pub spec fn Pool.allows_none(self, seats: Int) -> Bool {
   every seated: List<Size> { not @allows(seats, seated) }
 }
@@ -198,8 +205,14 @@ pub fn Pool.find_names(self, text: Str) -> List<Size> {
 
 // Returns their positions, in order.
 pub fn Pool.everyone_who_is(self, standing: Standing) -> List<Size> {
+  claim @lists_all(result, standing)
+
   var found = List<Size>()
   for at, volunteer in @volunteers {
+    invariant every other: Size {
+      found.count_of(other) == Int(other < at and @has_standing(other, standing))
+    }
+
     if volunteer.standing == standing { found.push(at) }
   }
 

@@ -13,8 +13,11 @@ pub data Draw { number: Nat, total: Nat, newly_seated: List<Size> }
 
 // The pool has the standings that follow from the history.
 pub type Record { pub readonly pool: Pool, pub readonly history: List<Event> }
+  claim @pool.is_categorized()
 
 pub fn Record.replay(text: Str, take pool: Pool, seats: Size, before_long_count: fn()) -> Record {
+  proved require pool.is_categorized()
+
   sheet = Sheet.read(text)
   (event_at, value_at) = (sheet.column("event"), sheet.column("value"))
   var positions = Map<Text, Size>()

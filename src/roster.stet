@@ -3,9 +3,11 @@
 // A change to this order changes which committee each number gives, so that past draws could no
 // longer be verified. README.md publishes it.
 import ./audit
-import ./partition { fits, is_partition, marks, picked, picked_from, times_listed }
+import ./partition {
+  divides_available, fits, is_partition, marks, picked, picked_from, times_listed,
+}
 import ./plan { tally_count }
-import ./pool { Category, Pool, are_distinct }
+import ./pool { Category, Pool }
 import ./rules { Committee, Group, Quota, Rules, fills, meets, seats_held }
 import ./subsets { size_of }
 
@@ -23,9 +25,17 @@ pub type Roster {
   order: ProofOnly<List<Size>>,
 }
   claim is_partition(@members, @pool.volunteers.size)
+  claim are_available(@available, @members, @pool) and divides_available(@available, @pool)
+  claim @pool.lists_all(@sitting, :sitting) and @sitting.size + @rules.seats == @seats
   claim describe(@rules.groups, @available, @pool, @order)
   claim has_each_attribute(@order, @pool)
-  claim are_quotas(@rules.quotas, @pool, @order, @rules.seats)
+  claim are_quotas(@rules.quotas, @pool, @order, @seats, @sitting)
+
+spec fn are_available(available: [List<Size>], members: [List<Size>], pool: Pool) -> Bool {
+  available.size == members.size and every at, group in members {
+    available[at] == group.filter(member => pool.has_standing(member, :available))
+  }
+}
 
 // Each group has its members' number and their categories.
 spec fn describe(groups: [Group], members: [List<Size>], pool: Pool, order: [Size]) -> Bool {
@@ -44,15 +54,23 @@ spec fn has_each_attribute(order: [Size], pool: Pool) -> Bool {
   every attribute: Size { order.has(attribute) == (attribute < pool.attributes.size) }
 }
 
-// Each quota is a row of the quotas file, and each row has a quota.
-spec fn are_quotas(quotas: [Quota], pool: Pool, order: [Size], seats: Size) -> Bool {
-  (every quota in quotas { is_listed(quota, pool, order, seats) })
+// Each quota is what the sitting members leave of a row of the quotas file, and each row has a
+// quota.
+spec fn are_quotas(
+  quotas: [Quota],
+  pool: Pool,
+  order: [Size],
+  seats: Size,
+  sitting: [Size],
+) -> Bool {
+  (every quota in quotas { is_listed(quota, pool, order, seats, sitting) })
     and every at in 0..order.size { has_quotas(quotas, at, limits_on(pool, order, at).size) }
 }
 
-spec fn is_listed(quota: Quota, pool: Pool, order: [Size], seats: Size) -> Bool {
+spec fn is_listed(quota: Quota, pool: Pool, order: [Size], seats: Size, sitting: [Size]) -> Bool {
   row = limits_on(pool, order, quota.attribute).get(quota.category) else return false
-  quota.min == row.min and quota.max == (row.max else seats)
+  held = pool.held(sitting, order[quota.attribute], quota.category)
+  quota.min == max(row.min - held, 0) and quota.max == (row.max else seats) - held
 }
 
 spec fn has_quotas(quotas: [Quota], attribute: Int, categories: Int) -> Bool {
@@ -74,7 +92,7 @@ pub fn Roster.new(take pool: Pool, seats: Size) -> Roster {
   order = attribute_order(pool, seats)
   (groups, members) = form_groups(pool, order)
   sitting = pool.everyone_who_is(:sitting)
-  available = members.map(group => group.filter(at => pool.volunteers[at].standing == :available))
+  available = only_available(pool, members)
   rules = Rules {
     groups: List.filled_by(groups.size, at => Group { ..groups[at], size: available[at].size }),
     quotas: quotas_in_order(pool, order, seats, sitting),
@@ -123,6 +141,36 @@ fn form_groups(pool: Pool, order: [Size]) -> (List<Group>, List<List<Size>>) {
   (groups, members)
 }
 
+fn only_available(pool: Pool, members: [List<Size>]) -> List<List<Size>> {
+  proved require is_partition(members, pool.volunteers.size)
+  claim are_available(result, members, pool) and divides_available(result, pool)
+
+  available = members.map(group => group.filter(at => pool.volunteers[at].standing == :available))
+  prove are_available(available, members, pool)
+  prove every volunteer: Size {
+    times_listed(available, volunteer) == Int(pool.has_standing(volunteer, :available))
+  } by {
+    listed_if_available(available, members, pool, volunteer)
+  }
+
+  available
+}
+
+proof fn listed_if_available(
+  available: [List<Size>],
+  members: [List<Size>],
+  pool: Pool,
+  volunteer: Size,
+) {
+  require are_available(available, members, pool)
+  claim times_listed(available, volunteer)
+    == if pool.has_standing(volunteer, :available) { times_listed(members, volunteer) } else { 0 }
+
+  if members.size > 0 {
+    listed_if_available(available[1..], members[1..], pool, volunteer)
+  }
+}
+
 fn categories_in_order(pool: Pool, order: [Size], volunteer: Size) -> List<Size> {
   claim are_categories(result, pool, order, volunteer)
 
@@ -169,7 +217,7 @@ proof fn listed_under_own_key(
 // Returns the quotas on the seats that `sitting` leave vacant. Each quota's attribute is its
 // position in `order`.
 fn quotas_in_order(pool: Pool, order: [Size], seats: Size, sitting: [Size]) -> List<Quota> {
-  claim are_quotas(result, pool, order, seats)
+  claim are_quotas(result, pool, order, seats, sitting)
 
   var quotas = List<Quota>()
   for attribute, listed_at in order {
@@ -186,20 +234,21 @@ fn quotas_in_order(pool: Pool, order: [Size], seats: Size, sitting: [Size]) -> L
 // Returns the sitting members and those whom `committee` chooses, by their positions in the pool,
 // in the pool's order.
 pub fn Roster.seated(self, committee: Committee) -> List<Size> {
-  claim result.is_sorted() and is_permutation(result, picked(@members, committee))
-  claim if fits(@members, committee) { @is_same(committee, result) }
+  claim result.is_sorted() and is_permutation(result, @sitting + picked(@available, committee))
+  claim if fits(@available, committee) { @is_same(committee, result) }
 
   var seated = @sitting
   for group, chosen in committee {
-    invariant group <= @members.size
-    invariant seated + picked(@members[group..], committee[group..]) == picked(@members, committee)
+    invariant group <= @available.size
+    invariant seated + picked(@available[group..], committee[group..])
+      == @sitting + picked(@available, committee)
 
     seated.append(chosen_members(@available[group], chosen))
   }
 
   seated.sort()
-  proof if fits(@members, committee) {
-    partition.picked_are_marked(@members, @pool.volunteers.size, committee, seated)
+  proof if fits(@available, committee) {
+    partition.picked_are_marked(@available, @pool, @sitting, committee, seated)
   }
 
   seated
@@ -220,7 +269,7 @@ fn chosen_members(group: [Size], chosen: [Bool]) -> List<Size> {
 }
 
 pub fn Roster.committee_of(self, seated: [Size]) -> Committee {
-  claim marks(@members, result, seated)
+  claim marks(@available, result, seated)
 
   chosen = Set.of(seated)
   @available.map(group => group.map(volunteer => chosen.has(volunteer)))
@@ -228,68 +277,69 @@ pub fn Roster.committee_of(self, seated: [Size]) -> Committee {
 
 // The committee that has these members.
 pub spec fn Roster.marking(self, seated: [Size]) -> Committee {
-  claim marks(@members, result, seated)
+  claim marks(@available, result, seated)
 
-  @members.map(group => group.map(volunteer => seated.has(volunteer)))
+  @available.map(group => group.map(volunteer => seated.has(volunteer)))
 }
 
 pub proof fn marks_one_committee(roster: Roster, committee: [List<Bool>], seated: [Size]) {
-  require marks(roster.members, committee, seated)
+  require marks(roster.available, committee, seated)
   claim committee == roster.marking(seated)
 }
 
-// `seated` lists just the committee's members, once each.
+// `seated` lists just the sitting members and those whom `committee` chooses, once each.
 pub spec fn Roster.is_same(self, committee: [List<Bool>], seated: [Size]) -> Bool {
-  marks(@members, committee, seated) and @pool.has_all(seated) and are_distinct(seated)
+  marks(@available, committee, seated) and @pool.can_seat(seated)
 }
 
 pub proof fn committee_of_undoes_seated(roster: Roster, committee: Committee) {
-  require fits(roster.members, committee)
+  require fits(roster.available, committee)
   claim if roster.seated(committee) returns seated and roster.committee_of(seated) returns again {
     again == committee
   }
 }
 
 pub proof fn seated_undoes_committee_of(roster: Roster, seated: [Size]) {
-  require roster.pool.has_all(seated), are_distinct(seated)
+  require roster.pool.can_seat(seated)
   claim if roster.committee_of(seated) returns committee
       and roster.seated(committee) returns again {
     is_permutation(again, seated)
   }
 
   if roster.committee_of(seated) returns committee {
-    partition.marked_are_picked(roster.members, roster.pool.volunteers.size, committee, seated)
+    partition.marked_are_picked(roster.available, roster.pool, roster.sitting, committee, seated)
   }
 }
 
 // The rules allow just the committees that the files do, so no quota is tighter or looser.
 pub proof fn allows_the_same(roster: Roster, committee: [List<Bool>], seated: [Size]) {
   require roster.is_same(committee, seated)
-  claim roster.rules.allows(committee) == roster.pool.allows(roster.rules.seats, seated)
+  claim roster.rules.allows(committee) == roster.pool.allows(roster.seats, seated)
 
-  (pool, rules, members) = (roster.pool, roster.rules, roster.members)
-  partition.marked_are_picked(members, pool.volunteers.size, committee, seated)
+  (pool, rules, members) = (roster.pool, roster.rules, roster.available)
+  partition.marked_are_picked(members, pool, roster.sitting, committee, seated)
   fills_as_picked(rules.groups, members, pool, roster.order, rules.seats, committee)
   prove every attribute: Size, category: Size {
     if attribute < roster.order.size {
-      seats_held(attribute, category, rules.groups, committee)
+      pool.held(roster.sitting, roster.order[attribute], category)
+          + seats_held(attribute, category, rules.groups, committee)
         == pool.held(seated, roster.order[attribute], category)
     }
   } by {
     held_as_picked(rules.groups, members, pool, roster.order, attribute, category, committee)
   }
 
-  if seated.size == rules.seats {
-    quotas_mean_the_same(rules.quotas, pool, roster.order, rules.seats, seated)
+  if seated.size == roster.seats {
+    quotas_mean_the_same(rules.quotas, pool, roster.order, roster.seats, roster.sitting, seated)
   }
 }
 
 pub proof fn valid_committee_fits(roster: Roster, committee: [List<Bool>]) {
   require roster.rules.allows(committee)
-  claim fits(roster.members, committee)
+  claim fits(roster.available, committee)
 
   fills_as_picked(
-    roster.rules.groups, roster.members, roster.pool, roster.order, roster.rules.seats, committee,
+    roster.rules.groups, roster.available, roster.pool, roster.order, roster.rules.seats, committee,
   )
 }
 
@@ -348,16 +398,33 @@ proof fn quotas_mean_the_same(
   pool: Pool,
   order: [Size],
   seats: Size,
+  sitting: [Size],
   seated: [Size],
 ) {
-  require are_quotas(quotas, pool, order, seats),
+  require every quota in quotas {
+    quota.attribute < order.size and newly_held(pool, order, sitting, seated, quota) >= 0
+  }
+
+  require are_quotas(quotas, pool, order, seats, sitting),
     has_each_attribute(order, pool),
     seated.size == seats
 
   spec are_met = every quota in quotas {
     quota.attribute < order.size
-      and quota.min <= pool.held(seated, order[quota.attribute], quota.category) <= quota.max
+      and quota.min <= newly_held(pool, order, sitting, seated, quota) <= quota.max
   }
 
   claim pool.is_met_by(seated) == are_met
+}
+
+// The seats of the quota's category, apart from those of the sitting members.
+spec fn newly_held(
+  pool: Pool,
+  order: [Size],
+  sitting: [Size],
+  seated: [Size],
+  quota: Quota,
+) -> Int {
+  attribute = order.get(quota.attribute) else return 0
+  pool.held(seated, attribute, quota.category) - pool.held(sitting, attribute, quota.category)
 }

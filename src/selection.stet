@@ -4,7 +4,7 @@ import ./effort
 import ./lottery { Lottery }
 import ./obstacle
 import ./partition
-import ./pool { Pool, are_distinct }
+import ./pool { Pool }
 import ./roster { Roster, allows_the_same, valid_committee_fits }
 
 pub type Selection { pub readonly roster: Roster, pub readonly lottery: Lottery }
@@ -81,7 +81,7 @@ pub fn Selection.members_at(self, number: Nat) -> List<Size>? {
 }
 
 pub fn Selection.number_of(self, seated: [Size]) -> Nat? {
-  proved require @roster.pool.has_all(seated) and are_distinct(seated)
+  proved require @roster.pool.can_seat(seated)
   claim (result is not none) == @allows(seated)
   claim if result is some(number) { number.value() == @number(seated) }
 
@@ -105,16 +105,17 @@ pub proof fn same_number_means_same_members(selection: Selection, a: [Size], b: 
   require selection.allows(a), selection.allows(b)
   claim (selection.number(a) == selection.number(b)) == is_permutation(a, b)
 
-  (members, volunteers) = (selection.roster.members, selection.roster.pool.volunteers.size)
+  (available, everyone, sitting) =
+    (selection.roster.available, selection.roster.pool, selection.roster.sitting)
   (of_a, of_b) = (selection.roster.marking(a), selection.roster.marking(b))
   if selection.number(a) == selection.number(b) {
     allows_the_same(selection.roster, of_a, a)
     allows_the_same(selection.roster, of_b, b)
     lottery.no_number_is_shared(selection.lottery, of_a, of_b)
-    partition.marked_are_picked(members, volunteers, of_a, a)
+    partition.marked_are_picked(available, everyone, sitting, of_a, a)
 
     // So `b` lists the same committee's members as `a` does.
-    partition.marked_are_picked(members, volunteers, of_b, b)
+    partition.marked_are_picked(available, everyone, sitting, of_b, b)
   } else if is_permutation(a, b) {
     roster.marks_one_committee(selection.roster, of_a, b)
   }
