@@ -11,6 +11,7 @@ import ./obstacle
 import ./pool { Pool }
 import ./record { Event, Record }
 import ./report
+import ./roster { Roster }
 import ./selection { Selection, no_committee }
 import ./sheet
 import ./typed
@@ -124,6 +125,8 @@ fn publish_draw(number: Nat, loaded: Loaded) -> Text {
   claim if succeeds { loaded.warns_first(result) }
   claim before report.committee(_, shown, members) {
     shown == number
+      and loaded.selection.members_at(number) is some(drawn)
+      and drawn == members
       and loaded.selection.allows(members)
       and loaded.selection.number(members) == number.value()
   }
@@ -206,6 +209,14 @@ fn load(setup: Setup) -> Loaded {
           result.selection.roster.pool == replayed.pool
         }
       }
+  }
+
+  // Record.draw makes the same claim, so a `drawn` row repeats what `draw` did.
+  claim if succeeds {
+    identical(
+      result.selection,
+      Selection.new(Roster.new(result.selection.roster.pool, result.selection.roster.seats)),
+    )
   }
 
   claim before Record.replay(_, start, size, _) {

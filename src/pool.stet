@@ -25,6 +25,20 @@ pub spec fn Pool.is_categorized(self) -> Bool {
   every volunteer in @volunteers { are_listed(volunteer.categories, @attributes) }
 }
 
+pub spec fn Pool.is_all_available(self) -> Bool {
+  every volunteer in @volunteers { volunteer.standing == :available }
+}
+
+pub spec fn Pool.differs_only_in_standings(self, other: Pool) -> Bool {
+  @attributes == other.attributes
+    and @ignored_columns == other.ignored_columns
+    and @volunteers.size == other.volunteers.size
+    and every at, volunteer in @volunteers {
+      volunteer.name == other.volunteers[at].name
+        and volunteer.categories == other.volunteers[at].categories
+    }
+}
+
 spec fn are_listed(categories: [Size], attributes: [Attribute]) -> Bool {
   categories.size == attributes.size
     and every at, category in categories { category < attributes[at].categories.size }
@@ -136,7 +150,7 @@ pub fn read_quotas(text: Str) -> List<Attribute> {
 
 pub fn Pool.read(volunteers_text: Str, take attributes: List<Attribute>) -> Pool {
   claim if succeeds {
-    result.is_categorized() and result.attributes == old attributes
+    result.is_categorized() and result.is_all_available() and result.attributes == old attributes
   }
 
   claim if succeeds { have_distinct_names(result.volunteers) }
@@ -217,6 +231,20 @@ pub fn Pool.everyone_who_is(self, standing: Standing) -> List<Size> {
   }
 
   found
+}
+
+pub fn Pool.set_standing(edit self, volunteers: [Size], standing: Standing) {
+  claim @differs_only_in_standings(old self)
+  claim every volunteer: Size, other: Standing {
+    @has_standing(volunteer, other)
+      == if volunteers.has(volunteer) {
+        other == standing
+      } else {
+        (old self).has_standing(volunteer, other)
+      }
+  }
+
+  for at in volunteers { @volunteers[at].standing = standing }
 }
 
 // The members who aren't sitting yet.

@@ -5,6 +5,7 @@ import ./report
 import ./selection { Selection }
 import ./sheet { Row, Sheet }
 import ./typed
+import ./roster { Roster }
 
 // Volunteers are given by their positions in the pool.
 pub type Event = withdrew(Size) | drawn(Draw)
@@ -15,8 +16,43 @@ pub data Draw { number: Nat, total: Nat, newly_seated: List<Size> }
 pub type Record { pub readonly pool: Pool, pub readonly history: List<Event> }
   claim @pool.is_categorized()
 
+  // A member keeps their seat until they withdraw, and a withdrawal is for good.
+  claim every volunteer: Size {
+    @pool.has_standing(volunteer, :sitting)
+      == (was_seated(@history, volunteer) and not has_withdrawn(@history, volunteer))
+  }
+
+  claim every volunteer: Size {
+    @pool.has_standing(volunteer, :withdrawn) == has_withdrawn(@history, volunteer)
+  }
+
+  // Nobody who withdrew is ever seated afterwards.
+  claim every at, event in @history {
+    every volunteer: Size {
+      if event.seats(volunteer) { not has_withdrawn(@history[..at], volunteer) }
+    }
+  }
+
+spec fn Event.seats(self, volunteer: Size) -> Bool {
+  self is :drawn(draw) and draw.newly_seated.has(volunteer)
+}
+
+spec fn was_seated(history: [Event], volunteer: Size) -> Bool {
+  history.any(event => event.seats(volunteer))
+}
+
+spec fn has_withdrawn(history: [Event], volunteer: Size) -> Bool {
+  history.any(event => event is :withdrew(who) and who == volunteer)
+}
+
 pub fn Record.replay(text: Str, take pool: Pool, seats: Size, before_long_count: fn()) -> Record {
-  proved require pool.is_categorized()
+  proved require pool.is_categorized() and pool.is_all_available()
+  claim if succeeds { result.pool.differs_only_in_standings(old pool) }
+  claim if succeeds {
+    any Sheet.read(_) returned as_read { result.history.size == as_read.rows.size }
+  }
+
+  claim before Record.draw(_, _, size, _, _) { size == seats }
 
   sheet = Sheet.read(text)
   (event_at, value_at) = (sheet.column("event"), sheet.column("value"))
@@ -24,7 +60,9 @@ pub fn Record.replay(text: Str, take pool: Pool, seats: Size, before_long_count:
   for at, volunteer in pool.volunteers { positions[typed.key(volunteer.name)] = at }
 
   var record = Record { pool, history: [] }
-  for row in sheet.rows {
+  for done, row in sheet.rows {
+    invariant record.history.size == done and record.pool.differs_only_in_standings(old pool)
+
     (event, value) = (row.cells[event_at], row.cells[value_at])
     match typed.key(event) {
       "withdrew" => {
@@ -44,15 +82,32 @@ pub fn Record.replay(text: Str, take pool: Pool, seats: Size, before_long_count:
 }
 
 fn Record.withdraw(edit self, volunteer: Size, row: Row) {
+  claim fails == has_withdrawn(old @history, volunteer)
+  claim if succeeds { @history == old @history + [:withdrew(volunteer)] }
+  claim @pool.differs_only_in_standings(old @pool)
+
   if @pool.volunteers[volunteer].standing == :withdrawn {
     fail row.mistake("{@pool.volunteers[volunteer].name} has already withdrawn")
   }
 
-  @pool.volunteers[volunteer].standing = :withdrawn
+  @pool.set_standing([volunteer], :withdrawn)
   @history.push(:withdrew(volunteer))
 }
 
 fn Record.draw(edit self, number: Nat, seats: Size, row: Row, before_long_count: fn()) {
+  claim if succeeds {
+    Selection.new(Roster.new(old @pool, seats)).members_at(number) is some(members)
+      and every volunteer: Size {
+        @pool.has_standing(volunteer, :sitting) == members.has(volunteer)
+      }
+  }
+
+  claim if succeeds {
+    (old @history).is_prefix_of(@history) and @history.size == (old @history).size + 1
+  }
+
+  claim @pool.differs_only_in_standings(old @pool)
+
   if @pool.everyone_who_is(:sitting).size == seats { fail row.mistake(report.no_vacancy) }
 
   selection = Selection.count(@pool, seats, before_long_count) catch e {
@@ -63,6 +118,6 @@ fn Record.draw(edit self, number: Nat, seats: Size, row: Row, before_long_count:
   members = selection.members_at(number) else fail row.mistake(report.number_range(total))
 
   newly_seated = @pool.newcomers(members)
-  for member in newly_seated { @pool.volunteers[member].standing = :sitting }
+  @pool.set_standing(newly_seated, :sitting)
   @history.push(:drawn(Draw { number, total, newly_seated }))
 }

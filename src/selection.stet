@@ -29,6 +29,10 @@ pub fn Selection.count(take pool: Pool, seats: Size, before_long_count: fn()) ->
       and result.lottery.total.value() > 0
   }
 
+  claim if succeeds {
+    identical(result, Selection.new(Roster.new(old pool, seats)))
+  }
+
   claim if fails { (old pool).allows_none(seats) }
 
   // A count may outlast the secretary or the memory, so it never comes before a plain refusal.
@@ -62,7 +66,7 @@ pub fn no_committee(pool: Pool, cause: Str) -> NoCommittee {
   NoCommittee { message: "no committee meets the quotas: {context}{cause}" }
 }
 
-fn Selection.new(take roster: Roster) -> Selection {
+pub fn Selection.new(take roster: Roster) -> Selection {
   claim identical(result.roster, old roster)
 
   Selection { lottery: Lottery.new(roster.rules), roster }
@@ -119,4 +123,20 @@ pub proof fn same_number_means_same_members(selection: Selection, a: [Size], b: 
   } else if is_permutation(a, b) {
     roster.marks_one_committee(selection.roster, of_a, b)
   }
+}
+
+pub proof fn only_the_sitting_are_valid_when_full(selection: Selection, seated: [Size]) {
+  spec roster = selection.roster
+
+  require roster.sitting.size == roster.seats, selection.allows(seated)
+
+  claim is_permutation(seated, roster.sitting)
+
+  partition.marked_are_picked(
+    roster.available,
+    roster.pool,
+    roster.sitting,
+    roster.marking(seated),
+    seated,
+  )
 }
