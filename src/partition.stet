@@ -134,7 +134,6 @@ pub proof fn marked_are_picked(
     (sitting + picked(members, committee)).count_of(member) == seated.count_of(member)
   } by {
     times_marked(members, committee, seated, member)
-    prove seated.count_of(member) == Int(seated.has(member))
   }
 }
 

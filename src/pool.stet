@@ -223,10 +223,6 @@ pub fn Pool.everyone_who_is(self, standing: Standing) -> List<Size> {
 
   var found = List<Size>()
   for at, volunteer in @volunteers {
-    invariant every other: Size {
-      found.count_of(other) == Int(other < at and @has_standing(other, standing))
-    }
-
     if volunteer.standing == standing { found.push(at) }
   }
 

@@ -67,11 +67,7 @@ fn list_names(pool: Pool, volunteers: [Size]) -> Text {
   claim result.bytes == name_lines(pool, volunteers)
 
   var names = ""
-  for done, at in volunteers {
-    invariant names.bytes == name_lines(pool, volunteers[..done])
-
-    names.add("  {pool.volunteers[at].name}\n")
-  }
+  for at in volunteers { names.add("  {pool.volunteers[at].name}\n") }
 
   names
 }

@@ -146,7 +146,6 @@ fn only_available(pool: Pool, members: [List<Size>]) -> List<List<Size>> {
   claim are_available(result, members, pool) and divides_available(result, pool)
 
   available = members.map(group => group.filter(at => pool.volunteers[at].standing == :available))
-  prove are_available(available, members, pool)
   prove every volunteer: Size {
     times_listed(available, volunteer) == Int(pool.has_standing(volunteer, :available))
   } by {
