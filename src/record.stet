@@ -2,10 +2,10 @@
 import big { Nat }
 import ./pool { Pool }
 import ./report
+import ./roster { Roster }
 import ./selection { Selection }
 import ./sheet { Row, Sheet }
 import ./typed
-import ./roster { Roster }
 
 // Volunteers are given by their positions in the pool.
 pub type Event = withdrew(Size) | drawn(Draw)

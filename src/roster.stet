@@ -28,6 +28,10 @@ pub type Roster {
   claim are_available(@available, @members, @pool) and divides_available(@available, @pool)
   claim @pool.lists_all(@sitting, :sitting) and @sitting.size + @rules.seats == @seats
   claim describe(@rules.groups, @available, @pool, @order)
+  claim every at, group in @rules.groups {
+    every member in @members[at] { are_categories(group.categories, @pool, @order, member) }
+  }
+
   claim has_each_attribute(@order, @pool)
   claim are_quotas(@rules.quotas, @pool, @order, @seats, @sitting)
 
