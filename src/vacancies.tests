@@ -112,6 +112,17 @@ test "a category that has too few volunteers left is named" with scenarios {
   })
 }
 
+test "only with a record does a short category come before other causes" with scenarios {
+  refusal = "no committee meets the quotas"
+  with_rows("", () => {
+    write_file("v.csv", volunteers.cut_text("Salma").0)
+    expect lot("chances")
+      == complaint(1, "{refusal}: region \"Delta\" has 0 volunteers for a minimum of 1")
+    expect run_command("chances v.csv q.csv --seats 5")
+      == complaint(1, "{refusal}: there are 5 seats and only 4 volunteers")
+  })
+}
+
 test "there's no draw unless a seat is vacant" with scenarios {
   with_rows("drawn,17\nwithdrew,Mona Adel\n", () => {
     expect lot("chances") == complaint(1, "no seat is vacant")
