@@ -22,7 +22,36 @@ Build it with `stet build -o tmp/lot`.
 
     tmp/lot verify example/volunteers.csv example/quotas.csv --seats 5 --committee example/committee.txt --number 17
 
-The exit code is 1 if no committee meets the quotas, the number is too high or `verify` refuses the committee. It's 2 for a mistake in a file or an option, 3 if the output couldn't be written, and above 100 if it crashes or runs out of memory.
+The exit code is 1 if no committee meets the quotas, no seat is vacant, the number is too high or `verify` refuses the committee. It's 2 for a mistake in a file or an option, 3 if the output couldn't be written, and above 100 if it crashes or runs out of memory.
+
+## Filling vacant seats
+If members decline or resign, their seats are drawn again, and the others keep theirs. **Leave the volunteers file, the quotas file and `--seats` unchanged,** or the earlier numbers will give other committees.
+
+**1. Keep [a record](example/record.csv).** It's a third CSV file, with the columns `event` and `value`. Any others, such as a date, are ignored. Every seat starts vacant, and the rows apply in order. `lot` never writes it.
+
+    event,value
+    drawn,17
+    withdrew,Nadia Lotfy
+    withdrew,Omar Shawky
+
+- `drawn` has a number that was drawn in public, and filled all the vacant seats. If it has commas, put it in quotes. In a spreadsheet, format the column as text, or a long number will be rounded.
+- `withdrew` names a volunteer who is out for good. Anyone may withdraw, even before the first draw.
+
+**2. Publish the record and [the new chances](example/new_chances.txt),** before each number is drawn.
+
+    tmp/lot chances example/volunteers.csv example/quotas.csv --seats 5 --record example/record.csv
+
+A valid committee still fills every seat and meets every quota as a whole. It also has every sitting member, and nobody who withdrew. If there's none, the command refuses, and never relaxes a quota or unseats anyone. The warnings leave out sitting members and those who withdrew, whose chances are 100% and 0%.
+
+**3. Draw the number in public.** The report lists those who are "Newly seated", and then the whole committee.
+
+    tmp/lot draw example/volunteers.csv example/quotas.csv --seats 5 --record example/record.csv --number 1
+
+**4. Any member can check [the new names](example/new_committee.txt),** with the record that was published in step 2.
+
+    tmp/lot verify example/volunteers.csv example/quotas.csv --seats 5 --record example/record.csv --committee example/new_committee.txt --number 1
+
+**5. Add the row `drawn,1`,** and publish the record again. No seat is vacant now, so `chances`, `draw` and `verify --number` refuse. `verify` without `--number` repeats the whole record, and accepts only the sitting committee. It can't know which numbers were really drawn or who really withdrew, so check the history that it prints.
 
 ## When two names are one person
 A file is refused if two of its names match. Matching ignores case, spaces, invisible characters, tatweel and letter shapes, and these everyday differences:
@@ -33,16 +62,17 @@ A file is refused if two of its names match. Matching ignores case, spaces, invi
 - the vowel marks U+064B to U+0652, and U+0670
 - Arabic digits (٠ to ٩, and ۰ to ۹) against Western ones
 
-**Someone who is listed under spellings that differ in any other way counts as two people.** Categories, headings and the names that `verify` is given are matched in the same way.
+**Someone who is listed under spellings that differ in any other way counts as two people.** Categories, headings, a record's events and names, and the names that `verify` is given are matched in the same way.
 
 ## How committees are numbered
 The valid committees are put in order and numbered from 0. This is enough to check a draw with a program of your own.
 1. Each attribute has a weight, which is the product over its categories of max + 1, or of min + 1 where the maximum is blank or isn't below the number of seats. The heaviest attribute comes first, and a tie goes to the one that the quotas file names first.
 2. Volunteers with identical attributes form a group. The groups are sorted by their categories, attribute by attribute, with categories in the order of the quotas file. Members keep the order of the volunteers file. `chances` lists everyone in this order.
 3. To compare two committees, find the first group in which they differ. The one with fewer members from that group comes first. If they have equally many, the one with the earliest member that the other lacks comes first.
+4. With a record, the groups and the order are the same. Strike out each committee that lacks a sitting member or has someone who withdrew, and number the rest from 0.
 
 ## How large a draw can be
-Counts are exact at any size. The time grows steeply with the number of categories, and much less with the number of volunteers. These are for `chances` on four cores, with a minimum and a maximum for most categories. `draw` takes about half as long again.
+Counts are exact at any size. The time grows steeply with the number of categories, and much less with the number of volunteers. These are for `chances` on four cores, with a minimum and a maximum for most categories. `draw` takes about half as long again. Every command repeats the draws of a record, but after the first, a draw for a seat or two adds little.
 
 | Volunteers | Seats | Regions, specialties, stages | Time | Memory |
 |-:|-:|-|-:|-:|
@@ -54,27 +84,28 @@ Counts are exact at any size. The time grows steeply with the number of categori
 A few more categories than that can exhaust any computer's memory. The command says so at the start if it expects a long count, though that's only a guess. Two long lists of categories are enough: 600 volunteers for 15 seats, with at most two from each of 27 regions and 12 specialties, take over 2 minutes and 8 GB.
 
 ## What's proved, checked and tested
-Apart from the first item below, the proofs start from the volunteers and quotas as they were read, whatever those are. To them a volunteer is a row. `Pool.allows` in src/pool.stet says what a valid committee is. The proofs cover every run that finishes, and don't rule out a crash or running out of memory. They rely on the claims of Stet's own libraries, such as its big numbers.
+Apart from the first item below, the proofs start from the volunteers and quotas as they were read, whatever those are. To them a volunteer is a row. `Pool.allows` in src/pool.stet says what a valid committee is, with a record or without. The proofs cover every run that finishes, and don't rule out a crash or running out of memory. They rely on the claims of Stet's own libraries, such as its big numbers.
 
 **Proved**
 - **The volunteers** (src/pool.stet, src/sheet.stet). Once an accepted file has been split into rows, each row is one volunteer, and no two volunteers' names match. Each heading is blank, is that of the names or of an attribute with quotas, or is put on the list of columns without quotas. Which spellings match or are blank, and printing that list, are only tested.
 - **The draw** (src/selection.stet, src/lottery.stet). Each number below the total gives a committee that fills every seat, has no row twice and meets every quota, and any other number is refused. Each valid committee has exactly one number, which is below the total, and no two share one. The total is the number of valid committees.
 - **The groups** (src/roster.stet). Each volunteer is in exactly one group, which has their own categories. Grouping the volunteers and reordering the quotas leave just the same committees valid.
-- **The chances** (src/chances.stet, src/shares.stet). Each volunteer's count is the number of valid committees that they're on. Those counts over the total add up to exactly the number of seats. Printing a count beside its name, as a fraction and a percentage, is only tested.
-- **The warnings** (src/fates.stet, src/report.stet, src/main.stet). They name everyone who is on no valid committee, everyone who is on all of them, and nobody else. The reports of `chances` and `draw` have them straight after the heading.
-- **Verifying** (src/audit.stet, src/main.stet). Once the names have been looked up, `verify` accepts them just when they're a valid committee and any `--number` is that committee's.
+- **The chances** (src/chances.stet, src/shares.stet). For each volunteer who isn't sitting and hasn't withdrawn, the count is the number of valid committees that they're on. Those counts over the total add up to exactly the number of vacant seats. Printing a count beside its name, as a fraction and a percentage, is only tested, and so is printing 100% or 0% for the others.
+- **The warnings** (src/fates.stet, src/report.stet, src/main.stet). Apart from sitting members and those who withdrew, they name everyone who is on no valid committee, everyone who is on all of them, and nobody else. The reports of `chances` and `draw` have them straight after the heading.
+- **Verifying** (src/audit.stet, src/main.stet). Once the names have been looked up, `verify` accepts them just when they're a valid committee and any `--number` is that committee's. If no seat is vacant, it refuses any `--number`, and any committee but the sitting one.
+- **The record** (src/record.stet, src/main.stet). Once its rows have been read as events, a member keeps their seat until they withdraw, and nobody who withdrew is seated afterwards. A `drawn` row that's accepted leaves just those sitting whom `draw` gives for that number and the events above it. Reading each row's event and its name or number, and which rows are refused, are only tested.
 - **Impossible quotas** (src/obstacle.stet, src/main.stet). The commands only say that no committee meets the quotas when none does, and only go on to a report when one does.
 
 **Also checked as it runs,** which stops without a report if the check fails. The proofs above don't rely on these.
-- In `chances` and `draw`, the chances add up to exactly the number of seats.
-- In `draw`, the members meet the quotas, counted afresh from the volunteers as they were read.
+- In `chances` and `draw`, the chances of those who can be drawn add up to exactly the number of vacant seats.
+- In `draw`, the members meet the quotas, counted afresh from the volunteers as they were read, and include everyone who is sitting and nobody who withdrew.
 
 **Only tested**
 - That each filled line is one row, and that a cell that spans lines is refused.
 - The rest of reading the files, such as that a correct one is accepted, and reading the options and the names that `verify` is given.
-- That the numbers follow the order above, and stay the same from one version to the next.
+- That the numbers follow the order above, with a record or without, and stay the same from one version to the next.
 - That volunteers with identical attributes share one group.
 - Which cause is given for impossible quotas, that one within a single attribute is found without a count, and which faults are given for an invalid committee.
 - The text of the reports apart from the warnings, writing them out, the exit codes and the notice of a long count.
 
-All three commands are compared with a model that tries every subset of small random societies (src/society.tests). Those have up to four attributes, quota rows and volunteer columns in any order, and each cause of having no valid committee. test/large.sh runs the built program on 1,202 volunteers.
+All three commands are compared with a model that tries every subset of small random societies (src/society.tests). Those have up to four attributes, quota rows and volunteer columns in any order, and each cause of having no valid committee. Random records are compared with a model that strikes committees off that list (src/term.tests). test/large.sh runs the built program on 1,202 volunteers, and replaces ten members.

@@ -7,6 +7,7 @@ const quotas: Str = embed "../example/quotas.csv"
 const first_committee: Str = embed "../example/committee.txt"
 const example_record: Str = embed "../example/record.csv"
 const new_chances: Str = embed "../example/new_chances.txt"
+const new_committee: Str = embed "../example/new_committee.txt"
 
 fn with_record(record: Str, scene: fn()) {
   scenarios.run(
@@ -267,5 +268,15 @@ test "with no seat vacant, verify accepts only the sitting committee" with scena
     expect verify(names, "--number 0") == complaint(1, "no seat is vacant")
     expect verify(names.replace("Hoda Mansour", "Mona Adel"))
       == complaint(1, "this committee isn't valid: it lacks Hoda Mansour, who is sitting")
+  })
+}
+
+test "the replacement in README.md is verified before and after it's recorded" with scenarios {
+  with_record(example_record, () => {
+    expect lot("draw", "--number 1").stdout
+      .contains("\nNewly seated:\n  Hoda Mansour\n  Mariam Girgis\n\n")
+    expect verify(new_committee, "--number 1").exit_code == 0
+    write_file("r.csv", "{example_record}drawn,1\n")
+    expect verify(new_committee).stdout.contains("\nSitting committee:\n")
   })
 }

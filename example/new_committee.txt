@@ -1,0 +1,5 @@
+Karim Fahmy
+Hoda Mansour
+Salma Ezzat
+Mariam Girgis
+Laila Soliman
