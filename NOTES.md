@@ -1,5 +1,8 @@
 # Notes
 
+## Open question
+Should `draw --names` be silent apart from the names? Its ticket keeps everything else off standard output, but doesn't lift rules 5 and 9. So it gives their warnings on standard error, where `2>&1` would mix them into the saved list.
+
 ## Rules that must always hold
 1. A drawn committee fills every seat and meets every quota.
 2. At every draw, each valid committee has exactly one number, and each number in the published range gives a valid committee.
@@ -12,12 +15,14 @@
 9. Every column of the volunteers file that has a heading, apart from the names, either has its quotas applied or is named in the report as having none.
 10. A member keeps their seat until they withdraw, and nobody who withdrew is ever seated afterwards.
 11. Each `drawn` row of a record seats just those whom `draw` would seat, given that number and the rows above it.
+12. A number gives the same committee with `--names` as without it.
+13. `verify` accepts the list that `draw --names` printed, unedited, given the same files, seats and number.
 
 ## Other rules
 - Committees are equally likely, so volunteers' chances may differ. The program doesn't even them out.
 - The seats are given on the command line, and a committee has exactly that many members.
 - A volunteer has one category for each attribute. For someone with two specialties, use a yes-or-no column for each.
-- Columns that have no quotas are ignored, and don't split a group. Every report names them straight after "Valid committees", in the volunteers file's order and spelling. Blank headings are left out, and so is the whole line if it would name nothing.
+- Columns that have no quotas are ignored, and don't split a group. Every full report names them straight after "Valid committees", in the volunteers file's order and spelling. Blank headings are left out, and so is the whole line if it would name nothing.
 - A blank category, or one that the quotas file doesn't list, is refused, since a misspelling would escape its maximum. A quota that has no volunteers is accepted.
 - Two volunteers can't have the same name. Namesakes need something added, such as a membership number.
 - README.md says when names, categories and headings match. So عبد الله and عبدالله are one name. A hamza is only ignored on an alef, so ئ and ي differ, as do ؤ and و. A name or a category that has nothing but ignored characters is blank.
@@ -33,5 +38,6 @@
 - `verify` doesn't repeat the warnings, and takes no hashes. Without `--number` it exits with 0 for any valid committee, and ends by saying that this doesn't show that the committee was drawn. If a record leaves no seat vacant, it accepts only the sitting committee, and doesn't say that.
 - A record's rows are checked as they're applied, so a mistake is only reported once the draws above it have been repeated. A `drawn` row at which no committee is valid is a mistake in the record, and exits with 2.
 - Reports with a record list its rows after the warnings, or after the heading in `verify`. A draw there names only those whom it newly seated.
+- `draw --names` first writes the report's "Columns without quotas" line and its warnings to standard error, leaving out any that would name nothing. If they can't be written, it prints no names and exits with 3.
 - The notice of a long count is given at most once, however many draws a record has.
 - The numbering follows the order of the rows in the volunteers and quotas files, so reordering them changes which committee a number gives, though not anyone's chance.
