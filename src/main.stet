@@ -32,6 +32,7 @@ data Setup {
 
 data Draw {
   number: Text,  // the number that was drawn
+  names: Bool,   // print just the members' names, with any warnings on standard error
 }
 
 data Verify {
@@ -51,7 +52,7 @@ Draw is cli.Cli { number as "--number DIGITS" }
 Verify is cli.Cli { committee as "--committee FILE", number as "--number DIGITS" }
 
 // `refused` means that the input was understood, and the answer is no.
-type Failure = refused(Text) | bad_input(Text)
+type Failure = refused(Text) | bad_input(Text) | lost_output(Text)
 
 // `heading` opens every report, and identifies all that the numbering depends on. `history` is
 // none without a record.
@@ -63,6 +64,7 @@ fn main() -> u8 {
     return match failure {
       :refused(message) => complain(1, message)
       :bad_input(message) => complain(2, message)
+      :lost_output(message) => complain(3, message)
     }
   }
 
@@ -77,6 +79,7 @@ fn complain(exit_code: u8, message: Str) -> u8 {
 fn run(command: Command) -> Text {
   match command {
     :chances(setup) => publish_chances(load(setup))
+    :draw(setup, draw) if draw.names => publish_names(read_number(draw.number), load(setup))
     :draw(setup, draw) => publish_draw(read_number(draw.number), load(setup))
     :verify(setup, verify) => {
       verify_committee(verify.number.map(text => read_number(text)), verify.committee, load(setup))
@@ -131,6 +134,29 @@ fn publish_draw(number: Nat, loaded: Loaded) -> Text {
       and loaded.selection.number(members) == number.value()
   }
 
+  seated = draw_members(number, loaded)
+  (roster, total) = (loaded.selection.roster, loaded.selection.lottery.total)
+  warnings = report.warnings(roster, appearances(loaded.selection.lottery), total)
+  "{loaded.heading}\n{warnings}" + spaced([
+    loaded.history_section(),
+    loaded.newly_seated_section(seated),
+    report.committee(roster.pool, number, seated),
+  ])
+}
+
+// Returns the list for standard output, once any cautions have been written to standard error.
+fn publish_names(number: Nat, loaded: Loaded) -> Text {
+  seated = draw_members(number, loaded)
+  (roster, lottery) = (loaded.selection.roster, loaded.selection.lottery)
+  cautions = report.cautions(roster, appearances(lottery), lottery.total)
+  if not cautions.is_empty() and Stderr.write(cautions) is not :done {
+    fail Failure.lost_output("the warnings couldn't be written")
+  }
+
+  report.plain_names(roster.pool, seated)
+}
+
+fn draw_members(number: Nat, loaded: Loaded) -> List<Size> {
   if not loaded.has_vacancy() { fail Failure.refused(report.no_vacancy) }
   (roster, total) = (loaded.selection.roster, loaded.selection.lottery.total)
   seated = loaded.selection.members_at(number)
@@ -140,12 +166,7 @@ fn publish_draw(number: Nat, loaded: Loaded) -> Text {
     panic("a drawn committee meets every quota")
   }
 
-  warnings = report.warnings(roster, appearances(loaded.selection.lottery), total)
-  "{loaded.heading}\n{warnings}" + spaced([
-    loaded.history_section(),
-    loaded.newly_seated_section(seated),
-    report.committee(roster.pool, number, seated),
-  ])
+  seated
 }
 
 fn verify_committee(announced: Nat?, file: cli.File, loaded: Loaded) -> Text {

@@ -38,6 +38,19 @@ pub spec fn due_warnings(roster: Roster) -> [u8] {
     + naming(roster.pool, all_with_fate(roster, :guaranteed), :guaranteed)
 }
 
+// What has to be said even beside a plain list of names: any columns without quotas, and the
+// warnings that name someone.
+pub fn cautions(roster: Roster, appearances: [Nat], total: Nat) -> Text {
+  proved require are_exact(roster, appearances, total)
+
+  shut_out = fates.find(roster, appearances, total, :shut_out)
+  guaranteed = fates.find(roster, appearances, total, :guaranteed)
+  var text = ignored_columns(roster.pool)
+  if not shut_out.is_empty() { text.add(warning(roster.pool, shut_out, :shut_out)) }
+  if not guaranteed.is_empty() { text.add(warning(roster.pool, guaranteed, :guaranteed)) }
+  text
+}
+
 spec fn naming(pool: Pool, affected: [Size], fate: Fate) -> [u8] {
   if affected.size == 0 { return "Nobody is {fate.wording}.\n".bytes }
   subject = if affected.size == 1 { "volunteer is" } else { "volunteers are" }
@@ -133,6 +146,14 @@ pub fn how_to_draw(total: Nat) -> Text {
 
 pub fn committee(pool: Pool, number: Nat, seated: [Size]) -> Text {
   "Committee number {with_commas(number)}:\n{membership(pool, seated)}"
+}
+
+// The list that `verify --committee` reads.
+pub fn plain_names(pool: Pool, seated: [Size]) -> Text {
+  var names = ""
+  for at in seated { names.add("{pool.volunteers[at].name}\n") }
+
+  names
 }
 
 pub fn sitting_committee(pool: Pool, seated: [Size]) -> Text {

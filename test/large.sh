@@ -59,6 +59,17 @@ lot chances > /dev/full 2> lost.txt || code=$?
 [ "$code" = 3 ]
 grep -q 'the output is incomplete' lost.txt
 
+# `--names` gives just the list that was verified above, and still names those whom the quotas decide.
+lot draw --number 31415926535897932384626433 --names > names.txt 2> warnings.txt
+cmp names.txt committee.txt
+[ "$(cat warnings.txt)" = "$(grep -A 1 '^WARNING' draw.txt)" ]
+
+# Nobody is announced if those warnings are lost.
+code=0
+lot draw --number 0 --names > names.txt 2> /dev/full || code=$?
+[ "$code" = 3 ]
+[ ! -s names.txt ]
+
 # Ten members are replaced one at a time, and the other seven keep their seats.
 printf 'event,value\ndrawn,"31,415,926,535,897,932,384,626,433"\n' > record.csv
 head -n 9 committee.txt | awk '{ print "withdrew," $1; print "drawn," NR }' >> record.csv
@@ -68,6 +79,9 @@ grep -q '^Number 31,415,926,535,897,932,384,626,433 of 16,666,349,959,888,419,' 
 members_in replaced.txt > sitting.txt
 [ "$(wc -l < sitting.txt)" -eq 17 ]
 [ "$(grep -xF -f committee.txt sitting.txt)" = "$(tail -n 7 committee.txt)" ]
+
+lot draw --record record.csv --number 10 --names > names.txt 2> warnings.txt
+cmp names.txt sitting.txt
 
 # Once it's recorded, that number seats just those whom `draw` did.
 echo 'drawn,10' >> record.csv
