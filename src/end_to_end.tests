@@ -271,6 +271,41 @@ test "the draw that follows a record matches the model" (seed: u64) with scenari
   )
 }
 
+// `term` has the record that `options` names, or no rows if there's none.
+fn expect_plain_list(society: Society, term: Term, options: Str, seed: u64) {
+  committees = term.committees()
+  number = Int(seed % u64(committees.size))
+  available = society.everyone().filter(n => not term.sitting.has(n) and not term.withdrawn.has(n))
+  var stderr = "Columns without quotas: phone\n"
+  for (count, fate) in [(0, "shut out by the quotas"), (committees.size, "guaranteed a seat")] {
+    affected = available.filter(n => term.committees_with(n) == count)
+    if not affected.is_empty() { stderr.add(warning(affected, fate)) }
+  }
+
+  listed = lot("draw", society, "--names --number {number} {options}")
+  expect listed == CommandResult { stdout: committees[number].map(n => "V{n}\n").join(""), stderr }
+
+  write_file("names.txt", listed.stdout)
+  expect lot("verify", society, "--committee names.txt --number {number} {options}").exit_code == 0
+
+  too_high = "--number {committees.size} {options}"
+  expect lot("draw", society, "--names {too_high}") == lot("draw", society, too_high)
+}
+
+test "--names lists the model's committee, and verify accepts it" (seed: u64) with scenarios {
+  society = random_society(seed, has_a_committee)
+  term = Term { seats: society.seats, at_first: society.committees() }
+  with_files(society, () => expect_plain_list(society, term, "", seed))
+}
+
+test "--names lists the whole committee that follows a record" (seed: u64) with scenarios {
+  with_term(
+    seed,
+    term => term.has_next_draw(),
+    (society, term) => expect_plain_list(society, term, recorded, seed),
+  )
+}
+
 test "verify refuses a committee that ignores the record" (seed: u64) with scenarios {
   with_term(
     seed,

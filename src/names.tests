@@ -157,3 +157,46 @@ test "an attribute that has lost its quotas is still named, apart from the list"
     }
   })
 }
+
+// Draws two volunteers whose cells hold `first` and `second`, for two seats.
+fn expect_spelled_as_in_report(first: Str, second: Str) {
+  rows = [first, second].map(name => "\"{name.replace("\"", "\"\"")}\",Cairo\n").join("")
+  with_files("name,region\n{rows}", "attribute,category,min,max\nregion,Cairo,,\n", () => {
+    report = lot("draw", "--number 0", seats: 2)
+    listed = lot("draw", "--number 0 --names", seats: 2)
+    if first.has('\n') or first.has('\r') or second.has('\n') or second.has('\r') {
+      expect listed.exit_code == 2 and listed == report
+      return
+    }
+
+    (_, some(rest)) = report.stdout.cut_text("  region\n") else panic("no table: {report.stderr}")
+
+    // `lines` would drop a byte-order mark from the first name.
+    names = rest.split('\n').list()[..2].map(row => "{row.trim_suffix("Cairo").trim_end()}\n")
+    expect listed.exit_code == 0 and listed.stdout == names.join("")
+    expect verify(listed.stdout, "--number 0", seats: 2).exit_code == 0
+  })
+}
+
+test "an odd name is spelled as in the report, and verify accepts it" with scenarios {
+  odd = each(
+    "\u{feff}Mona",  // At the top of the list, this looks like a byte-order mark.
+    "\u{feff} \u{301}Mona",
+    "  Mona\t\u{a0}Adel ",
+    "Mona\u{2028}Adel\u{85}\u{b}\u{c}",
+    "Mona\nAdel",
+    "\u{200f}منى\u{61c} \u{202e}عادل\u{2067}",
+    "من\u{200d}ـى\u{200c}",
+    "\u{fee3}\u{fea4}\u{fee4}\u{feaa}",
+    "Mona\u{1b}[31m\u{0}",
+    "\"Mona\"; Adel | #1",
+    "name",
+  )
+
+  expect_spelled_as_in_report(odd, "Salma")
+  expect_spelled_as_in_report("Salma", odd)
+}
+
+test "any name is spelled as in the report, and verify accepts it" (odd: Text) with scenarios {
+  expect_spelled_as_in_report("{odd} 1", "Salma {odd} 2")
+}
