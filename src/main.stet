@@ -146,6 +146,22 @@ fn publish_draw(number: Nat, loaded: Loaded) -> Text {
 
 // Returns the list for standard output, once any cautions have been written to standard error.
 fn publish_names(number: Nat, loaded: Loaded) -> Text {
+  claim (fails Failure.refused(_))
+    == (not loaded.has_vacancy() or number.value() >= loaded.selection.lottery.total.value())
+
+  // These are the members that `publish_draw` shows, and `verify_members` accepts.
+  claim if succeeds {
+    loaded.selection.members_at(number) is some(drawn)
+      and result.bytes == report.plain_lines(loaded.selection.roster.pool, drawn)
+      and loaded.selection.allows(drawn)
+      and loaded.selection.number(drawn) == number.value()
+  }
+
+  spec due = report.due_cautions(loaded.selection.roster)
+  claim if succeeds and due.size > 0 {
+    any Stderr.write(written) returned :done { written == due }
+  }
+
   seated = draw_members(number, loaded)
   (roster, lottery) = (loaded.selection.roster, loaded.selection.lottery)
   cautions = report.cautions(roster, appearances(lottery), lottery.total)

@@ -42,6 +42,7 @@ pub spec fn due_warnings(roster: Roster) -> [u8] {
 // warnings that name someone.
 pub fn cautions(roster: Roster, appearances: [Nat], total: Nat) -> Text {
   proved require are_exact(roster, appearances, total)
+  claim result.bytes == due_cautions(roster)
 
   shut_out = fates.find(roster, appearances, total, :shut_out)
   guaranteed = fates.find(roster, appearances, total, :guaranteed)
@@ -49,6 +50,17 @@ pub fn cautions(roster: Roster, appearances: [Nat], total: Nat) -> Text {
   if not shut_out.is_empty() { text.add(warning(roster.pool, shut_out, :shut_out)) }
   if not guaranteed.is_empty() { text.add(warning(roster.pool, guaranteed, :guaranteed)) }
   text
+}
+
+pub spec fn due_cautions(roster: Roster) -> [u8] {
+  ignored_columns(roster.pool).bytes
+    + naming_any(roster, :shut_out)
+    + naming_any(roster, :guaranteed)
+}
+
+spec fn naming_any(roster: Roster, fate: Fate) -> [u8] {
+  affected = all_with_fate(roster, fate)
+  if affected.size == 0 { [] } else { naming(roster.pool, affected, fate) }
 }
 
 spec fn naming(pool: Pool, affected: [Size], fate: Fate) -> [u8] {
@@ -150,10 +162,20 @@ pub fn committee(pool: Pool, number: Nat, seated: [Size]) -> Text {
 
 // The list that `verify --committee` reads.
 pub fn plain_names(pool: Pool, seated: [Size]) -> Text {
+  claim result.bytes == plain_lines(pool, seated)
+
   var names = ""
   for at in seated { names.add("{pool.volunteers[at].name}\n") }
 
   names
+}
+
+pub spec fn plain_lines(pool: Pool, seated: [Size]) -> [u8] {
+  seated.flat_map(at => if at < pool.volunteers.size {
+    pool.volunteers[at].name.bytes + "\n".bytes
+  } else {
+    []
+  })
 }
 
 pub fn sitting_committee(pool: Pool, seated: [Size]) -> Text {
