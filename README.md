@@ -18,9 +18,13 @@ Build it with `stet build -o tmp/lot`.
 
     tmp/lot draw example/volunteers.csv example/quotas.csv --seats 5 --number 17
 
-**4. Any member can check the result,** by repeating step 3, or from [the announced names](example/committee.txt). Without `--number`, this finds the number of any valid committee, and ends by saying that it doesn't show that the committee was drawn. It takes no hashes, so use the files that were published in step 2, or compare the printed hashes yourself.
+To save [a plain list of the members](example/committee.txt) for the announcement, add `--names`. The list has one name on each line, in the order of the volunteers file. Any warnings and "Columns without quotas" go to standard error, so you still see them, and they stay out of the file.
 
-    tmp/lot verify example/volunteers.csv example/quotas.csv --seats 5 --committee example/committee.txt --number 17
+    tmp/lot draw example/volunteers.csv example/quotas.csv --seats 5 --number 17 --names > tmp/committee.txt
+
+**4. Any member can check the result,** by repeating step 3, or by giving `verify` that list, unedited. Without `--number`, this finds the number of any valid committee, and ends by saying that it doesn't show that the committee was drawn. It takes no hashes, so use the files that were published in step 2, or compare the printed hashes yourself.
+
+    tmp/lot verify example/volunteers.csv example/quotas.csv --seats 5 --committee tmp/committee.txt --number 17
 
 The exit code is 1 if no committee meets the quotas, no seat is vacant, the number is too high or `verify` refuses the committee. It's 2 for a mistake in a file or an option, 3 if the output couldn't be written, and above 100 if it crashes or runs out of memory.
 
@@ -43,7 +47,7 @@ If members decline or resign, their seats are drawn again, and the others keep t
 
 A valid committee still fills every seat and meets every quota as a whole. It also has every sitting member, and nobody who withdrew. If there's none, the command refuses, and never relaxes a quota or unseats anyone. The warnings leave out sitting members and those who withdrew, whose chances are 100% and 0%.
 
-**3. Draw the number in public.** The report lists those who are "Newly seated", and then the whole committee.
+**3. Draw the number in public.** The report lists those who are "Newly seated", and then the whole committee. With `--names`, the list is the whole committee, with sitting and new members alike.
 
     tmp/lot draw example/volunteers.csv example/quotas.csv --seats 5 --record example/record.csv --number 1
 
@@ -92,6 +96,7 @@ Apart from the first item below, the proofs start from the volunteers and quotas
 - **The groups** (src/roster.stet). Each volunteer is in exactly one group, which has their own categories. Grouping the volunteers and reordering the quotas leave just the same committees valid.
 - **The chances** (src/chances.stet, src/shares.stet). For each volunteer who isn't sitting and hasn't withdrawn, the count is the number of valid committees that they're on. Those counts over the total add up to exactly the number of vacant seats. Printing a count beside its name, as a fraction and a percentage, is only tested, and so is printing 100% or 0% for the others.
 - **The warnings** (src/fates.stet, src/report.stet, src/main.stet). Apart from sitting members and those who withdrew, they name everyone who is on no valid committee, everyone who is on all of them, and nobody else. The reports of `chances` and `draw` have them straight after the heading.
+- **The plain list** (src/report.stet, src/main.stet). `draw --names` lists just the members whom that number gives without it, each as their name and a line feed. They're a valid committee with that number, which is what `verify` accepts. The list is only given once any warnings have been written to standard error. Its order, that the report spells the names alike, that `verify` finds the same people from them, and the wording of refusals are only tested.
 - **Verifying** (src/audit.stet, src/main.stet). Once the names have been looked up, `verify` accepts them just when they're a valid committee and any `--number` is that committee's. If no seat is vacant, it refuses any `--number`, and any committee but the sitting one.
 - **The record** (src/record.stet, src/main.stet). Once its rows have been read as events, a member keeps their seat until they withdraw, and nobody who withdrew is seated afterwards. A `drawn` row that's accepted leaves just those sitting whom `draw` gives for that number and the events above it. Reading each row's event and its name or number, and which rows are refused, are only tested.
 - **Impossible quotas** (src/obstacle.stet, src/main.stet). The commands only say that no committee meets the quotas when none does, and only go on to a report when one does.
@@ -106,6 +111,6 @@ Apart from the first item below, the proofs start from the volunteers and quotas
 - That the numbers follow the order above, with a record or without, and stay the same from one version to the next.
 - That volunteers with identical attributes share one group.
 - Which cause is given for impossible quotas, that one within a single attribute is found without a count, and which faults are given for an invalid committee.
-- The text of the reports apart from the warnings, writing them out, the exit codes and the notice of a long count.
+- The text of the full reports apart from the warnings, writing them out, the exit codes and the notice of a long count.
 
 All three commands are compared with a model that tries every subset of small random societies (src/society.tests). Those have up to four attributes, quota rows and volunteer columns in any order, and each cause of having no valid committee. Random records are compared with a model that strikes committees off that list (src/term.tests). test/large.sh runs the built program on 1,202 volunteers, and replaces ten members.
