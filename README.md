@@ -88,18 +88,18 @@ Counts are exact at any size. The time grows steeply with the number of categori
 A few more categories than that can exhaust any computer's memory. The command says so at the start if it expects a long count, though that's only a guess. Two long lists of categories are enough: 600 volunteers for 15 seats, with at most two from each of 27 regions and 12 specialties, take over 2 minutes and 8 GB.
 
 ## What's proved, checked and tested
-Apart from the first item below, the proofs start from the volunteers and quotas as they were read, whatever those are. To them a volunteer is a row. `Pool.allows` in src/pool.stet says what a valid committee is, with a record or without. The proofs cover every run that finishes, and don't rule out a crash or running out of memory. They rely on the claims of Stet's own libraries, such as its big numbers.
+The proofs start from the volunteers, quotas and options as the program read them. That it reads the right names, categories and numbers is only tested. A valid committee fills every seat, meets every quota, and has every sitting member and nobody who withdrew (`Pool.allows` in src/pool.stet). The proofs cover every run that finishes, and don't rule out a crash or running out of memory. They rely on the claims of Stet's own libraries, such as its big numbers.
 
 **Proved**
-- **The volunteers** (src/pool.stet, src/sheet.stet). Once an accepted file has been split into rows, each row is one volunteer, and no two volunteers' names match. Each heading is blank, is that of the names or of an attribute with quotas, or is put on the list of columns without quotas. Which spellings match or are blank, and printing that list, are only tested.
-- **The draw** (src/selection.stet, src/lottery.stet). Each number below the total gives a committee that fills every seat, has no row twice and meets every quota, and any other number is refused. Each valid committee has exactly one number, which is below the total, and no two share one. The total is the number of valid committees.
+- **The volunteers** (src/pool.stet, src/sheet.stet). Once an accepted file has been split into rows, each row is one volunteer, and no two volunteers' names match. Apart from the names, each column with a heading either has quotas or is put on the list of columns without them. Which spellings match or are blank, and printing that list, are only tested.
+- **The draw** (src/selection.stet, src/lottery.stet). Each number below the total gives a valid committee with no volunteer on it twice, and any other number is refused. Each valid committee has exactly one number, which is below the total, and no two share one. The total is the number of valid committees.
 - **The groups** (src/roster.stet). Each volunteer is in exactly one group, which has their own categories. Grouping the volunteers and reordering the quotas leave just the same committees valid.
-- **The chances** (src/chances.stet, src/shares.stet). For each volunteer who isn't sitting and hasn't withdrawn, the count is the number of valid committees that they're on. Those counts over the total add up to exactly the number of vacant seats. Printing a count beside its name, as a fraction and a percentage, is only tested, and so is printing 100% or 0% for the others.
+- **The chances** (src/chances.stet, src/shares.stet). For each volunteer who isn't sitting and hasn't withdrawn, the program counts exactly the valid committees that they're on. Their chance is that count over the total, and those chances add up to exactly the number of vacant seats. Printing a count beside its name, as a fraction and a percentage, is only tested, and so is printing 100% or 0% for the others.
 - **The warnings** (src/fates.stet, src/report.stet, src/main.stet). Apart from sitting members and those who withdrew, they name everyone who is on no valid committee, everyone who is on all of them, and nobody else. The reports of `chances` and `draw` have them straight after the heading.
-- **The plain list** (src/report.stet, src/main.stet). `draw --names` lists just the members whom that number gives without it, each as their name and a line feed. They're a valid committee with that number, which is what `verify` accepts. The list is only given once any warnings have been written to standard error. Its order, that the report spells the names alike, that `verify` finds the same people from them, and the wording of refusals are only tested.
+- **The plain list** (src/report.stet, src/main.stet). A number gives the same committee with `--names` as without it. The list has each member's name and a line feed, and nothing else. It's only given once any warnings have been written to standard error. `verify` accepts those members with that number, but reading them back from the saved list is only tested. So are the list's order, that its spelling is the report's, and the wording of refusals.
 - **Verifying** (src/audit.stet, src/main.stet). Once the names have been looked up, `verify` accepts them just when they're a valid committee and any `--number` is that committee's. If no seat is vacant, it refuses any `--number`, and any committee but the sitting one.
 - **The record** (src/record.stet, src/main.stet). Once its rows have been read as events, a member keeps their seat until they withdraw, and nobody who withdrew is seated afterwards. A `drawn` row that's accepted leaves just those sitting whom `draw` gives for that number and the events above it. Reading each row's event and its name or number, and which rows are refused, are only tested.
-- **Impossible quotas** (src/obstacle.stet, src/main.stet). The commands only say that no committee meets the quotas when none does, and only go on to a report when one does.
+- **Impossible quotas** (src/obstacle.stet, src/main.stet). The commands only say "no committee meets the quotas" when there's no valid committee, and only go on to a report when there is one. With a record, they say so even if unseating a member would let the quotas be met.
 
 **Also checked as it runs,** which stops without a report if the check fails. The proofs above don't rely on these.
 - In `chances` and `draw`, the chances of those who can be drawn add up to exactly the number of vacant seats.
@@ -107,7 +107,7 @@ Apart from the first item below, the proofs start from the volunteers and quotas
 
 **Only tested**
 - That each filled line is one row, and that a cell that spans lines is refused.
-- The rest of reading the files, such as that a correct one is accepted, and reading the options and the names that `verify` is given.
+- The rest of reading the files, such as that a correct one is accepted, and reading the options and the names that `verify` is given, and passing those on to the proved code.
 - That the numbers follow the order above, with a record or without, and stay the same from one version to the next.
 - That volunteers with identical attributes share one group.
 - Which cause is given for impossible quotas, that one within a single attribute is found without a count, and which faults are given for an invalid committee.
