@@ -280,3 +280,59 @@ test "the replacement in README.md is verified before and after it's recorded" w
     expect verify(new_committee).stdout.contains("\nSitting committee:\n")
   })
 }
+
+// Twenty volunteers from two regions, who make 15,000 committees.
+fn with_twenty(rows: Str, scene: fn()) {
+  with_record("event,value,date\n{rows}", () => {
+    write_file("v.csv", "name,region\n" + List.filled_by(20, n => "P{n},r{n % 2}\n").join(""))
+    write_file("q.csv", "attribute,category,min,max\nregion,r0,1,4\nregion,r1,1,4\n")
+    scene()
+  })
+}
+
+test "a number that's cut at its comma seats nobody" with scenarios {
+  cause = "the number may be cut at a comma, since the next cell is \"345\""
+  with_twenty("drawn,12,345\n", () => {
+    expect verify("P0\nP1\nP3\nP7\nP19\n")
+      == complaint(2, "r.csv, line 2: {cause}. Quote the whole number, or move that column")
+  })
+}
+
+test "other digits may follow a number, and any may follow a name" with scenarios {
+  stdout = """
+    Volunteers SHA-256: 18ead126addadfed6534d7739db413fca39ed082f6887716e511d179000441b9
+    Quotas SHA-256:     e0b93a7b00ae214944a2ff9cd337167ccd65ac58466560629ad7f09350117117
+    Record SHA-256:     13a9f0711a65e748bfd51e80631fd94a646d60aa366c861a262e1b1bf2fd1f56
+    Volunteers: 20, in 2 groups
+    Seats: 5
+    Seats to fill: 0
+    Valid committees: 1
+
+    Number 12,345 of 15,000 seated:
+      P8
+      P9
+      P11
+      P14
+      P16
+    Withdrew: P8
+    Number 3 of 15 seated:
+      P7
+
+    Sitting committee:
+    name  region
+    P7    r1
+    P9    r1
+    P11   r1
+    P14   r0
+    P16   r0
+
+    attribute  category  min  seats  max
+    region     r0          1      2    4
+    region     r1          1      3    4
+
+    """
+
+  with_twenty("drawn,\"12,345\",2027\nwithdrew,P8,345\ndrawn,3,17\n", () => {
+    expect verify("P7\nP9\nP11\nP14\nP16\n") == CommandResult { stdout }
+  })
+}
