@@ -1,3 +1,4 @@
+import random
 import ./sheet { Mistake }
 
 // There are two seats: one for the first three volunteers, and one for the last two.
@@ -51,4 +52,47 @@ test "a draw that has no valid committee is a mistake" {
 
 test "the first mistake is reported, even if it takes a count to find" {
   expect mistake("drawn,6\nwithdrew,Z") == "2: the committees are numbered from 0 to 5"
+}
+
+fn in_digits_from(text: Str, zero: Int) -> Text {
+  var out = ""
+  for c in text.chars {
+    out.push_char(if c.to_digit(10) is some(digit) { Char.of(u32(zero + digit)) else c } else { c })
+  }
+
+  out
+}
+
+// Reports print numbers with commas, so that's how they're copied into a record.
+test "a pasted number is read whole, or its row is refused with advice" (seed: u64) {
+  var rng = random.new(seed)
+  number = rng.below(10.pow(1 + rng.below(11)))
+  zero = [0x30, 0x660, 0x6f0][rng.below(3)]
+  separator = [",", ";", "\t", "|"][rng.below(4)]
+  quote = ["", "\""][rng.below(2)]
+
+  // A spreadsheet that opens the file splits the number, and may save it with another separator.
+  typed_number = in_digits_from(number.with_commas(), zero)
+  is_split = rng.below(3) > 0
+  pieces = if is_split {
+    typed_number.split(',').map(piece => "{quote}{piece}{quote}")
+  } else {
+    ["\"{typed_number}\""]
+  }
+
+  // The later columns may be left off.
+  (earlier, later) = (rng.below(2), rng.below(4))
+  header = List.filled(earlier, copy "id") + ["event", "value"] + List.filled(later, copy "date")
+  var row = List.filled(earlier, copy "100") + ["drawn"] + pieces
+  row.grow_to(header.size + rng.below(pieces.size), "2027")
+
+  everyone = Pool.read("name\n" + List.filled_by(40, n => "V{n}\n").join(""), [])
+  text = "{header.join(separator)}\n{row.join(separator)}\n"
+  record = Record.replay(text, everyone, 20, () => {}) catch Mistake(e) {
+    expect pieces.size > 1 and e.line == 2
+    expect e.message.ends_with("Quote the whole number, or move that column")
+    return
+  }
+
+  expect record.history is [:drawn(draw)] and draw.number == Nat.from_u64(u64(number))
 }
