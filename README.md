@@ -39,6 +39,7 @@ If members decline or resign, their seats are drawn again, and the others keep t
     withdrew,Omar Shawky
 
 - `drawn` has a number that was drawn in public, and filled all the vacant seats. If it has commas, put it in quotes. In a spreadsheet, format the column as text, or a long number will be rounded.
+- So that `drawn,12,345` is never read as 12, a `drawn` row is refused if the cell straight after its value is exactly three digits, Western or Arabic, whatever the separator or quotes. Quote the whole number, or move that column if it has digits of its own. That's all that the check looks for, so `drawn,12,34` and `drawn,12,345 May` can still be read as 12. Check the numbers in the report's history.
 - `withdrew` names a volunteer who is out for good. Anyone may withdraw, even before the first draw.
 
 **2. Publish the record and [the new chances](example/new_chances.txt),** before each number is drawn.

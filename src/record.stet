@@ -54,7 +54,7 @@ pub fn Record.replay(text: Str, take pool: Pool, seats: Size, before_long_count:
 
   claim before Record.draw(_, _, size, _, _) { size == seats }
 
-  sheet = Sheet.read(text)
+  sheet = Sheet.read(text, split_number)
   (event_at, value_at) = (sheet.column("event"), sheet.column("value"))
   var positions = Map<Text, Size>()
   for at, volunteer in pool.volunteers { positions[typed.key(volunteer.name)] = at }
@@ -71,6 +71,7 @@ pub fn Record.replay(text: Str, take pool: Pool, seats: Size, before_long_count:
         record.withdraw(volunteer, row)
       }
       "drawn" => {
+        if split_number(sheet.header, row) is some(message) { fail row.mistake(message) }
         number = typed.long_number(value) else fail row.mistake("\"{value}\" isn't a whole number")
         record.draw(number, seats, row, before_long_count)
       }
@@ -79,6 +80,17 @@ pub fn Record.replay(text: Str, take pool: Pool, seats: Size, before_long_count:
   }
 
   record
+}
+
+// Says what to correct if this is a `drawn` row whose number may go on in the next cell. The row
+// needn't be as long as the header.
+fn split_number(header: Row, row: Row) -> Text? {
+  headings = header.cells.map(cell => typed.key(cell))
+  event = try row.cells.get(try headings.find("event"))
+  next = try row.cells.get((try headings.find("value")) + 1)
+  if typed.key(event) != "drawn" or not typed.is_three_digits(next) { return none }
+  advice = "Quote the whole number, or move that column"
+  "the number may be cut at a comma, since the next cell is \"{next}\". {advice}"
 }
 
 fn Record.withdraw(edit self, volunteer: Size, row: Row) {

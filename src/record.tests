@@ -34,7 +34,8 @@ fn mistake(rows: Str, header: Str = "event,value\n") -> Text {
 
 expect mistake("", "") == "1: the file is empty"
 expect mistake("", "event,name") == "1: there's no column called \"value\""
-expect mistake("drawn,0,005") == "2: this row has 3 cells, but the header has 2"
+expect mistake("drawn,0,05") == "2: this row has 3 cells, but the header has 2"
+expect mistake("withdrew,A,005") == "2: this row has 3 cells, but the header has 2"
 expect mistake("left,A") == "2: the event has to be \"withdrew\" or \"drawn\", and not \"left\""
 expect mistake("withdrew,Z") == "2: \"Z\" isn't a volunteer"
 expect mistake("withdrew,") == "2: \"\" isn't a volunteer"
@@ -43,6 +44,16 @@ expect mistake("drawn,-1") == "2: \"-1\" isn't a whole number"
 expect mistake("drawn,") == "2: \"\" isn't a whole number"
 expect mistake("drawn,0\nwithdrew,B\ndrawn,0") == "4: no seat is vacant"
 expect mistake("drawn,0\nwithdrew,A\ndrawn,2") == "4: the committees are numbered from 0 to 1"
+
+test "just three digits straight after a drawn value are refused" {
+  header = "event,value,date,note\n"
+  advice = "Quote the whole number, or move that column"
+  cause = "the number may be cut at a comma, since the next cell is \"005\". {advice}"
+  expect mistake("drawn,0,005") == "2: this row has 3 cells, but the header has 2: {cause}"
+  expect mistake(each("drawn,0,005,", "Drawn,\"0,000\", \u{200f}005 ,"), header) == "2: {cause}"
+  expect mistake("drawn,0,{each("", "05", "0005", "5 May", "1.5", "-12")},005", header)
+    == "accepted"
+}
 
 test "a draw that has no valid committee is a mistake" {
   expect mistake("withdrew,D\nwithdrew,إيمان\ndrawn,0")

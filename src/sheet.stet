@@ -13,19 +13,23 @@ pub data Sheet { header: Row, rows: List<Row> }
 
 pub fn Row.mistake(self, take message: Text) -> Mistake { Mistake { line: @line, message } }
 
-pub fn Sheet.read(text: Str) -> Sheet {
+// `explain` is given the header and a row of another size, and may add to that row's message.
+pub fn Sheet.read(text: Str, explain: fn(Row, Row) -> Text? = no_explanation) -> Sheet {
   var rows = filled_rows(text)
   if rows.is_empty() { fail Mistake { line: 1, message: "the file is empty" } }
   header = rows.remove(0)
   for row in rows {
     if row.cells.size != header.cells.size {
       found = row.cells.size.with_noun("cell", "cells")
-      fail row.mistake("this row has {found}, but the header has {header.cells.size}")
+      cause = explain(header, row).map(explanation => ": {explanation}") else ""
+      fail row.mistake("this row has {found}, but the header has {header.cells.size}{cause}")
     }
   }
 
   Sheet { header, rows }
 }
+
+pub fn no_explanation(_header: Row, _row: Row) -> Text? { none }
 
 // Returns the position of the one column that has this heading.
 pub fn Sheet.column(self, heading: Str) -> Size {

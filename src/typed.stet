@@ -81,6 +81,9 @@ fn digits(text: Str) -> Text? {
 
 pub fn whole_number(text: Str) -> Size? { Size.of(try (try digits(text)).to_int()) }
 
+// It could be what follows a comma in a long number.
+pub fn is_three_digits(text: Str) -> Bool { digits(text) is some(found) and found.size == 3 }
+
 // Commas and spaces may come between the digits.
 pub fn long_number(text: Str) -> Nat? {
   plain = try digits(tidy(text).replace(",", "").replace("٬", "").replace(" ", ""))
