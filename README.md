@@ -26,7 +26,7 @@ To save [a plain list of the members](example/committee.txt) for the announcemen
 
     tmp/lot verify example/volunteers.csv example/quotas.csv --seats 5 --committee tmp/committee.txt --number 17
 
-The exit code is 1 if no committee meets the quotas, no seat is vacant, the number is too high or `verify` refuses the committee. It's 2 for a mistake in a file or an option, 3 if the output couldn't be written, and above 100 if it crashes or runs out of memory.
+The exit code is 1 if no committee meets the quotas, no seat is vacant, the number is too high or `verify` refuses the committee. It's 2 for a mistake in a file or an option, such as giving an option a value twice, 3 if the output couldn't be written, and above 100 if it crashes or runs out of memory.
 
 ## Filling vacant seats
 If members decline or resign, their seats are drawn again, and the others keep theirs. **Leave the volunteers file, the quotas file and `--seats` unchanged,** or the earlier numbers will give other committees.

@@ -59,7 +59,7 @@ type Failure = refused(Text) | bad_input(Text) | lost_output(Text)
 data Loaded { selection: Selection, heading: Text, history: List<Event>? }
 
 fn main() -> u8 {
-  command = cli.read<Command>("lot") catch e { return cli.report(e) }
+  command = cli.read<Command>("lot", reject_repeats: true) catch e { return cli.report(e) }
   output = run(command) catch failure {
     return match failure {
       :refused(message) => complain(1, message)
