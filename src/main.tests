@@ -181,8 +181,8 @@ test "near names stay apart, and a cell may be quoted within its line" with scen
 
     Committee number 2:
     name  region
-    عمرو  Cairo
-    علا   Delta
+    \u{200e}عمرو\u{200e}  Cairo
+    \u{200e}علا\u{200e}   Delta
 
     attribute  category  min  seats  max
     region     Cairo       1      1    1
@@ -321,12 +321,12 @@ test "verify matches other spellings, and prints those of the files" with scenar
 
     Committee number 1:
     name   region
-    فاطمة  القاهرة
-    إيمان  الدلتا
+    \u{200e}فاطمة\u{200e}  \u{200e}القاهرة\u{200e}
+    \u{200e}إيمان\u{200e}  \u{200e}الدلتا\u{200e}
 
     attribute  category  min  seats  max
-    region     القاهرة     1      1    1
-    region     الدلتا      1      1    1
+    region     \u{200e}القاهرة\u{200e}     1      1    1
+    region     \u{200e}الدلتا\u{200e}      1      1    1
 
     """
 
