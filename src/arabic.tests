@@ -1,5 +1,7 @@
 // These tests run the commands on files with Arabic in them, and look at the marks in the tables.
-import server/scenarios { CommandResult, run_command }
+import random { Rng }
+import unicode
+import server/scenarios { CommandResult, run_command, write_file }
 import ./main
 
 fn lot(command: Str, volunteers: Str, quotas: Str) -> CommandResult {
@@ -71,4 +73,86 @@ test "an Arabic heading is marked, and a warning isn't" with scenarios {
     """
 
   expect lot("chances v.csv q.csv --seats 2", volunteers, quotas) == CommandResult { stdout }
+}
+
+const mark = "\u{200e}"
+
+// Both ends of each range that's marked, and some letters, marks and digits from within them.
+const arabic = "\u{600}\u{8ff}\u{fb50}\u{fdff}\u{fe70}\u{fefc}لاعُ٣\u{fefb}"
+
+// The neighbors of those ranges, Hebrew, and characters of each width.
+const others = "\u{5ff}\u{900}\u{fb4f}\u{fe00}\u{fe6f}\u{feff}אa7.é\u{301}\u{200d}語😀"
+
+// The number keeps it from matching any other.
+fn random_cell(edit rng: Rng, number: Int) -> Text {
+  var cell = ""
+  for _ in 0..rng.below(4) {
+    choices = (if rng.below(3) == 0 { arabic } else { others }).char_list()
+    cell.push_char(choices[rng.below(choices.size)])
+  }
+
+  if rng.below(2) == 0 { "{cell}#{number}#" } else { "#{number}# {cell}".trim() }
+}
+
+fn cells_of(line: Str) -> List<Text> {
+  line.split_text("  ").map(cell => "{cell.trim()}").filter(cell => not cell.is_empty())
+}
+
+// Returns each table's rows, having checked that just its Arabic cells have marks, and that it's
+// otherwise as the library lays it out.
+fn checked_tables(report: Str) -> List<List<List<Text>>> {
+  var tables = List<List<List<Text>>>()
+  for section in report.split_text("\n\n") {
+    lines = section.lines().filter(line => cells_of(line).size > 1 and not line.contains("SHA"))
+    expect section.lines().all(line => lines.has(line) or not line.contains(mark))
+    rows = lines.map(line => cells_of(line))
+    for cell in rows.flatten() {
+      bare = cell.replace(mark, "")
+      is_arabic = bare.chars.any(c => arabic.char_list().has(c))
+      expect cell == if is_arabic { "{mark}{bare}{mark}" } else { bare }
+    }
+
+    headings = rows.first() else continue
+    alignments = headings.map(heading => match heading {
+      "group" | "chance" | "min" | "seats" | "max" => unicode.Align.right
+      else => :left
+    })
+
+    expect "{lines.join("\n").replace(mark, "")}\n" == unicode.format_table(rows, alignments)
+    tables.push(rows)
+  }
+
+  tables
+}
+
+test "just the Arabic cells of every table are marked, and still match" (seed: u64) with scenarios {
+  var rng = random.new(seed)
+  cells = List.filled_by(8, number => random_cell(edit rng, number))
+  (attribute, categories, names) = (cells[0], cells[1..3], cells[3..])
+  var volunteers = "name,{attribute},عنوان\n{names[0]},{categories[0]},\n"
+  for name in names[1..] { volunteers.add("{name},{categories[1]},\n") }
+  quotas = "attribute,category,min,max\n"
+    + categories.map(category => "{attribute},{category},1,\n").join("")
+
+  files = "v.csv q.csv --seats 3 --record r.csv"
+  scenarios.run(
+    main.main,
+    autostart: false,
+    files: [("v.csv", volunteers), ("q.csv", quotas)],
+    () => {
+      write_file("r.csv", "event,value\nwithdrew,{mark}{names[1]}{mark}\n")
+      expect checked_tables(run_command("chances {files}").stdout).size == 1
+      listed = run_command("draw {files} --number 1 --names")
+      expect listed.exit_code == 0 and not (listed.stdout + listed.stderr).contains(mark)
+
+      tables = checked_tables(run_command("draw {files} --number 1").stdout)
+      expect tables.size == 2
+      write_file("c.txt", tables[0][1..].map(row => row[0]).join("\n"))
+      verify = "verify {files} --committee c.txt"
+      expect checked_tables(run_command("{verify} --number 1").stdout) == tables
+
+      write_file("r.csv", "event,value\nwithdrew,{names[1]}\ndrawn,1\n")
+      expect checked_tables(run_command(verify).stdout) == tables
+    },
+  )
 }
