@@ -27,6 +27,7 @@ Should `draw --names` be silent apart from the names? Its ticket keeps everythin
 - Two volunteers can't have the same name. Namesakes need something added, such as a membership number.
 - README.md says when names, categories and headings match. So عبد الله and عبدالله are one name. A hamza is only ignored on an alef, so ئ and ي differ, as do ؤ and و. A name or a category that has nothing but ignored characters is blank.
 - Names are printed as the volunteers file has them, and categories as the quotas file does.
+- In every table, headings included, a cell that has a character in U+0600–U+08FF, U+FB50–U+FDFF or U+FE70–U+FEFC has U+200E straight before and after it, so that the columns keep their order. The padding is outside the marks. Nothing else gets marks, not even the list from `--names`, and a name that's copied from a table still matches.
 - Cells may be separated by commas, semicolons, tabs or bars. Blank rows are skipped. Only the first mistake in a file is reported.
 - A CSV file is refused if any cell spans lines, even in a blank row or an ignored column. The message gives the line on which that row begins. A cell spans lines if it has an LF or a CR, or if its quote is still open when another line begins. Unicode's other breaks, such as U+2028, count as spaces.
 - Any other stray quote is refused as invalid CSV, on its own line. So is a lone CR outside quotes.

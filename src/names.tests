@@ -172,7 +172,8 @@ fn expect_spelled_as_in_report(first: Str, second: Str) {
     (_, some(rest)) = report.stdout.cut_text("  region\n") else panic("no table: {report.stderr}")
 
     // `lines` would drop a byte-order mark from the first name.
-    names = rest.split('\n').list()[..2].map(row => "{row.trim_suffix("Cairo").trim_end()}\n")
+    unmarked = rest.replace("\u{200e}", "")
+    names = unmarked.split('\n').list()[..2].map(row => "{row.trim_suffix("Cairo").trim_end()}\n")
     expect listed.exit_code == 0 and listed.stdout == names.join("")
     expect verify(listed.stdout, "--number 0", seats: 2).exit_code == 0
   })

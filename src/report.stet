@@ -137,7 +137,7 @@ pub fn chances(roster: Roster, appearances: [Nat], total: Nat) -> Text {
   var alignments = List.filled(rows[0].size, unicode.Align.left)
   alignments[0] = :right
   alignments[rows[0].size - 2] = :right
-  unicode.format_table(rows, alignments)
+  format_table(rows, alignments)
     + "The chances add up to exactly {roster.seats}, the number of seats.\n"
 }
 
@@ -184,7 +184,7 @@ pub fn sitting_committee(pool: Pool, seated: [Size]) -> Text {
 
 // Lists the members, and then the seats that each category has beside its quota.
 fn membership(pool: Pool, seated: [Size]) -> Text {
-  members = unicode.format_table([headings(pool)] + seated.map(at => cells(pool, at)), [])
+  members = format_table([headings(pool)] + seated.map(at => cells(pool, at)), [])
   if pool.attributes.is_empty() { members } else { "{members}\n{tallies(pool, seated)}" }
 }
 
@@ -201,7 +201,40 @@ fn tallies(pool: Pool, seated: [Size]) -> Text {
     }
   }
 
-  unicode.format_table(rows, [:left, :left, :right, :right, :right])
+  format_table(rows, [:left, :left, :right, :right, :right])
+}
+
+// `unicode.format_table` won't do, since it drops the marks. Every row has the same number of
+// cells, and any columns past the end of `alignments` are aligned left.
+fn format_table(rows: [List<Text>], alignments: [unicode.Align]) -> Text {
+  var widths = List.filled(rows[0].size, 0), text = ""
+  for row in rows {
+    for at, cell in row { widths[at] = max(widths[at], unicode.display_width(cell)) }
+  }
+
+  for row in rows {
+    var line = ""
+    for at, cell in row {
+      padding = " ".repeat(widths[at] - unicode.display_width(cell))
+      shown = marked(cell)
+      line.add(
+        if alignments.get(at) == :right { "{padding}{shown}  " } else { "{shown}{padding}  " }
+      )
+    }
+
+    text.add("{line.trim_end()}\n")
+  }
+
+  text
+}
+
+// Without left-to-right marks around it, an Arabic cell draws its neighbors into its own direction.
+fn marked(cell: Str) -> Text {
+  if cell.chars.any(is_arabic) { "\u{200e}{cell}\u{200e}" } else { cell }
+}
+
+fn is_arabic(c: Char) -> Bool {
+  c is '\u{600}'..='\u{8ff}' | '\u{fb50}'..='\u{fdff}' | '\u{fe70}'..='\u{fefc}'
 }
 
 pub const no_vacancy = "no seat is vacant"
