@@ -1,20 +1,68 @@
 #!/bin/sh
-# Gives the built program, $PROGRAM, a long count that it doesn't foresee, and stops it after 10 s.
+# Gives each command of the built program, $PROGRAM, long counts of several kinds. Within 10 s, each
+# run has to finish or give the notice, and it never gives it twice.
 set -eu
 
-awk 'BEGIN {
-  print "name,hospital,sex,stage"
-  for (n = 0; n < 3000; n++) print "P" n ",h" n % 499 ",x" n % 2 ",s" n % 3
-}' > volunteers.csv
+# Writes NAME.csv and NAME.quotas. Each attribute is given as CATEGORIES:MIN,MAX.
+society() {
+  name=$1 volunteers=$2
+  shift 2
+  awk -v volunteers="$volunteers" -v shape="$*" -v quotas="$name.quotas" 'BEGIN {
+    count = split(shape, attributes, " ")
+    header = "name"
+    print "attribute,category,min,max" > quotas
+    for (a = 1; a <= count; a++) {
+      split(attributes[a], parts, ":")
+      categories[a] = parts[1]
+      header = header ",a" a
+      for (c = 0; c < categories[a]; c++) print "a" a ",c" c "," parts[2] > quotas
+    }
 
-{
-  echo attribute,category,min,max
-  seq -f hospital,h%g,0,1 0 498
-  seq -f sex,x%g,16, 0 1
-  seq -f stage,s%g,10,16 0 2
-} > quotas.csv
+    print header
+    for (n = 0; n < volunteers; n++) {
+      row = "P" n
+      for (a = 1; a <= count; a++) row = row ",c" n % categories[a]
+      print row
+    }
+  }' > "$name.csv"
+}
 
-code=0
-timeout 10 "$PROGRAM" chances volunteers.csv quotas.csv --seats 40 > out.txt 2> err.txt || code=$?
-[ "$code" = 124 ]
-[ "$(grep -c 'this may take minutes' err.txt)" = 1 ]
+runs=''
+start() {
+  command=$1 name=$2 seats=$3
+  shift 3
+  (
+    code=0
+    timeout 10 "$PROGRAM" "$command" "$name.csv" "$name.quotas" --seats "$seats" "$@" \
+      > /dev/null 2> "$name.$command" || code=$?
+    notices=$(grep -c 'this may take minutes' "$name.$command" || true)
+    case "$code $notices" in
+      '124 1' | '0 0' | '0 1') ;;
+      *) echo "$command on $name exited with $code after $notices notices" >&2; exit 1 ;;
+    esac
+  ) &
+  runs="$runs $!"
+}
+
+finish() {
+  failed=0
+  for run in $runs; do wait "$run" || failed=1; done
+  runs=''
+  [ "$failed" = 0 ]
+}
+
+society hospitals 3000 499:0,1 2:16, 3:10,16
+society assembly 20000 1:0,
+society foreseen 2000 7:2,4 8:1,4 3:5,9
+printf 'event,value\ndrawn,7\n' > record.csv
+echo P0 > committee.txt
+
+start chances hospitals 40
+start draw hospitals 40 --number 7 --names
+start verify hospitals 40 --record record.csv --committee committee.txt
+finish
+
+# The first is slow only because its numbers are so long. The second gets the notice at its start.
+start draw assembly 6000 --number 7
+start chances foreseen 21
+finish
