@@ -17,6 +17,7 @@ Should `draw --names` be silent apart from the names? Its ticket keeps everythin
 11. Each `drawn` row of a record seats just those whom `draw` would seat, given that number and the rows above it.
 12. A number gives the same committee with `--names` as without it.
 13. `verify` accepts the list that `draw --names` printed, unedited, given the same files, seats and number.
+14. Nobody waits over 10 seconds for a count without being told.
 
 ## Other rules
 - Committees are equally likely, so volunteers' chances may differ. The program doesn't even them out.
@@ -40,5 +41,5 @@ Should `draw --names` be silent apart from the names? Its ticket keeps everythin
 - A record's rows are checked as they're applied, so a mistake is only reported once the draws above it have been repeated. A `drawn` row at which no committee is valid is a mistake in the record, and exits with 2.
 - Reports with a record list its rows after the warnings, or after the heading in `verify`. A draw there names only those whom it newly seated.
 - `draw --names` first writes the report's "Columns without quotas" line and its warnings to standard error, leaving out any that would name nothing. If they can't be written, it prints no names and exits with 3.
-- The notice of a long count is given at most once, however many draws a record has.
+- The notice of a long count goes to standard error, at most once, however many draws a record has. It comes before a count that looks long, or else 9 seconds after the command began. A command that's waiting for a file, such as a pipe, only gives it once the counting goes on.
 - The numbering follows the order of the rows in the volunteers and quotas files, so reordering them changes which committee a number gives, though not anyone's chance.

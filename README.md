@@ -86,7 +86,7 @@ Counts are exact at any size. The time grows steeply with the number of categori
 | 600 | 15 | 27, 6, 3 | 17 s | 0.4 GB |
 | 2,000 | 21 | 7, 8, 3 | 2.5 min | 5 GB |
 
-A few more categories than that can exhaust any computer's memory. The command says so at the start if it expects a long count, though that's only a guess. Two long lists of categories are enough: 600 volunteers for 15 seats, with at most two from each of 27 regions and 12 specialties, take over 2 minutes and 8 GB.
+A few more categories than that can exhaust any computer's memory. The command says so at the start if it expects a long count, and always within 10 seconds if it's still counting. Two long lists of categories are enough: 600 volunteers for 15 seats, with at most two from each of 27 regions and 12 specialties, take over 2 minutes and 8 GB.
 
 ## What's proved, checked and tested
 The proofs start from the volunteers, quotas and options as the program read them. That it reads the right names, categories and numbers is only tested. A valid committee fills every seat, meets every quota, and has every sitting member and nobody who withdrew (`Pool.allows` in src/pool.stet). The proofs cover every run that finishes, and don't rule out a crash or running out of memory. They rely on the claims of Stet's own libraries, such as its big numbers.

@@ -7,6 +7,7 @@ import sha256
 import system
 import ./audit
 import ./chances { appearances }
+import ./notice
 import ./obstacle
 import ./pool { Pool }
 import ./record { Event, Record }
@@ -60,7 +61,7 @@ data Loaded { selection: Selection, heading: Text, history: List<Event>? }
 
 fn main() -> u8 {
   command = cli.read<Command>("lot", reject_repeats: true) catch e { return cli.report(e) }
-  output = run(command) catch failure {
+  output = notice.if_slow(() => run(command)) catch failure {
     return match failure {
       :refused(message) => complain(1, message)
       :bad_input(message) => complain(2, message)
@@ -273,18 +274,11 @@ fn load(setup: Setup) -> Loaded {
   var everyone = Pool.read(volunteers, attributes) catch e { fail mistake_in(setup.volunteers, e) }
   seats = Size.of(setup.seats) else fail Failure.bad_input("--seats is too large")
   var hashes = "Volunteers SHA-256: {hash(volunteers)}\nQuotas SHA-256:     {hash(quotas)}\n"
-  var history: List<Event>? = none, has_warned = false
+  var history: List<Event>? = none
   if setup.record is some(file) {
     text = read_text(file)
     hashes.add("Record SHA-256:     {hash(text)}\n")
-    record = Record.replay(
-      text,
-      everyone,
-      seats,
-      () => warn_of_long_count(edit has_warned),
-    ) catch e {
-      fail mistake_in(file, e)
-    }
+    record = Record.replay(text, everyone, seats, notice.give) catch e { fail mistake_in(file, e) }
 
     (everyone, history) = (record.pool, record.history)
     if obstacle.find_shortage(everyone) is some(cause) {
@@ -292,7 +286,7 @@ fn load(setup: Setup) -> Loaded {
     }
   }
 
-  selection = Selection.count(everyone, seats, () => warn_of_long_count(edit has_warned)) catch e {
+  selection = Selection.count(everyone, seats, notice.give) catch e {
     fail Failure.refused(e.message)
   }
 
@@ -300,19 +294,15 @@ fn load(setup: Setup) -> Loaded {
   Loaded { heading: hashes + summary, selection, history }
 }
 
-fn warn_of_long_count(edit has_warned: Bool) {
-  if has_warned { return }
-  has_warned = true
-  advice = "Fewer categories, or no maximums where they aren't needed, make it much quicker"
-  io.print_error("lot: this may take minutes, or more memory than there is. {advice}.")
-}
-
 fn read_number(text: Str) -> Nat {
   typed.long_number(text) else fail Failure.bad_input("--number has to be a whole number")
 }
 
 fn read_text(file: cli.File) -> Text {
-  bytes = io.reader(file.path()).read_all() catch e { fail Failure.bad_input(e.unquoted()) }
+  bytes = notice.except_during(() => io.reader(file.path()).read_all()) catch e {
+    fail Failure.bad_input(e.unquoted())
+  }
+
   bytes.into_text() else fail Failure.bad_input("{file.text()}: save this file as UTF-8")
 }
 
