@@ -3,6 +3,9 @@
 // There's a layer for each group, and one more for the end. A node stands for what's left to do
 // when its group's turn comes, and has an edge for each number of seats that the group may take.
 // Dead ends are removed, and nodes with the same edges are merged.
+//
+// A diagram may have a guide, which has another diagram's layer after each group. It then never
+// leaves a number of seats that the other has no node for.
 import ./remainder { Remainder, Supply }
 import ./rules { Committee, Group, Quota, fills, meets }
 import ./subsets { size_of }
@@ -24,6 +27,10 @@ pub fn Node.next(self, taken: Int) -> Size? {
 
 pub fn Layer.nodes(self, seats: Int) -> [Node] {
   if 0 <= seats < @by_seats.size { @by_seats[seats] } else { [] }
+}
+
+pub spec fn Layer.has_nodes(self, seats: Int) -> Bool {
+  0 <= seats < @by_seats.size and @by_seats[seats].size > 0
 }
 
 pub spec fn Node.edge(self, taken: Int) -> Size? {
@@ -49,26 +56,37 @@ pub spec fn accepts(layers: [Layer], seats: Int, node: Size?, committee: [List<B
   accepts(layers[1..], seats - taken, layers[0].edge(seats, node, taken), committee[1..])
 }
 
-// The node accepts just the committees that meet the quotas.
+fn is_open(guide: [Layer], seats: Int) -> Bool {
+  guide.is_empty() or not guide[0].nodes(seats).is_empty()
+}
+
+pub spec fn keeps_to(guide: [Layer], seats: Int, committee: [List<Bool>]) -> Bool {
+  if guide.size == 0 or committee.size == 0 { return true }
+  left = seats - size_of(committee[0])
+  guide[0].has_nodes(left) and keeps_to(guide[1..], left, committee[1..])
+}
+
+// Of the committees that keep to the guide, the node accepts just those that meet the quotas.
 pub spec fn decides(
   layers: [Layer],
   node: Size?,
   groups: [Group],
   seats: Int,
   quotas: [Quota],
+  guide: [Layer],
 ) -> Bool {
   every committee: Committee {
-    if fills(groups, seats, committee) {
+    if fills(groups, seats, committee) and keeps_to(guide, seats, committee) {
       accepts(layers, seats, node, committee) == meets(quotas, groups, committee)
     }
   }
 }
 
-pub fn Diagram.new(groups: [Group], quotas: [Quota], seats: Size) -> Diagram {
-  claim result.layers.size == groups.size + 1
-  claim decides(result.layers, result.root, groups, seats, quotas)
+pub fn Diagram.new(groups: [Group], quotas: [Quota], seats: Size, guide: [Layer] = []) -> Diagram {
+  claim result.layers.size == groups.size + 1 and result.layers[groups.size].has_nodes(0)
+  claim decides(result.layers, result.root, groups, seats, quotas, guide)
 
-  Built { layers, node_of } = build(groups, Supply.of(groups), [Remainder { seats, quotas }])
+  Built { layers, node_of } = build(groups, guide, Supply.of(groups), [Remainder { seats, quotas }])
   Diagram { layers, root: node_of[0] }
 }
 
@@ -78,11 +96,17 @@ data Built { layers: List<Layer>, node_of: List<Size?> }
 // A node before merging, whose edges are positions in the next layer's list of remainders.
 data Draft { seats: Size, node: Node }
 
-fn build(groups: [Group], take supply: Supply, take remainders: List<Remainder>) -> Built {
+fn build(
+  groups: [Group],
+  guide: [Layer],
+  take supply: Supply,
+  take remainders: List<Remainder>,
+) -> Built {
   proved require supply.counts(groups)
   claim result.layers.size == groups.size + 1 and result.node_of.size == (old remainders).size
+  claim result.layers[groups.size].has_nodes(0)
   claim every at, remainder in old remainders {
-    decides(result.layers, result.node_of[at], groups, remainder.seats, remainder.quotas)
+    decides(result.layers, result.node_of[at], groups, remainder.seats, remainder.quotas, guide)
   }
 
   if groups.is_empty() {
@@ -91,21 +115,22 @@ fn build(groups: [Group], take supply: Supply, take remainders: List<Remainder>)
   }
 
   supply.remove_first(groups)
-  (drafts, next) = explore(groups, supply, take remainders)
+  (drafts, next) = explore(groups, guide, supply, take remainders)
   spec next_remainders = next
   Built { layers: later_layers, node_of: later_node_of } =
-    build(groups[1..], take supply, take next)
+    build(groups[1..], guide[min(1, guide.size)..], take supply, take next)
   (layer, node_of) = merge(drafts, later_node_of)
   var layers = later_layers
   layers.insert(0, layer)
   prove every at, remainder in old remainders {
-    decides(layers, node_of[at], groups, remainder.seats, remainder.quotas)
+    decides(layers, node_of[at], groups, remainder.seats, remainder.quotas, guide)
   } by {
     one_more_layer(
       layers,
       node_of[at],
       later_node_of,
       groups,
+      guide,
       remainder,
       drafts[at],
       next_remainders,
@@ -122,18 +147,21 @@ fn is_finished(remainder: Remainder) -> Bool {
 // Returns a draft for each remainder, and the remainders that they lead to.
 fn explore(
   groups: [Group],
+  guide: [Layer],
   supply: Supply,
   take remainders: List<Remainder>,
 ) -> (List<Draft>, List<Remainder>) {
   proved require groups.size > 0 and supply.counts(groups[1..])
   claim result.0.size == (old remainders).size
-  claim every at, remainder in old remainders { result.0[at].follows(remainder, groups, result.1) }
+  claim every at, remainder in old remainders {
+    result.0[at].follows(remainder, groups, guide, result.1)
+  }
 
   var drafts = List<Draft>(), next = Set<Remainder>()
   for at, remainder in remainders {
     invariant drafts.size == at
 
-    drafts.push(Draft.new(remainder, groups, supply, edit next))
+    drafts.push(Draft.new(remainder, groups, guide, supply, edit next))
   }
 
   (drafts, next.into_list())
@@ -143,20 +171,22 @@ fn explore(
 fn Draft.new(
   remainder: Remainder,
   groups: [Group],
+  guide: [Layer],
   supply: Supply,
   edit next: Set<Remainder>,
 ) -> Draft {
   proved require groups.size > 0 and supply.counts(groups[1..])
   claim (old next).keys().is_prefix_of(next.keys())
-  claim result.follows(remainder, groups, next.keys())
+  claim result.follows(remainder, groups, guide, next.keys())
 
   var edges = List<Size?>()
   for taken in 0..min(groups[0].size, remainder.seats) + 1 {
     invariant edges.size <= taken and (old next).keys().is_prefix_of(next.keys())
     invariant every fewer in 0..taken {
-      is_step(remainder, groups, fewer, Node { edges }.edge(fewer), next.keys())
+      is_step(remainder, groups, guide, fewer, Node { edges }.edge(fewer), next.keys())
     }
 
+    if not is_open(guide, remainder.seats - taken) { continue }
     if remainder.after(groups, taken, supply) is some(rest) {
       edges.grow_to(taken, none)
       edges.push(position_in(edit next, rest))
@@ -167,21 +197,29 @@ fn Draft.new(
 }
 
 // Each of the draft's edges leads to what's left after the first group takes that many seats.
-spec fn Draft.follows(self, remainder: Remainder, groups: [Group], next: [Remainder]) -> Bool {
+spec fn Draft.follows(
+  self,
+  remainder: Remainder,
+  groups: [Group],
+  guide: [Layer],
+  next: [Remainder],
+) -> Bool {
   groups.size > 0
     and @seats == remainder.seats
     and every taken in 0..min(groups[0].size, @seats) + 1 {
-      is_step(remainder, groups, taken, @node.edge(taken), next)
+      is_step(remainder, groups, guide, taken, @node.edge(taken), next)
     }
 }
 
 spec fn is_step(
   remainder: Remainder,
   groups: [Group],
+  guide: [Layer],
   taken: Int,
   edge: Size?,
   next: [Remainder],
 ) -> Bool {
+  if guide.size > 0 and not guide[0].has_nodes(remainder.seats - taken) { return true }
   position = edge else return remainder.leaves(groups, taken, none)
   position < next.size and remainder.leaves(groups, taken, next[position])
 }
@@ -266,15 +304,43 @@ proof fn one_more_layer(
   node: Size?,
   later_node_of: [Size?],
   groups: [Group],
+  guide: [Layer],
   remainder: Remainder,
   draft: Draft,
   next: [Remainder],
 ) {
   require layers.size > 0, later_node_of.size == next.size
-  require draft.follows(remainder, groups, next), draft.became(layers[0], node, later_node_of)
+  require draft.follows(remainder, groups, guide, next),
+    draft.became(layers[0], node, later_node_of)
   require every at, rest in next {
-    decides(layers[1..], later_node_of[at], groups[1..], rest.seats, rest.quotas)
+    decides(
+      layers[1..],
+      later_node_of[at],
+      groups[1..],
+      rest.seats,
+      rest.quotas,
+      guide[min(1, guide.size)..],
+    )
   }
 
-  claim decides(layers, node, groups, remainder.seats, remainder.quotas)
+  claim decides(layers, node, groups, remainder.seats, remainder.quotas, guide)
+}
+
+// So a diagram loses none of the committees that its guide's own diagram accepts.
+pub proof fn accepted_keeps_to(
+  layers: [Layer],
+  node: Size?,
+  groups: [Group],
+  seats: Int,
+  committee: [List<Bool>],
+) {
+  require layers.size == groups.size + 1, layers[groups.size].has_nodes(0)
+  require fills(groups, seats, committee), accepts(layers, seats, node, committee)
+  claim layers[0].has_nodes(seats) and keeps_to(layers[1..], seats, committee)
+
+  if groups.size > 0 {
+    taken = size_of(committee[0])
+    next = layers[0].edge(seats, node, taken)
+    accepted_keeps_to(layers[1..], next, groups[1..], seats - taken, committee[1..])
+  }
 }

@@ -34,3 +34,9 @@ test "there's no root if the quota can't be met" {
   expect with_quota(5, 5, 5).root is none
   expect with_quota(0, 9, 1 << 40).root is none
 }
+
+test "a guide rules out the numbers of seats that its own diagram can't finish from" {
+  exact = Diagram.new(groups, [Quota { attribute: 0, category: 0, min: 4, max: 4 }], 5)
+  guided = Diagram.new(groups, [], 5, guide: exact.layers[1..])
+  expect paths(guided.layers, 5, guided.root else panic("both can be met")) == ["212"]
+}

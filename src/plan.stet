@@ -47,19 +47,23 @@ pub fn Plan.new(rules: Rules) -> Plan {
   in_rows = row_attributes(rules.quotas, rules.seats)
   row_quotas = rules.quotas.filter(quota => in_rows.has(quota.attribute))
   column_quotas = rules.quotas.filter(quota => not in_rows.has(quota.attribute))
-  rows = Diagram.new(rules.groups, row_quotas, rules.seats)
   columns = Diagram.new(rules.groups, column_quotas, rules.seats)
+  rows = Diagram.new(rules.groups, row_quotas, rules.seats, guide: columns.layers[1..])
   start = if rows.root is some(row) and columns.root is some(column) {
     some(Position { seats: rules.seats, row, column })
   } else {
     none
   }
 
+  spec column_root = columns.root
   plan = Plan { rules, rows: take rows.layers, columns: take columns.layers, start }
   prove every committee: Committee {
     rules.allows(committee) == (start is some(first) and plan.finishes(0, first, committee))
   } by {
     if start is some(first) { both_diagrams_accept(plan, 0, first, committee) }
+    if rules.allows(committee) or (start is some(first) and plan.finishes(0, first, committee)) {
+      diagram.accepted_keeps_to(plan.columns, column_root, rules.groups, rules.seats, committee)
+    }
   }
 
   plan
