@@ -28,7 +28,7 @@ pub proof fn on_member(plan: Plan, group: Size, member: Int) {
 }
 
 // `member` is the one who has to have a seat, if `including` names a group.
-spec fn is_counted(
+pub spec fn is_counted(
   plan: Plan,
   at: Int,
   position: Position,
@@ -40,7 +40,7 @@ spec fn is_counted(
     and (if including is some(group) { is_on(ending, group - at, member) } else { true })
 }
 
-proof fn on_endings(plan: Plan, at: Int, position: Position, including: Size?, member: Int) {
+pub proof fn on_endings(plan: Plan, at: Int, position: Position, including: Size?, member: Int) {
   spec groups = plan.rules.groups
 
   require 0 <= at <= groups.size

@@ -5,7 +5,7 @@
 import big { Nat }
 import ./agreement
 import ./listing { valid_committees }
-import ./numbering { ending_number }
+import ./numbering { committee_number }
 import ./plan { Plan }
 import ./rules { Committee, Rules }
 import ./tables { Sweep, from_start }
@@ -18,7 +18,7 @@ pub type Lottery { pub readonly plan: Plan, pub readonly total: Nat }
 pub spec fn Lottery.allows(self, committee: Committee) -> Bool { @plan.rules.allows(committee) }
 
 pub spec fn Lottery.number(self, committee: Committee) -> Int {
-  if @plan.start is some(start) { ending_number(@plan, 0, start, committee) } else { 0 }
+  committee_number(@plan.rules, committee)
 }
 
 pub fn Lottery.new(rules: Rules) -> Lottery {
@@ -40,7 +40,7 @@ pub fn Lottery.committee_at(self, number: Nat) -> Committee? {
   if number.compare(@total) >= 0 { return none }
   start = @plan.start else panic("a lottery with committees has a start")
   var sweep = Sweep.new(@plan)
-  numbering.ending_at(@plan, edit sweep, 0, start, number)
+  numbering.ending_at(@plan, edit sweep, 0, start, proof_only(@plan.rules), number)
 }
 
 pub fn Lottery.number_of(self, committee: Committee) -> Nat? {
@@ -48,7 +48,14 @@ pub fn Lottery.number_of(self, committee: Committee) -> Nat? {
   claim if result is some(number) { number.value() == @number(committee) }
 
   var sweep = Sweep.new(@plan)
-  numbering.number_of_ending(@plan, edit sweep, 0, try @plan.start, committee)
+  numbering.number_of_ending(
+    @plan,
+    edit sweep,
+    0,
+    try @plan.start,
+    proof_only(@plan.rules),
+    committee,
+  )
 }
 
 // No valid committee is out of the draw's reach.
@@ -56,14 +63,12 @@ pub proof fn every_committee_has_a_number(lottery: Lottery, committee: Committee
   require lottery.allows(committee)
   claim 0 <= lottery.number(committee) < lottery.total.value()
 
-  if lottery.plan.start is some(start) {
-    numbering.number_is_in_range(lottery.plan, 0, start, committee)
-  }
+  numbering.number_is_in_range(lottery.plan.rules, committee)
 }
 
 pub proof fn no_number_is_shared(lottery: Lottery, a: Committee, b: Committee) {
   require lottery.allows(a), lottery.allows(b), lottery.number(a) == lottery.number(b)
   claim a == b
 
-  if lottery.plan.start is some(start) { numbering.numbers_differ(lottery.plan, 0, start, a, b) }
+  numbering.numbers_differ(lottery.plan.rules, a, b)
 }

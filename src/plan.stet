@@ -20,13 +20,16 @@ pub type Plan {
 
 // The paths from the start are just the valid committees.
 pub spec fn Plan.is_faithful(self) -> Bool {
-  every committee: Committee {
-    @rules.allows(committee) == (@start is some(start) and @finishes(0, start, committee))
-  }
+  (if @start is some(start) { start.seats == @rules.seats } else { true })
+    and every committee: Committee {
+      @rules.allows(committee) == (@start is some(start) and @finishes(0, start, committee))
+    }
 }
 
 // The ending, which covers the groups from `at` on, traces a path from this position to the end.
 pub spec fn Plan.finishes(self, at: Int, position: Position, ending: [List<Bool>]) -> Bool {
+  claim if result and 0 <= at <= @rules.groups.size { ending.size == @rules.groups.size - at }
+
   if not (0 <= at < @rules.groups.size) { return ending.size == 0 and position.seats == 0 }
   ending.size > 0
     and ending[0].size == @rules.groups[at].size

@@ -50,3 +50,17 @@ pub spec fn seats_held(
 }
 
 pub fn Quota.covers(self, group: Group) -> Bool { group.categories.get(@attribute) == @category }
+
+// The rules for the other groups, once the first has taken this many seats.
+pub fn Rules.after(self, taken: Size) -> Rules {
+  require @groups.size > 0, taken <= @seats
+
+  quotas = @quotas.map(quota => if quota.covers(@groups[0]) { quota.less(taken) } else { quota })
+  Rules { groups: @groups[1..], quotas, seats: @seats - taken }
+}
+
+// A quota that's been exceeded becomes one that nothing meets.
+fn Quota.less(self, held: Size) -> Quota {
+  most = Size.of(@max - held) else return Quota { ..self, min: 1, max: 0 }
+  Quota { ..self, min: max(@min - held, 0), max: most }
+}

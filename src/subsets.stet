@@ -86,14 +86,14 @@ pub proof fn numbers_differ(a: [Bool], b: [Bool]) {
   if a.size > 0 { numbers_differ(a[1..], b[1..]) }
 }
 
-spec fn numbered_choice(n: Int, k: Int, number: Int) -> [Bool] {
+pub spec fn numbered_choice(n: Int, k: Int, number: Int) -> [Bool] {
   if n <= 0 { return [] }
   with_first = binomial(n - 1, k - 1)
   if number < with_first { return [true] + numbered_choice(n - 1, k - 1, number) }
   [false] + numbered_choice(n - 1, k, number - with_first)
 }
 
-proof fn numbering_round_trip(n: Int, k: Int, number: Int) {
+pub proof fn numbering_round_trip(n: Int, k: Int, number: Int) {
   require 0 <= number < binomial(n, k)
 
   spec chosen = numbered_choice(n, k, number)
