@@ -11,6 +11,7 @@ import ./count { Count, products }
 import ./listing { committees_with }
 import ./lottery { Lottery }
 import ./plan { Plan }
+import ./reordering
 import ./rules { Group, Rules }
 import ./shares
 import ./tables { Sweep, Table, from_start }
@@ -19,18 +20,19 @@ import ./worth { Worth }
 // For each group, the number of valid committees that any one of its members is on. A volunteer's
 // chance is that number over the lottery's total.
 pub fn appearances(lottery: Lottery) -> List<Nat> {
-  claim are_appearances(result, lottery.plan.rules)
-  claim seats_shared(lottery.plan.rules.groups, result)
-    == lottery.plan.rules.seats * lottery.total.value()
+  claim are_appearances(result, lottery.rules)
+  claim seats_shared(lottery.rules.groups, result) == lottery.rules.seats * lottery.total.value()
 
-  rules = lottery.plan.rules
-  counts = count_appearances(lottery.plan)
+  rules = lottery.rules
+  counts = reordering.put_back(count_appearances(lottery.plan), lottery.order)
   prove every group: Size, member: Size {
     if group < rules.groups.size and member < rules.groups[group].size {
-      from_start(lottery.plan, group) == committees_with(rules, group, member)
+      counts[group].value() == committees_with(rules, group, member)
     }
   } by {
-    agreement.on_member(lottery.plan, group, member)
+    at = lottery.order.find(group) else 0
+    agreement.on_member(lottery.plan, at, member)
+    reordering.same_appearances(lottery.plan.rules, rules, lottery.order, at, member)
   }
 
   // This proves the sum, so the claims don't rely on the check below. That's a cheap second look.

@@ -48,7 +48,7 @@ test "the guess is never lighter than the plan that's then built" (seed: u64) {
   })
 
   rules = rules_with(shape, seats, 10 + rng.below(1000))
-  built = Plan.new(rules)
+  built = Plan.new(rules, row_attributes(rules.quotas, rules.seats))
   var edges = 0, counts = 0
   for at in 0..rules.groups.size {
     for left in 0..=seats {

@@ -4,32 +4,44 @@
 // So the total is the number of valid committees, and a fair number gives a fair draw.
 import big { Nat }
 import ./agreement
+import ./layout { Layout }
 import ./listing { valid_committees }
 import ./numbering { committee_number }
 import ./plan { Plan }
+import ./recount
+import ./reordering { is_reordered }
 import ./rules { Committee, Rules }
 import ./tables { Sweep, from_start }
 
-pub type Lottery { pub readonly plan: Plan, pub readonly total: Nat }
-  claim @plan.is_faithful()
+// The plan's group `at` is the rules' group `order[at]`.
+pub type Lottery {
+  pub readonly rules: Rules,
+  pub readonly order: List<Size>,
+  pub readonly plan: Plan,
+  pub readonly total: Nat,
+  layout: Layout,
+}
+  claim @plan.is_faithful() and is_reordered(@plan.rules, @rules, @order)
   claim @total.value() == from_start(@plan, none)
-  claim @total.value() == valid_committees(@plan.rules).size
+  claim @total.value() == valid_committees(@rules).size
 
-pub spec fn Lottery.allows(self, committee: Committee) -> Bool { @plan.rules.allows(committee) }
+pub spec fn Lottery.allows(self, committee: Committee) -> Bool { @rules.allows(committee) }
 
 pub spec fn Lottery.number(self, committee: Committee) -> Int {
-  committee_number(@plan.rules, committee)
+  committee_number(@rules, committee)
 }
 
-pub fn Lottery.new(rules: Rules) -> Lottery {
-  claim result.plan.rules == rules
+pub fn Lottery.new(rules: Rules, layout: Layout) -> Lottery {
+  claim result.rules == rules
 
-  plan = Plan.new(rules)
+  order = layout.order(rules.groups.size)
+  plan = Plan.new(rules.reordered(order), layout.in_rows)
   proof agreement.on_total(plan)
-  start = plan.start else return Lottery { plan, total: Nat.zero() }
+  proof reordering.same_total(plan.rules, rules, order)
+  start = plan.start else return Lottery { rules, order, plan, total: Nat.zero(), layout }
   var sweep = Sweep.new(plan)
   sweep.move_to(plan, 0)
-  Lottery { plan, total: sweep.table().at(start).to_nat() }
+  Lottery { rules, order, plan, total: sweep.table().at(start).to_nat(), layout }
 }
 
 pub fn Lottery.committee_at(self, number: Nat) -> Committee? {
@@ -38,24 +50,19 @@ pub fn Lottery.committee_at(self, number: Nat) -> Committee? {
   claim if result is some(committee) { @allows(committee) and @number(committee) == number.value() }
 
   if number.compare(@total) >= 0 { return none }
+  if @plan.rules != @rules { return recount.committee_at(@rules, @layout, number) }
   start = @plan.start else panic("a lottery with committees has a start")
   var sweep = Sweep.new(@plan)
-  numbering.ending_at(@plan, edit sweep, 0, start, proof_only(@plan.rules), number)
+  numbering.ending_at(@plan, edit sweep, 0, start, proof_only(@rules), number)
 }
 
 pub fn Lottery.number_of(self, committee: Committee) -> Nat? {
   claim (result is not none) == @allows(committee)
   claim if result is some(number) { number.value() == @number(committee) }
 
+  if @plan.rules != @rules { return recount.number_of(@rules, @layout, committee) }
   var sweep = Sweep.new(@plan)
-  numbering.number_of_ending(
-    @plan,
-    edit sweep,
-    0,
-    try @plan.start,
-    proof_only(@plan.rules),
-    committee,
-  )
+  numbering.number_of_ending(@plan, edit sweep, 0, try @plan.start, proof_only(@rules), committee)
 }
 
 // No valid committee is out of the draw's reach.
@@ -63,12 +70,12 @@ pub proof fn every_committee_has_a_number(lottery: Lottery, committee: Committee
   require lottery.allows(committee)
   claim 0 <= lottery.number(committee) < lottery.total.value()
 
-  numbering.number_is_in_range(lottery.plan.rules, committee)
+  numbering.number_is_in_range(lottery.rules, committee)
 }
 
 pub proof fn no_number_is_shared(lottery: Lottery, a: Committee, b: Committee) {
   require lottery.allows(a), lottery.allows(b), lottery.number(a) == lottery.number(b)
   claim a == b
 
-  numbering.numbers_differ(lottery.plan.rules, a, b)
+  numbering.numbers_differ(lottery.rules, a, b)
 }

@@ -4,18 +4,20 @@ import ./subsets { choose }
 
 test "the total is the number of subsets that meet the quotas" (seed: u64) {
   rules = model.random_rules(seed)
-  expect Lottery.new(rules).total.to_u64() == u64(model.valid_committees(rules).size)
+  layout = model.layouts(rules, seed)[each(0, 1)]
+  expect Lottery.new(rules, layout).total.to_u64() == u64(model.valid_committees(rules).size)
 }
 
 test "a total far beyond 128 bits is exact" {
   var rules = model.grid(1000, 30)
-  expect Lottery.new(rules).total == choose(18_000, 30)
+  layout = model.layouts(rules)[each(0, 1)]
+  expect Lottery.new(rules, layout).total == choose(18_000, 30)
 
   rules.quotas = [
     Quota { attribute: 2, category: 0, min: 12, max: 12 },
     Quota { attribute: 1, category: 2, min: 0, max: 0 },
   ]
-  expect Lottery.new(rules).total == choose(6000, 12).mul(choose(6000, 18))
+  expect Lottery.new(rules, layout).total == choose(6000, 12).mul(choose(6000, 18))
 }
 
 // README.md's order: group by group, fewer seats first, and then earlier members first.
@@ -33,7 +35,8 @@ fn order_key(committee: Committee) -> List<Int> {
 
 test "the valid committees are numbered in the published order" (seed: u64) {
   rules = model.random_rules(seed)
-  lottery = Lottery.new(rules)
+  layout = model.layouts(rules, seed)[each(0, 1)]
+  lottery = Lottery.new(rules, layout)
   committees = model.valid_committees(rules).sorted_by(order_key)
   for at in 0..committees.size by committees.size / 8 + 1 {
     number = Nat.from_u64(u64(at))
@@ -46,7 +49,8 @@ test "the valid committees are numbered in the published order" (seed: u64) {
 
 test "only a valid committee has a number" (seed: u64) {
   rules = model.random_rules(seed)
-  lottery = Lottery.new(rules)
+  layout = model.layouts(rules, seed)[each(0, 1)]
+  lottery = Lottery.new(rules, layout)
   all = model.every_subset(rules)
   for at in 0..all.size by all.size / 30 + 1 {
     expect (lottery.number_of(all[at]) is not none) == model.is_valid(rules, all[at])
@@ -55,8 +59,9 @@ test "only a valid committee has a number" (seed: u64) {
 
 test "numbers far beyond 128 bits lead to a committee and back" {
   var rules = model.grid(100, 30)
+  layout = model.layouts(rules)[each(0, 1)]
   rules.quotas = [Quota { attribute: 1, category: 0, min: 5, max: 8 }]
-  lottery = Lottery.new(rules)
+  lottery = Lottery.new(rules, layout)
   last = lottery.total.checked_sub(Nat.from_u64(1)) else panic("there are committees")
   expect last.bit_length() > 200
   for number in [Nat.zero(), last.shr(1), last.shr(100), last] {

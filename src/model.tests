@@ -1,5 +1,6 @@
 // Small random lotteries, and a model that finds their committees by trying every subset.
 import random
+import ./layout { Layout }
 import ./rules { Committee, Group, Quota, Rules }
 
 // Up to 11 volunteers and 4 attributes. The quotas are set around one random committee, so that
@@ -29,6 +30,15 @@ pub fn random_rules(seed: u64) -> Rules {
 
   if rng.below(4) == 0 { rng.shuffle(edit quotas) }
   Rules { groups, quotas, seats: held.sum() }
+}
+
+// The published layout, and one that has the groups in any order and the attributes in either
+// diagram.
+pub fn layouts(rules: Rules, seed: u64 = 1) -> List<Layout> {
+  var rng = random.new(seed), ranks = List.filled_by(rules.groups.size, at => Size(at))
+  rng.shuffle(edit ranks)
+  in_rows = List.filled_by(rng.below(4), _ => Size(rng.below(4)))
+  [Layout.published(rules), Layout { ranks, in_rows }]
 }
 
 pub fn is_valid(rules: Rules, committee: Committee) -> Bool {

@@ -44,10 +44,10 @@ pub spec fn Plan.step(self, at: Int, position: Position, taken: Int) -> Position
   Position { seats: position.seats - taken, row, column }
 }
 
-pub fn Plan.new(rules: Rules) -> Plan {
+// The rows' diagram follows the attributes `in_rows`, and the columns' diagram the others.
+pub fn Plan.new(rules: Rules, in_rows: [Size]) -> Plan {
   claim result.rules == rules and result.is_faithful()
 
-  in_rows = row_attributes(rules.quotas, rules.seats)
   row_quotas = rules.quotas.filter(quota => in_rows.has(quota.attribute))
   column_quotas = rules.quotas.filter(quota => not in_rows.has(quota.attribute))
   columns = Diagram.new(rules.groups, column_quotas, rules.seats)

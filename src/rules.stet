@@ -59,6 +59,17 @@ pub fn Rules.after(self, taken: Size) -> Rules {
   Rules { groups: @groups[1..], quotas, seats: @seats - taken }
 }
 
+// The same, if the first few groups take no seats.
+pub fn Rules.without_first(self, groups: Size) -> Rules {
+  require groups <= @groups.size
+
+  Rules { groups: @groups[groups..], quotas: @quotas, seats: @seats }
+}
+
+pub fn Rules.reordered(self, order: [Size]) -> Rules {
+  Rules { groups: order.map(at => @groups[at]), quotas: @quotas, seats: @seats }
+}
+
 // A quota that's been exceeded becomes one that nothing meets.
 fn Quota.less(self, held: Size) -> Quota {
   most = Size.of(@max - held) else return Quota { ..self, min: 1, max: 0 }

@@ -1,6 +1,7 @@
 // Joins the roster to its lottery, and states the draw's rules in terms of the files.
 import big { Nat }
 import ./effort
+import ./layout { Layout }
 import ./lottery { Lottery }
 import ./obstacle
 import ./partition
@@ -8,7 +9,7 @@ import ./pool { Pool }
 import ./roster { Roster, allows_the_same, valid_committee_fits }
 
 pub type Selection { pub readonly roster: Roster, pub readonly lottery: Lottery }
-  claim @lottery.plan.rules == @roster.rules
+  claim @lottery.rules == @roster.rules
 
 pub data NoCommittee { message: Text }
 
@@ -69,7 +70,7 @@ pub fn no_committee(pool: Pool, cause: Str) -> NoCommittee {
 pub fn Selection.new(take roster: Roster) -> Selection {
   claim identical(result.roster, old roster)
 
-  Selection { lottery: Lottery.new(roster.rules), roster }
+  Selection { lottery: Lottery.new(roster.rules, Layout.published(roster.rules)), roster }
 }
 
 pub fn Selection.members_at(self, number: Nat) -> List<Size>? {
