@@ -86,7 +86,9 @@ pub fn Diagram.new(groups: [Group], quotas: [Quota], seats: Size, guide: [Layer]
   claim result.layers.size == groups.size + 1 and result.layers[groups.size].has_nodes(0)
   claim decides(result.layers, result.root, groups, seats, quotas, guide)
 
-  Built { layers, node_of } = build(groups, guide, Supply.of(groups), [Remainder { seats, quotas }])
+  start = Remainder { seats, quotas: quotas.filter(quota => quota.min > 0) }
+  waiting = quotas.filter(quota => quota.min == 0)
+  Built { layers, node_of } = build(groups, guide, Supply.of(groups), waiting, [start])
   Diagram { layers, root: node_of[0] }
 }
 
@@ -96,17 +98,27 @@ data Built { layers: List<Layer>, node_of: List<Size?> }
 // A node before merging, whose edges are positions in the next layer's list of remainders.
 data Draft { seats: Size, node: Node }
 
+// A quota that has no minimum is `waiting` until its first group's turn, since till then it's the
+// same in every remainder. With hundreds of hospitals, that saves most of the work.
 fn build(
   groups: [Group],
   guide: [Layer],
   take supply: Supply,
+  take waiting: List<Quota>,
   take remainders: List<Remainder>,
 ) -> Built {
-  proved require supply.counts(groups)
+  proved require supply.counts(groups) and every quota in waiting { quota.min == 0 }
   claim result.layers.size == groups.size + 1 and result.node_of.size == (old remainders).size
   claim result.layers[groups.size].has_nodes(0)
   claim every at, remainder in old remainders {
-    decides(result.layers, result.node_of[at], groups, remainder.seats, remainder.quotas, guide)
+    decides(
+      result.layers,
+      result.node_of[at],
+      groups,
+      remainder.seats,
+      remainder.quotas + old waiting,
+      guide,
+    )
   }
 
   if groups.is_empty() {
@@ -114,24 +126,36 @@ fn build(
     return Built { layers: [Layer { by_seats: [[Node { edges: [] }]] }], node_of }
   }
 
+  starting = waiting.filter(quota => quota.covers(groups[0]))
+  waiting.retain(quota => not quota.covers(groups[0]))
+  for edit remainder in remainders { remainder.quotas.extend(starting) }
+  spec still_waiting = waiting
+  spec joined = remainders
+
   supply.remove_first(groups)
   (drafts, next) = explore(groups, guide, supply, take remainders)
   spec next_remainders = next
   Built { layers: later_layers, node_of: later_node_of } =
-    build(groups[1..], guide[min(1, guide.size)..], take supply, take next)
+    build(groups[1..], guide[min(1, guide.size)..], take supply, take waiting, take next)
   (layer, node_of) = merge(drafts, later_node_of)
   var layers = later_layers
   layers.insert(0, layer)
   prove every at, remainder in old remainders {
-    decides(layers, node_of[at], groups, remainder.seats, remainder.quotas, guide)
+    decides(layers, node_of[at], groups, remainder.seats, remainder.quotas + old waiting, guide)
   } by {
+    prove every committee: Committee {
+      meets(remainder.quotas + old waiting, groups, committee)
+        == meets(joined[at].quotas + still_waiting, groups, committee)
+    }
+
     one_more_layer(
       layers,
       node_of[at],
       later_node_of,
       groups,
       guide,
-      remainder,
+      still_waiting,
+      joined[at],
       drafts[at],
       next_remainders,
     )
@@ -305,6 +329,7 @@ proof fn one_more_layer(
   later_node_of: [Size?],
   groups: [Group],
   guide: [Layer],
+  waiting: [Quota],
   remainder: Remainder,
   draft: Draft,
   next: [Remainder],
@@ -318,12 +343,20 @@ proof fn one_more_layer(
       later_node_of[at],
       groups[1..],
       rest.seats,
-      rest.quotas,
+      rest.quotas + waiting,
       guide[min(1, guide.size)..],
     )
   }
 
-  claim decides(layers, node, groups, remainder.seats, remainder.quotas, guide)
+  require every quota in waiting { not quota.covers(groups[0]) }
+
+  claim decides(layers, node, groups, remainder.seats, remainder.quotas + waiting, guide)
+
+  prove every committee: Committee {
+    if fills(groups, remainder.seats, committee) {
+      meets(waiting, groups, committee) == meets(waiting, groups[1..], committee[1..])
+    }
+  }
 }
 
 // So a diagram loses none of the committees that its guide's own diagram accepts.
