@@ -1,4 +1,5 @@
 import random
+import ./layout { Layout }
 import ./plan { Plan }
 import ./pool { Attribute, Category, Pool, Volunteer }
 import ./roster { Roster }
@@ -20,7 +21,7 @@ fn rules_with(shape: [(Size, Size, Size)], seats: Size, volunteers: Size) -> Rul
 }
 
 fn is_heavy_with(shape: [(Size, Size, Size)], seats: Size, volunteers: Size = 1000) -> Bool {
-  is_heavy(rules_with(shape, seats, volunteers))
+  Layout.choose(rules_with(shape, seats, volunteers)).looks_long()
 }
 
 expect not is_heavy_with([(8, 1, 4), (5, 2, 5), (3, 4, 8)], 18)
@@ -48,7 +49,8 @@ test "the guess is never lighter than the plan that's then built" (seed: u64) {
   })
 
   rules = rules_with(shape, seats, 10 + rng.below(1000))
-  built = Plan.new(rules, row_attributes(rules.quotas, rules.seats))
+  layout = [Layout.published(rules), Layout.choose(rules)][each(0, 1)]
+  built = Plan.new(rules.reordered(layout.order(rules.groups.size)), layout.in_rows)
   var edges = 0, counts = 0
   for at in 0..rules.groups.size {
     for left in 0..=seats {
@@ -58,5 +60,5 @@ test "the guess is never lighter than the plan that's then built" (seed: u64) {
     }
   }
 
-  expect heaviness(rules) >= max(F64(edges) / long_edges, F64(counts) / long_counts)
+  expect layout.heaviness >= max(F64(edges) / long_edges, F64(counts) / long_counts)
 }

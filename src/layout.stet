@@ -1,18 +1,51 @@
 // How the valid committees are counted. This affects only speed.
+import ./effort
+import ./narrowing
 import ./plan { row_attributes }
 import ./reordering { is_order }
 import ./rules { Rules }
 
 // The groups are counted in order of their ranks, and the rows' diagram follows the attributes
 // `in_rows`.
-pub data Layout { ranks: List<Size>, in_rows: List<Size> }
+pub data Layout { ranks: List<Size>, in_rows: List<Size>, heaviness: F64 = 0.0 }
+
+// A count that's lighter than this is over in a moment.
+const slight = 0.001
+
+// Measured: in any order but the numbering's, a draw takes about this many counts.
+const counts_per_draw = 20.0
+
+// Keeps to the numbering's order, unless even a draw would be quicker in another.
+pub fn Layout.choose(rules: Rules) -> Layout {
+  published = Layout.published(rules)
+  to_beat = published.heaviness / counts_per_draw
+  if published.heaviness < slight or to_beat < effort.least_heaviness(rules) { return published }
+  narrow = Layout.narrow(rules)
+  if narrow.heaviness < to_beat { narrow } else { published }
+}
+
+pub fn Layout.looks_long(self) -> Bool { @heaviness > 1.0 }
 
 // Follows the order of the numbering.
 pub fn Layout.published(rules: Rules) -> Layout {
-  Layout {
-    ranks: List.filled_by(rules.groups.size, at => Size(at)),
-    in_rows: row_attributes(rules.quotas, rules.seats),
+  in_rows = row_attributes(rules.quotas, rules.seats)
+  ranks = List.filled_by(rules.groups.size, at => Size(at))
+  Layout { ranks, in_rows, heaviness: effort.heaviness(rules, in_rows) }
+}
+
+// The heaviest attribute starts in the rows, and each other joins it if that helps.
+fn Layout.narrow(rules: Rules) -> Layout {
+  var layout = Layout { ranks: narrowing.ranks(rules), in_rows: [0] }
+  reordered = rules.reordered(layout.order(rules.groups.size))
+  layout.heaviness = effort.heaviness(reordered, layout.in_rows)
+  for attribute in Set.of(rules.quotas.map(quota => quota.attribute)) {
+    if attribute == 0 { continue }
+    in_rows = layout.in_rows + [attribute]
+    heaviness = effort.heaviness(reordered, in_rows)
+    if heaviness < layout.heaviness { (layout.in_rows, layout.heaviness) = (in_rows, heaviness) }
   }
+
+  layout
 }
 
 // Puts the last few groups in order, and numbers them from the first of those. So one layout serves

@@ -416,21 +416,20 @@ test "categories that nobody is in bring no notice of a long count" with scenari
 
 test "quotas that may be slow to count get a notice, apart from the report" with scenarios {
   var quota_text = "attribute,category,min,max\n", volunteer_text = "name,region,specialty\n"
-  for n in 0..30 { quota_text.add("region,r{n},0,1\nspecialty,s{n},0,1\n") }
-  for n in 0..60 { volunteer_text.add("V{n},r{n / 2},s{n % 30}\n") }
 
-  // These leave the others just one seat, so the count is quicker than it looks.
-  quota_text.add("region,last,11,\nspecialty,last,11,\n")
-  for n in 60..71 { volunteer_text.add("V{n},last,last\n") }
+  // Only a specialty that has every seat breaks its quota, so the count is quicker than it looks.
+  for n in 0..29 { quota_text.add("region,r{n},0,1\nspecialty,s{n},0,11\n") }
+  for n in 0..300 { volunteer_text.add("V{n},r{n % 29},s{n % 25}\n") }
 
   with_example(() => {
     write_file("q.csv", quota_text)
     write_file("v.csv", volunteer_text)
     result = run_command("chances v.csv q.csv --seats 12")
     expect result.stderr.starts_with("lot: this may take minutes")
-    expect result.stdout.contains("Valid committees: 60\n")
+    expect result.stdout.contains("Valid committees: 77,564,996,024,662,667,075\n")
 
-    write_file("r.csv", "event,value\ndrawn,59\nwithdrew,V0\n")
+    member = run_command("draw v.csv q.csv --seats 12 --number 59 --names").stdout.lines()[0]
+    write_file("r.csv", "event,value\ndrawn,59\nwithdrew,{member}\n")
     expect run_command("chances v.csv q.csv --seats 12 --record r.csv").stderr == result.stderr
   })
 }

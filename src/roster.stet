@@ -3,6 +3,7 @@
 // A change to this order changes which committee each number gives, so that past draws could no
 // longer be verified. README.md publishes it.
 import ./audit
+import ./layout { Layout }
 import ./partition {
   divides_available, fits, is_partition, marks, picked, picked_from, times_listed,
 }
@@ -22,6 +23,7 @@ pub type Roster {
   pub readonly members: List<List<Size>>,
   pub readonly available: List<List<Size>>,
   pub readonly rules: Rules,
+  pub readonly layout: Layout,
   order: ProofOnly<List<Size>>,
 }
   claim is_partition(@members, @pool.volunteers.size)
@@ -103,7 +105,8 @@ pub fn Roster.new(take pool: Pool, seats: Size) -> Roster {
     seats: seats - sitting.size,
   }
 
-  Roster { pool, seats, sitting, members, available, rules, order: proof_only(order) }
+  layout = Layout.choose(rules)
+  Roster { pool, seats, sitting, members, available, rules, layout, order: proof_only(order) }
 }
 
 // Counting is quickest if the attribute with the most tallies is dealt with a category at a time.

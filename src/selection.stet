@@ -1,7 +1,5 @@
 // Joins the roster to its lottery, and states the draw's rules in terms of the files.
 import big { Nat }
-import ./effort
-import ./layout { Layout }
 import ./lottery { Lottery }
 import ./obstacle
 import ./partition
@@ -42,7 +40,7 @@ pub fn Selection.count(take pool: Pool, seats: Size, before_long_count: fn()) ->
   if obstacle.find(pool, seats) is some(cause) { fail no_committee(pool, cause) }
 
   roster = Roster.new(pool, seats)
-  if effort.is_heavy(roster.rules) { before_long_count() }
+  if roster.layout.looks_long() { before_long_count() }
 
   selection = Selection.new(roster)
   if selection.lottery.total.is_zero() {
@@ -70,7 +68,7 @@ pub fn no_committee(pool: Pool, cause: Str) -> NoCommittee {
 pub fn Selection.new(take roster: Roster) -> Selection {
   claim identical(result.roster, old roster)
 
-  Selection { lottery: Lottery.new(roster.rules, Layout.published(roster.rules)), roster }
+  Selection { lottery: Lottery.new(roster.rules, roster.layout), roster }
 }
 
 pub fn Selection.members_at(self, number: Nat) -> List<Size>? {
