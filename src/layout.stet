@@ -12,8 +12,9 @@ pub data Layout { ranks: List<Size>, in_rows: List<Size>, heaviness: F64 = 0.0 }
 // A count that's lighter than this is over in a moment.
 const slight = 0.001
 
-// Measured: in any order but the numbering's, a draw takes about this many counts.
-const counts_per_draw = 20.0
+// Measured: in any order but the numbering's, a draw takes 10 to 25 counts. This allows for guesses
+// that are out, too.
+const counts_per_draw = 40.0
 
 // Keeps to the numbering's order, unless even a draw would be quicker in another.
 pub fn Layout.choose(rules: Rules) -> Layout {

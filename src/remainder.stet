@@ -85,6 +85,7 @@ pub fn Remainder.after(self, groups: [Group], taken: Size, supply: Supply) -> Re
 
   seats = try Size.of(@seats - taken)
   var quotas = List<Quota>()
+  quotas.reserve(@quotas.size)
   for at, quota in @quotas {
     invariant every committee: Committee {
       if fills(groups, @seats, committee) and size_of(committee[0]) == taken {
