@@ -1,8 +1,5 @@
 # Notes
 
-## Open question
-Should `draw --names` be silent apart from the names? Its ticket keeps everything else off standard output, but doesn't lift rules 5 and 9. So it gives their warnings on standard error, where `2>&1` would mix them into the saved list.
-
 ## Rules that must always hold
 1. A drawn committee fills every seat and meets every quota.
 2. At every draw, each valid committee has exactly one number, and each number in the published range gives a valid committee.
@@ -18,6 +15,7 @@ Should `draw --names` be silent apart from the names? Its ticket keeps everythin
 12. A number gives the same committee with `--names` as without it.
 13. `verify` accepts the list that `draw --names` printed, unedited, given the same files, seats and number.
 14. Nobody waits over 10 seconds for a count without being told.
+15. For files that are accepted, a new version keeps every count and chance, and the committee that each number gives, so that past draws still verify.
 
 ## Other rules
 - Committees are equally likely, so volunteers' chances may differ. The program doesn't even them out.
@@ -33,6 +31,7 @@ Should `draw --names` be silent apart from the names? Its ticket keeps everythin
 - A CSV file is refused if any cell spans lines, even in a blank row or an ignored column. The message gives the line on which that row begins. A cell spans lines if it has an LF or a CR, or if its quote is still open when another line begins. Unicode's other breaks, such as U+2028, count as spaces.
 - Any other stray quote is refused as invalid CSV, on its own line. So is a lone CR outside quotes.
 - Quotas and the drawn number may be in Western or Arabic digits. The drawn number may have commas, spaces and leading zeros.
+- An option that takes a value is refused if it's given twice, even with the same value. `--names` may be repeated.
 - A number that's too high is refused, and never wrapped around, which would favor the low numbers.
 - The chance in lowest terms is exact. The percentage is rounded to two places, but is 0% or 100% only when that's exact.
 - If no committee meets the quotas, every command prints no report, and gives the first cause that it finds. That comes at once, unless the cause is a conflict between attributes, which takes a count. A record's draws are repeated first.

@@ -12,7 +12,7 @@ Build it with `stet build -o tmp/lot`.
 
     tmp/lot chances example/volunteers.csv example/quotas.csv --seats 5
 
-[The report](example/chances.txt) gives the number of valid committees, names anyone who is shut out or guaranteed a seat, and says how to roll a number with a ten-sided die. It starts with each file's SHA-256, so that a later change to either one shows. Check that it lists every volunteer once. Every report also names any "Columns without quotas". Those are ignored, so check that no attribute is among them.
+[The report](example/chances.txt) gives the number of valid committees, names anyone who is shut out or guaranteed a seat, and says how to roll a number with a ten-sided die. It starts with each file's SHA-256, so that a later change to either one shows. Check that it lists every volunteer once. Every report also names any "Columns without quotas". Those are ignored, so check that no attribute is among them. In the tables, Arabic cells have invisible direction marks around them, so that the columns keep their order.
 
 **3. Draw the number in public,** and turn it into [the committee](example/draw.txt).
 
@@ -86,20 +86,27 @@ Counts are exact at any size. The time grows steeply with the number of categori
 | 600 | 15 | 27, 6, 3 | 17 s | 0.4 GB |
 | 2,000 | 21 | 7, 8, 3 | 2.5 min | 5 GB |
 
-A few more categories than that can exhaust any computer's memory. The command says so at the start if it expects a long count, and always within 10 seconds if it's still counting. Two long lists of categories are enough: 600 volunteers for 15 seats, with at most two from each of 27 regions and 12 specialties, take over 2 minutes and 8 GB.
+A few more categories than that can exhaust any computer's memory. The command says so at the start if it expects a long count, and always within 10 seconds if it's still counting.
+
+There's no need to rewrite or sort the quotas to make them quick. Where the published order is far slower to count in, the program counts in another, and the numbers stay the same. So hospitals within regions, a maximum that nobody can reach, and minimums that fill every seat usually take under a second. `draw`, and each `drawn` row of a record, then take 10 to 25 times as long as the count.
+
+**What remains slow** is tight quotas on attributes that cut across each other:
+- Two long lists of categories. 600 volunteers for 15 seats, with at most two from each of 27 regions and 12 specialties, take 2 minutes and 6 GB.
+- Hundreds of hospitals, with other quotas and many seats. 3,000 volunteers for 40 seats, with at most one from each of 499 hospitals and quotas on sex and stage, take 2 minutes and 1.3 GB.
+- A loose maximum that most categories could reach. With one seat for each of 27 regions, and at most 13 for each of 8 specialties, `draw` takes a second for 162 volunteers. With every specialty in every region, `chances` takes 3 s and `draw` up to 20 s.
 
 ## What's proved, checked and tested
 The proofs start from the volunteers, quotas and options as the program read them. That it reads the right names, categories and numbers is only tested. A valid committee fills every seat, meets every quota, and has every sitting member and nobody who withdrew (`Pool.allows` in src/pool.stet). The proofs cover every run that finishes, and don't rule out a crash or running out of memory. They rely on the claims of Stet's own libraries, such as its big numbers.
 
 **Proved**
 - **The volunteers** (src/pool.stet, src/sheet.stet). Once an accepted file has been split into rows, each row is one volunteer, and no two volunteers' names match. Apart from the names, each column with a heading either has quotas or is put on the list of columns without them. Which spellings match or are blank, and printing that list, are only tested.
-- **The draw** (src/selection.stet, src/lottery.stet). Each number below the total gives a valid committee with no volunteer on it twice, and any other number is refused. Each valid committee has exactly one number, which is below the total, and no two share one. The total is the number of valid committees.
+- **The draw** (src/selection.stet, src/lottery.stet). Each number below the total gives a valid committee with no volunteer on it twice, and any other number is refused. Each valid committee has exactly one number, which is below the total, and no two share one. The total is the number of valid committees. Neither it, a committee's number nor anyone's chance depends on the order in which the groups are counted (src/numbering.stet, src/reordering.stet).
 - **The groups** (src/roster.stet). Each volunteer is in exactly one group, which has their own categories. Grouping the volunteers and reordering the quotas leave just the same committees valid.
 - **The chances** (src/chances.stet, src/shares.stet). For each volunteer who isn't sitting and hasn't withdrawn, the program counts exactly the valid committees that they're on. Their chance is that count over the total, and those chances add up to exactly the number of vacant seats. Printing a count beside its name, as a fraction and a percentage, is only tested, and so is printing 100% or 0% for the others.
 - **The warnings** (src/fates.stet, src/report.stet, src/main.stet). Apart from sitting members and those who withdrew, they name everyone who is on no valid committee, everyone who is on all of them, and nobody else. The reports of `chances` and `draw` have them straight after the heading.
 - **The plain list** (src/report.stet, src/main.stet). A number gives the same committee with `--names` as without it. The list has each member's name and a line feed, and nothing else. It's only given once any warnings have been written to standard error. `verify` accepts those members with that number, but reading them back from the saved list is only tested. So are the list's order, that its spelling is the report's, and the wording of refusals.
 - **Verifying** (src/audit.stet, src/main.stet). Once the names have been looked up, `verify` accepts them just when they're a valid committee and any `--number` is that committee's. If no seat is vacant, it refuses any `--number`, and any committee but the sitting one.
-- **The record** (src/record.stet, src/main.stet). Once its rows have been read as events, a member keeps their seat until they withdraw, and nobody who withdrew is seated afterwards. A `drawn` row that's accepted leaves just those sitting whom `draw` gives for that number and the events above it. Reading each row's event and its name or number, and which rows are refused, are only tested.
+- **The record** (src/record.stet, src/main.stet). Once its rows have been read as events, a member keeps their seat until they withdraw, and nobody who withdrew is seated afterwards. A `drawn` row that's accepted leaves just those sitting whom `draw` gives for that number and the events above it. Reading each row's event and its name or number, and which rows are refused, such as for a number that may be cut at a comma, are only tested.
 - **Impossible quotas** (src/obstacle.stet, src/main.stet). The commands only say "no committee meets the quotas" when there's no valid committee, and only go on to a report when there is one. With a record, they say so even if unseating a member would let the quotas be met.
 
 **Also checked as it runs,** which stops without a report if the check fails. The proofs above don't rely on these.
@@ -112,6 +119,7 @@ The proofs start from the volunteers, quotas and options as the program read the
 - That the numbers follow the order above, with a record or without, and stay the same from one version to the next.
 - That volunteers with identical attributes share one group.
 - Which cause is given for impossible quotas, that one within a single attribute is found without a count, and which faults are given for an invalid committee.
-- The text of the full reports apart from the warnings, writing them out, the exit codes and the notice of a long count.
+- The text of the full reports apart from the warnings, including the marks around Arabic cells, writing them out and the exit codes.
+- That a quick order is chosen for the count, and that the notice of a long count comes in time and only once.
 
-All three commands are compared with a model that tries every subset of small random societies (src/society.tests). Those have up to four attributes, quota rows and volunteer columns in any order, and each cause of having no valid committee. Random records are compared with a model that strikes committees off that list (src/term.tests). test/large.sh runs the built program on 1,202 volunteers, and replaces ten members.
+All three commands are compared with a model that tries every subset of small random societies (src/society.tests). Those have up to four attributes, quota rows and volunteer columns in any order, and each cause of having no valid committee. Random records are compared with a model that strikes committees off that list (src/term.tests). test/large.sh runs the built program on 1,202 volunteers, and replaces ten members. test/awkward.sh and test/rewritten.sh hold draws that are slow in the published order to 10 seconds and 1 GB, and test/notice.sh times the notice.
