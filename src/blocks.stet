@@ -32,21 +32,6 @@ pub proof fn first_group_decides(rules: Rules, committee: [List<Bool>]) {
       and committee[0].size == rules.groups[0].size
       and size_of(committee[0]) <= rules.seats
       and rules.after(size_of(committee[0])).allows(committee[1..]))
-
-  if committee.size > 0 and size_of(committee[0]) <= rules.seats {
-    rest = rules.after(size_of(committee[0]))
-    prove every at, quota in rules.quotas {
-      (quota.min
-          <= seats_held(quota.attribute, quota.category, rules.groups, committee)
-          <= quota.max)
-        == (rest.quotas[at].min
-          <= seats_held(quota.attribute, quota.category, rest.groups, committee[1..])
-          <= rest.quotas[at].max)
-    }
-
-    prove meets(rules.quotas, rules.groups, committee)
-      == meets(rest.quotas, rest.groups, committee[1..])
-  }
 }
 
 pub proof fn blocks_add_up(rules: Rules) {

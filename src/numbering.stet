@@ -55,7 +55,6 @@ pub fn ending_at(
   next = plan.next(at, position, turn.taken) else panic("a dead end has no endings")
   spec later = rest.after(turn.taken)
   ending = [turn.chosen] + ending_at(plan, edit sweep, at + 1, next, proof_only(later), turn.number)
-  proof blocks.first_group_decides(rest, ending)
   ending
 }
 
@@ -160,10 +159,8 @@ pub proof fn number_is_in_range(rules: Rules, committee: [List<Bool>]) {
   claim 0 <= committee_number(rules, committee) < total(rules)
 
   if rules.groups.size > 0 {
-    blocks.first_group_decides(rules, committee)
     taken = size_of(committee[0])
     number_is_in_range(rules.after(taken), committee[1..])
-    stays_in_block(rules, committee[0], committee_number(rules.after(taken), committee[1..]))
     blocks_are_in_order(rules, taken + 1, min(rules.groups[0].size, rules.seats) + 1)
     blocks.blocks_add_up(rules)
   }
@@ -175,8 +172,10 @@ pub proof fn numbers_differ(rules: Rules, a: [List<Bool>], b: [List<Bool>]) {
   claim a == b
 
   if rules.groups.size > 0 {
+    // Each is a choice from the first group, and then a valid committee of the others.
     blocks.first_group_decides(rules, a)
     blocks.first_group_decides(rules, b)
+
     (after_a, after_b) = (rules.after(size_of(a[0])), rules.after(size_of(b[0])))
     (rest_a, rest_b) = (committee_number(after_a, a[1..]), committee_number(after_b, b[1..]))
 

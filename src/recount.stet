@@ -103,7 +103,6 @@ proof fn skipping_changes_nothing(rules: Rules, committee: [List<Bool>], skipped
   claim committee_number(rules, committee) == committee_number(rest, committee[skipped..])
 
   if skipped > 0 {
-    blocks.first_group_decides(rules, committee)
     prove rules.after(0) == rules.without_first(1)
     prove choice_number(committee[0]) == 0
     skipping_changes_nothing(rules.without_first(1), committee[1..], skipped - 1)

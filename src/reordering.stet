@@ -22,7 +22,6 @@ pub fn put_back(counts: [Nat], order: [Size]) -> List<Nat> {
   proved require is_order(order, counts.size)
   claim result.size == counts.size and every at, from in order { result[from] == counts[at] }
 
-  prove order.all_distinct(from => from)
   var by_group = List.filled(counts.size, Nat.zero())
   for at, from in order { by_group[from] = counts[at] }
   by_group
@@ -56,8 +55,6 @@ pub proof fn same_appearances(other: Rules, rules: Rules, order: [Size], at: Siz
 
   same_committees(other, rules, order)
   listed = valid_committees(rules)
-  prove times_on(valid_committees(other), at, member)
-    == times_on(listed.map(each => arranged(each, order)), at, member)
   prove every each in listed {
     is_on(arranged(each, order), at, member) == is_on(each, order[at], member)
   }
@@ -107,8 +104,6 @@ proof fn one_original(committee: [List<Bool>], order: [Size], a: [List<Bool>], b
     is_arranged(committee, a, order),
     is_arranged(committee, b, order)
   claim a == b
-
-  prove every at in 0..a.size { order.has(at) }
 }
 
 proof fn allows_the_same(
@@ -132,6 +127,7 @@ proof fn allows_the_same(
   prove every a: Size, c: Size {
     seats_held(a, c, other.groups, committee) == seats_held(a, c, rules.groups, original)
   } by {
+    // Both are sums over the groups, and have the same terms in different orders.
     held_as_sum(a, c, other.groups, committee)
     held_as_sum(a, c, rules.groups, original)
     same_sum(
@@ -164,13 +160,11 @@ proof fn same_sum(order: [Size], moved: fn(Int) -> Int, original: fn(Int) -> Int
   (listed, rising) = (order.map(from => Int(from)), range_list(0, order.size))
   prove every at: Int { listed.count_of(at) == rising.count_of(at) } by {
     prove rising.count_of(at) == Int(0 <= at < order.size)
-    prove listed.count_of(at) == order.count(from => from == at)
     if Size.of(at) is some(from) { prove listed.count_of(at) == order.count_of(from) }
   }
 
   prove is_permutation(listed, rising)
   permutation_sum(listed, rising, original)
-  prove range_list(0, order.size).map(moved) == order.map(from => original(from))
 }
 
 proof fn fills_as_sum(groups: [Group], seats: Int, committee: [List<Bool>]) {
