@@ -88,9 +88,9 @@ Counts are exact at any size. The time grows steeply with the number of categori
 
 A few more categories than that can exhaust any computer's memory. The command says so at the start if it expects a long count, and always within 10 seconds if it's still counting.
 
-There's no need to rewrite or sort the quotas to make them quick. Where the published order is far slower to count in, the program counts in another, and the numbers stay the same. So hospitals within regions, a maximum that nobody can reach, and minimums that fill every seat usually take under a second. `draw`, and each `drawn` row of a record, then take 10 to 25 times as long as the count.
+Where the published order is far slower to count in, the program counts in another, and the numbers stay the same. So hospitals within regions, a maximum that nobody can reach, and minimums that fill every seat usually take under a second. `draw`, and each `drawn` row of a record, then take 10 to 25 times as long as the count.
 
-**What remains slow** is tight quotas on attributes that cut across each other:
+**What remains slow** is quotas on attributes that cut across each other:
 - Two long lists of categories. 600 volunteers for 15 seats, with at most two from each of 27 regions and 12 specialties, take 2 minutes and 6 GB.
 - Hundreds of hospitals, with other quotas and many seats. 3,000 volunteers for 40 seats, with at most one from each of 499 hospitals and quotas on sex and stage, take 2 minutes and 1.3 GB.
 - A loose maximum that most categories could reach. With one seat for each of 27 regions, and at most 13 for each of 8 specialties, `draw` takes a second for 162 volunteers. With every specialty in every region, `chances` takes 3 s and `draw` up to 20 s.
@@ -122,4 +122,4 @@ The proofs start from the volunteers, quotas and options as the program read the
 - The text of the full reports apart from the warnings, including the marks around Arabic cells, writing them out and the exit codes.
 - That a quick order is chosen for the count, and that the notice of a long count comes in time and only once.
 
-All three commands are compared with a model that tries every subset of small random societies (src/society.tests). Those have up to four attributes, quota rows and volunteer columns in any order, and each cause of having no valid committee. Random records are compared with a model that strikes committees off that list (src/term.tests). test/large.sh runs the built program on 1,202 volunteers, and replaces ten members. test/awkward.sh and test/rewritten.sh hold draws that are slow in the published order to 10 seconds and 1 GB, and test/notice.sh times the notice.
+All three commands are compared with a model that tries every subset of small random societies (src/society.tests). Those have up to four attributes, quota rows and volunteer columns in any order, and each cause of having no valid committee. Random records are compared with a model that strikes committees off that list (src/term.tests). test/large.sh runs the built program on 1,202 volunteers, and replaces ten members. test/awkward.sh and test/rewritten.sh hold draws that are slow in the published order to 10 seconds, and test/notice.sh times the notice. Memory is only measured by hand.

@@ -3,7 +3,7 @@
 import ./agreement
 import ./listing { all_choices, candidates, valid_committees }
 import ./plan { Plan, Position }
-import ./rules { Committee, Rules, meets, seats_held }
+import ./rules { Committee, Rules }
 import ./subsets { binomial, size_of }
 import ./tables { endings_after }
 

@@ -6,7 +6,7 @@ import ./reordering { is_order }
 import ./rules { Rules }
 
 // The groups are counted in order of their ranks, and the rows' diagram follows the attributes
-// `in_rows`.
+// `in_rows`. `heaviness` is the guess at what that costs.
 pub data Layout { ranks: List<Size>, in_rows: List<Size>, heaviness: F64 = 0.0 }
 
 // A count that's lighter than this is over in a moment.

@@ -1,7 +1,6 @@
 #!/bin/sh
 # Runs the built program, $PROGRAM, on small draws that are slow to count in the published order.
 set -eu
-export STET_MEMORY=1G
 
 lot() {
   command=$1

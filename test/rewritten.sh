@@ -2,7 +2,6 @@
 # Quotas that can be written another way, so that they're quick to count, have to be quick as they
 # stand. This draws such societies at random, and runs the built program, $PROGRAM, on both forms.
 set -eu
-export STET_MEMORY=1G
 
 # Writes v.csv, q.csv with its rows shuffled, and easy.csv, which allows the same committees. Prints
 # the number of seats.
