@@ -1,9 +1,12 @@
-// How the valid committees are counted. This affects only speed.
+// How the valid committees are counted.
+//
+// Everything here, and in effort.stet and narrowing.stet, may be tuned. It affects only speed and
+// the notice of a long count, since the lottery's claims hold for any layout.
+import big { Nat }
 import ./effort
 import ./narrowing
-import ./plan { row_attributes }
 import ./reordering { is_order }
-import ./rules { Rules }
+import ./rules { Quota, Rules }
 
 // The groups are counted in order of their ranks, and the rows' diagram follows the attributes
 // `in_rows`. `heaviness` is the guess at what that costs.
@@ -32,6 +35,38 @@ pub fn Layout.published(rules: Rules) -> Layout {
   in_rows = row_attributes(rules.quotas, rules.seats)
   ranks = List.filled_by(rules.groups.size, at => Size(at))
   Layout { ranks, in_rows, heaviness: effort.heaviness(rules, in_rows) }
+}
+
+// Divides the attributes so that the diagrams are of similar size. Attribute 0 costs little, since
+// the groups are sorted by it and so its categories come in turn.
+fn row_attributes(quotas: [Quota], seats: Size) -> List<Size> {
+  var in_rows = List<Size>(), rows = Nat.from_u64(1), columns = Nat.from_u64(1)
+  for attribute in Set.of(quotas.map(quota => quota.attribute)) {
+    if attribute == 0 { continue }
+    tallies = guess_tallies(quotas, attribute, seats)
+    if rows.compare(columns) <= 0 {
+      in_rows.push(attribute)
+      rows = rows.mul(tallies)
+    } else {
+      columns = columns.mul(tallies)
+    }
+  }
+
+  in_rows
+}
+
+// Roughly how many different tallies of an attribute's categories have to be told apart. Where
+// there's no real maximum, all tallies from the minimum up are alike. This is kept apart from
+// `published_weight` in roster.stet, so that a better guess renumbers nothing.
+fn guess_tallies(quotas: [Quota], attribute: Size, seats: Size) -> Nat {
+  var product = Nat.from_u64(1)
+  for quota in quotas {
+    if quota.attribute != attribute { continue }
+    highest = if quota.max < seats { quota.max } else { quota.min }
+    product = product.mul(Nat.from_u64(u64(highest + 1)))
+  }
+
+  product
 }
 
 // The heaviest attribute starts in the rows, and each other joins it if that helps.

@@ -2,7 +2,7 @@
 //
 // They're in order of how many seats the first group takes, then of which of its members take them,
 // and then likewise for the group after it. So a number depends only on the rules, and not on how
-// the committees were counted.
+// the committees were counted. This order is fixed, as step 3 of README.md's numbering.
 import big { Nat }
 import ./blocks { blocks_are_in_order, stands_for, total, total_after, total_below }
 import ./plan { Plan, Position }

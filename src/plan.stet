@@ -3,9 +3,8 @@
 // One diagram for all the quotas would need a node for each combination of tallies, which soon
 // means many millions. So the attributes are divided between two small diagrams, and a position is
 // a node of each. The counts for one layer then form plain tables of rows and columns.
-import big { Nat }
 import ./diagram { Diagram, Layer, accepts }
-import ./rules { Committee, Quota, Rules, fills, meets }
+import ./rules { Committee, Rules, fills, meets }
 import ./subsets { size_of }
 
 pub data Position { seats: Size, row: Size, column: Size }
@@ -79,37 +78,6 @@ pub fn Plan.next(self, at: Size, position: Position, taken: Int) -> Position? {
   row = try @rows[at].nodes(position.seats)[position.row].next(taken)
   column = try @columns[at].nodes(position.seats)[position.column].next(taken)
   Position { seats: try Size.of(position.seats - taken), row, column }
-}
-
-// Roughly how many different tallies of an attribute's categories have to be told apart. Where
-// there's no real maximum, all tallies from the minimum up are alike.
-pub fn tally_count(quotas: [Quota], attribute: Size, seats: Size) -> Nat {
-  var product = Nat.from_u64(1)
-  for quota in quotas {
-    if quota.attribute != attribute { continue }
-    highest = if quota.max < seats { quota.max } else { quota.min }
-    product = product.mul(Nat.from_u64(u64(highest + 1)))
-  }
-
-  product
-}
-
-// Divides the attributes so that the diagrams are of similar size. This only affects speed.
-// Attribute 0 costs little, since the groups are sorted by it and so its categories come in turn.
-pub fn row_attributes(quotas: [Quota], seats: Size) -> List<Size> {
-  var in_rows = List<Size>(), rows = Nat.from_u64(1), columns = Nat.from_u64(1)
-  for attribute in Set.of(quotas.map(quota => quota.attribute)) {
-    if attribute == 0 { continue }
-    tallies = tally_count(quotas, attribute, seats)
-    if rows.compare(columns) <= 0 {
-      in_rows.push(attribute)
-      rows = rows.mul(tallies)
-    } else {
-      columns = columns.mul(tallies)
-    }
-  }
-
-  in_rows
 }
 
 proof fn both_diagrams_accept(plan: Plan, at: Int, position: Position, ending: [List<Bool>]) {

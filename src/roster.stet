@@ -1,13 +1,13 @@
 // Puts the volunteers into groups, in the order that the numbering follows.
 //
-// A change to this order changes which committee each number gives, so that past draws could no
-// longer be verified. README.md publishes it.
+// This order is fixed, and README.md publishes it. A change to it changes which committee each
+// number gives, so that past draws could no longer be verified. To tune a count, see layout.stet.
+import big { Nat }
 import ./audit
 import ./layout { Layout }
 import ./partition {
   divides_available, fits, is_partition, marks, picked, picked_from, times_listed,
 }
-import ./plan { tally_count }
 import ./pool { Category, Pool }
 import ./rules { Committee, Group, Quota, Rules, fills, meets, seats_held }
 import ./subsets { size_of }
@@ -95,7 +95,7 @@ spec fn limits_on(pool: Pool, order: [Size], attribute: Int) -> [Category] {
 pub fn Roster.new(take pool: Pool, seats: Size) -> Roster {
   claim result.pool == old pool and result.seats == seats
 
-  order = attribute_order(pool, seats)
+  order = attributes_by_weight(pool, seats)
   (groups, members) = form_groups(pool, order)
   sitting = pool.everyone_who_is(:sitting)
   available = only_available(pool, members)
@@ -109,20 +109,30 @@ pub fn Roster.new(take pool: Pool, seats: Size) -> Roster {
   Roster { pool, seats, sitting, members, available, rules, layout, order: proof_only(order) }
 }
 
-// Counting is quickest if the attribute with the most tallies is dealt with a category at a time.
-// The sitting members are left out of this, so that every draw has the same order.
-fn attribute_order(pool: Pool, seats: Size) -> List<Size> {
+// Step 1 of README.md's numbering. The heaviest attribute comes first, and the sort is stable, so a
+// tie goes to the one that the quotas file names first.
+fn attributes_by_weight(pool: Pool, seats: Size) -> List<Size> {
   claim has_each_attribute(result, pool)
 
-  as_listed = List.filled_by(pool.attributes.size, at => Size(at))
-  listed_quotas = quotas_in_order(pool, as_listed, seats, [])
-  tallies = as_listed.map(attribute => tally_count(listed_quotas, attribute, seats))
-  var order = copy as_listed
-  order.sort_with((a, b) => tallies[a].compare(tallies[b]) > 0)
+  weights = pool.attributes.map(attribute => published_weight(attribute.categories, seats))
+  var order = List.filled_by(pool.attributes.size, at => Size(at))
+  order.sort_with((a, b) => weights[a].compare(weights[b]) > 0)
   order
 }
 
-// Returns the groups, and the members of each.
+// Past draws depend on this exact formula. It takes no account of sitting members, so that every
+// draw of a record has the same order.
+fn published_weight(categories: [Category], seats: Size) -> Nat {
+  var weight = Nat.from_u64(1)
+  for category in categories {
+    limit = if category.max is some(most) and most < seats { most } else { category.min }
+    weight = weight.mul(Nat.from_u64(u64(limit + 1)))
+  }
+
+  weight
+}
+
+// Step 2 of README.md's numbering. Returns the groups, and the members of each.
 fn form_groups(pool: Pool, order: [Size]) -> (List<Group>, List<List<Size>>) {
   claim is_partition(result.1, pool.volunteers.size)
   claim describe(result.0, result.1, pool, order)

@@ -17,7 +17,13 @@ fn roster_with(stage_limits: Str, region_limits: Str) -> Roster {
   Roster.new(Pool.read(volunteers, pool.read_quotas(quotas)), 3)
 }
 
-test "the groups are sorted by the attribute with the most tallies" {
+test "a weight has max + 1 for each maximum below the seats, and min + 1 for any other" {
+  limits: List<(Size, Size?)> = [(1, 4), (1, 5), (2, none), (0, 9)]
+  categories = limits.map(((min, max)) => Category { name: "", min, max })
+  expect published_weight(categories, 5) == Nat.from_u64(5 * 2 * 3)
+}
+
+test "the groups are sorted by the heaviest attribute" {
   roster = roster_with("1,", "0,2")
   expect roster.members == [[2], [1], [0, 3]]
   expect roster.rules.groups.map(group => group.categories) == [[0, 1], [1, 0], [1, 1]]

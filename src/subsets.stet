@@ -1,7 +1,8 @@
 // Counts and numbers the ways to choose some of a group's members.
 //
 // A choice has a Bool for each member. Choices of the same size are numbered from 0 in dictionary
-// order, so two of A, B and C are AB, AC and BC.
+// order, so two of A, B and C are AB, AC and BC. That's part of the published numbering, and is
+// fixed.
 import big { Nat }
 
 // The number of ways to choose `k` of `n` people, by Pascal's rule.
