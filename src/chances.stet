@@ -24,15 +24,15 @@ pub fn appearances(lottery: Lottery) -> List<Nat> {
   claim seats_shared(lottery.rules.groups, result) == lottery.rules.seats * lottery.total.value()
 
   rules = lottery.rules
-  counts = reordering.put_back(count_appearances(lottery.plan), lottery.order)
+  counts = reordering.put_back(count_appearances(lottery.plan), lottery.group_order)
   prove every group: Size, member: Size {
     if group < rules.groups.size and member < rules.groups[group].size {
       counts[group].value() == committees_with(rules, group, member)
     }
   } by {
-    at = lottery.order.find(group) else 0
+    at = lottery.group_order.find(group) else 0
     agreement.on_member(lottery.plan, at, member)
-    reordering.same_appearances(lottery.plan.rules, rules, lottery.order, at, member)
+    reordering.same_appearances(lottery.plan.rules, rules, lottery.group_order, at, member)
   }
 
   // This proves the sum, so the claims don't rely on the check below. That's a cheap second look.

@@ -50,7 +50,7 @@ test "the guess is never lighter than the plan that's then built" (seed: u64) {
 
   rules = rules_with(shape, seats, 10 + rng.below(1000))
   layout = [Layout.published(rules), Layout.choose(rules)][each(0, 1)]
-  built = Plan.new(rules.reordered(layout.order(rules.groups.size)), layout.in_rows)
+  built = Plan.new(rules.reordered(layout.group_order(rules.groups.size)), layout.in_rows)
   var edges = 0, counts = 0
   for at in 0..rules.groups.size {
     for left in 0..=seats {

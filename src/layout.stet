@@ -72,7 +72,7 @@ fn guess_tallies(quotas: [Quota], attribute: Size, seats: Size) -> Nat {
 // The heaviest attribute starts in the rows, and each other joins it if that helps.
 fn Layout.narrow(rules: Rules) -> Layout {
   var layout = Layout { ranks: narrowing.ranks(rules), in_rows: [0] }
-  reordered = rules.reordered(layout.order(rules.groups.size))
+  reordered = rules.reordered(layout.group_order(rules.groups.size))
   layout.heaviness = effort.heaviness(reordered, layout.in_rows)
   for attribute in Set.of(rules.quotas.map(quota => quota.attribute)) {
     if attribute == 0 { continue }
@@ -86,7 +86,7 @@ fn Layout.narrow(rules: Rules) -> Layout {
 
 // Puts the last few groups in order, and numbers them from the first of those. So one layout serves
 // for all that's left of a draw.
-pub fn Layout.order(self, groups: Size) -> List<Size> {
+pub fn Layout.group_order(self, groups: Size) -> List<Size> {
   claim is_order(result, groups)
 
   ranks = @ranks[@ranks.size - groups..]

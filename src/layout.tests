@@ -15,7 +15,7 @@ fn hospitals(regions: Size, region_of: fn(Size) -> Size) -> Rules {
 test "scattered hospitals are counted a region at a time, and a hospital at a time" {
   rules = hospitals(27, hospital => hospital % 27)
   layout = Layout.choose(rules)
-  counted = rules.reordered(layout.order(rules.groups.size)).groups
+  counted = rules.reordered(layout.group_order(rules.groups.size)).groups
   expect counted.chunks_by(group => group.categories[1]).size == 27
   expect counted.chunks_by(group => group.categories[0]).size == 81
   expect not layout.looks_long() and Layout.published(rules).looks_long()
@@ -26,4 +26,4 @@ test "the published order is kept if it's quick, since a draw then takes no more
   expect Layout.choose(rules).ranks.is_sorted()
 }
 
-expect Layout { ranks: [1, 3, 0, 2], in_rows: [] }.order(3) == [1, 2, 0]
+expect Layout { ranks: [1, 3, 0, 2], in_rows: [] }.group_order(3) == [1, 2, 0]

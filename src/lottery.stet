@@ -13,15 +13,16 @@ import ./reordering { is_reordered }
 import ./rules { Committee, Rules }
 import ./tables { Sweep, from_start }
 
-// The plan's group `at` is the rules' group `order[at]`.
+// The rules have the groups in the published order, and the plan has them in the order in which
+// they're counted: its group `at` is the rules' group `group_order[at]`.
 pub type Lottery {
   pub readonly rules: Rules,
-  pub readonly order: List<Size>,
+  pub readonly group_order: List<Size>,
   pub readonly plan: Plan,
   pub readonly total: Nat,
   layout: Layout,
 }
-  claim @plan.is_faithful() and is_reordered(@plan.rules, @rules, @order)
+  claim @plan.is_faithful() and is_reordered(@plan.rules, @rules, @group_order)
   claim @total.value() == from_start(@plan, none)
   claim @total.value() == valid_committees(@rules).size
 
@@ -34,15 +35,19 @@ pub spec fn Lottery.number(self, committee: Committee) -> Int {
 pub fn Lottery.new(rules: Rules, layout: Layout) -> Lottery {
   claim result.rules == rules
 
-  order = layout.order(rules.groups.size)
-  plan = Plan.new(rules.reordered(order), layout.in_rows)
+  group_order = layout.group_order(rules.groups.size)
+  plan = Plan.new(rules.reordered(group_order), layout.in_rows)
   proof agreement.on_total(plan)
-  proof reordering.same_total(plan.rules, rules, order)
-  start = plan.start else return Lottery { rules, order, plan, total: Nat.zero(), layout }
+  proof reordering.same_total(plan.rules, rules, group_order)
+  start = plan.start else return Lottery { rules, group_order, plan, total: Nat.zero(), layout }
   var sweep = Sweep.new(plan)
   sweep.move_to(plan, 0)
-  Lottery { rules, order, plan, total: sweep.table().at(start).to_nat(), layout }
+  Lottery { rules, group_order, plan, total: sweep.table().at(start).to_nat(), layout }
 }
+
+// A plan's tables only number the committees if it has the groups in the published order. In any
+// other, that takes more counts.
+fn Lottery.is_counted_out_of_order(self) -> Bool { @plan.rules != @rules }
 
 pub fn Lottery.committee_at(self, number: Nat) -> Committee? {
   // Each number below the total gives a valid committee, and it's the one with that number.
@@ -50,7 +55,7 @@ pub fn Lottery.committee_at(self, number: Nat) -> Committee? {
   claim if result is some(committee) { @allows(committee) and @number(committee) == number.value() }
 
   if number.compare(@total) >= 0 { return none }
-  if @plan.rules != @rules { return recount.committee_at(@rules, @layout, number) }
+  if @is_counted_out_of_order() { return recount.committee_at(@rules, @layout, number) }
   start = @plan.start else panic("a lottery with committees has a start")
   var sweep = Sweep.new(@plan)
   numbering.ending_at(@plan, edit sweep, 0, start, proof_only(@rules), number)
@@ -60,7 +65,7 @@ pub fn Lottery.number_of(self, committee: Committee) -> Nat? {
   claim (result is not none) == @allows(committee)
   claim if result is some(number) { number.value() == @number(committee) }
 
-  if @plan.rules != @rules { return recount.number_of(@rules, @layout, committee) }
+  if @is_counted_out_of_order() { return recount.number_of(@rules, @layout, committee) }
   var sweep = Sweep.new(@plan)
   numbering.number_of_ending(@plan, edit sweep, 0, try @plan.start, proof_only(@rules), committee)
 }

@@ -12,8 +12,7 @@ import ./obstacle
 import ./pool { Pool }
 import ./record { Event, Record }
 import ./report
-import ./roster { Roster }
-import ./selection { Selection, no_committee }
+import ./selection { Selection, no_committee, selection_for }
 import ./sheet
 import ./typed
 
@@ -253,7 +252,7 @@ fn load(setup: Setup) -> Loaded {
   claim if succeeds {
     identical(
       result.selection,
-      Selection.new(Roster.new(result.selection.roster.pool, result.selection.roster.seats)),
+      selection_for(result.selection.roster.pool, result.selection.roster.seats),
     )
   }
 

@@ -2,8 +2,7 @@
 import big { Nat }
 import ./pool { Pool }
 import ./report
-import ./roster { Roster }
-import ./selection { Selection }
+import ./selection { Selection, selection_for }
 import ./sheet { Row, Sheet }
 import ./typed
 
@@ -108,10 +107,9 @@ fn Record.withdraw(edit self, volunteer: Size, row: Row) {
 
 fn Record.draw(edit self, number: Nat, seats: Size, row: Row, before_long_count: fn()) {
   claim if succeeds {
-    Selection.new(Roster.new(old @pool, seats)).members_at(number) is some(members)
-      and every volunteer: Size {
-        @pool.has_standing(volunteer, :sitting) == members.has(volunteer)
-      }
+    selection_for(old @pool, seats).members_at(number) is some(members) and every volunteer: Size {
+      @pool.has_standing(volunteer, :sitting) == members.has(volunteer)
+    }
   }
 
   claim if succeeds {

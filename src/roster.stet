@@ -4,7 +4,6 @@
 // number gives, so that past draws could no longer be verified. To tune a count, see layout.stet.
 import big { Nat }
 import ./audit
-import ./layout { Layout }
 import ./partition {
   divides_available, fits, is_partition, marks, picked, picked_from, times_listed,
 }
@@ -15,7 +14,7 @@ import ./subsets { size_of }
 // `members` has the volunteers of each group, by their positions in the pool, and `available` those
 // of them who can be drawn. The rules cover just the vacant seats: their groups have only those who
 // are available, and their quotas are what the sitting members leave. The rules' attribute `a` is
-// the pool's attribute `order[a]`.
+// the pool's attribute `attribute_order[a]`.
 pub type Roster {
   pub readonly pool: Pool,
   pub readonly seats: Size,
@@ -23,19 +22,20 @@ pub type Roster {
   pub readonly members: List<List<Size>>,
   pub readonly available: List<List<Size>>,
   pub readonly rules: Rules,
-  pub readonly layout: Layout,
-  order: ProofOnly<List<Size>>,
+  attribute_order: ProofOnly<List<Size>>,
 }
   claim is_partition(@members, @pool.volunteers.size)
   claim are_available(@available, @members, @pool) and divides_available(@available, @pool)
   claim @pool.lists_all(@sitting, :sitting) and @sitting.size + @rules.seats == @seats
-  claim describe(@rules.groups, @available, @pool, @order)
+  claim describe(@rules.groups, @available, @pool, @attribute_order)
   claim every at, group in @rules.groups {
-    every member in @members[at] { are_categories(group.categories, @pool, @order, member) }
+    every member in @members[at] {
+      are_categories(group.categories, @pool, @attribute_order, member)
+    }
   }
 
-  claim has_each_attribute(@order, @pool)
-  claim are_quotas(@rules.quotas, @pool, @order, @seats, @sitting)
+  claim has_each_attribute(@attribute_order, @pool)
+  claim are_quotas(@rules.quotas, @pool, @attribute_order, @seats, @sitting)
 
 spec fn are_available(available: [List<Size>], members: [List<Size>], pool: Pool) -> Bool {
   available.size == members.size and every at, group in members {
@@ -105,8 +105,7 @@ pub fn Roster.new(take pool: Pool, seats: Size) -> Roster {
     seats: seats - sitting.size,
   }
 
-  layout = Layout.choose(rules)
-  Roster { pool, seats, sitting, members, available, rules, layout, order: proof_only(order) }
+  Roster { pool, seats, sitting, members, available, rules, attribute_order: proof_only(order) }
 }
 
 // Step 1 of README.md's numbering. The heaviest attribute comes first, and the sort is stable, so a
@@ -333,20 +332,21 @@ pub proof fn allows_the_same(roster: Roster, committee: [List<Bool>], seated: [S
   claim roster.rules.allows(committee) == roster.pool.allows(roster.seats, seated)
 
   (pool, rules, members) = (roster.pool, roster.rules, roster.available)
+  order = roster.attribute_order
   partition.marked_are_picked(members, pool, roster.sitting, committee, seated)
-  fills_as_picked(rules.groups, members, pool, roster.order, rules.seats, committee)
+  fills_as_picked(rules.groups, members, pool, order, rules.seats, committee)
   prove every attribute: Size, category: Size {
-    if attribute < roster.order.size {
-      pool.held(roster.sitting, roster.order[attribute], category)
+    if attribute < order.size {
+      pool.held(roster.sitting, order[attribute], category)
           + seats_held(attribute, category, rules.groups, committee)
-        == pool.held(seated, roster.order[attribute], category)
+        == pool.held(seated, order[attribute], category)
     }
   } by {
-    held_as_picked(rules.groups, members, pool, roster.order, attribute, category, committee)
+    held_as_picked(rules.groups, members, pool, order, attribute, category, committee)
   }
 
   if seated.size == roster.seats {
-    quotas_mean_the_same(rules.quotas, pool, roster.order, roster.seats, roster.sitting, seated)
+    quotas_mean_the_same(rules.quotas, pool, order, roster.seats, roster.sitting, seated)
   }
 }
 
@@ -355,7 +355,8 @@ pub proof fn valid_committee_fits(roster: Roster, committee: [List<Bool>]) {
   claim fits(roster.available, committee)
 
   fills_as_picked(
-    roster.rules.groups, roster.available, roster.pool, roster.order, roster.rules.seats, committee,
+    roster.rules.groups, roster.available, roster.pool, roster.attribute_order, roster.rules.seats,
+    committee,
   )
 }
 

@@ -1,5 +1,6 @@
 // Joins the roster to its lottery, and states the draw's rules in terms of the files.
 import big { Nat }
+import ./layout { Layout }
 import ./lottery { Lottery }
 import ./obstacle
 import ./partition
@@ -19,6 +20,12 @@ pub spec fn Selection.number(self, seated: [Size]) -> Int {
   @lottery.number(@roster.marking(seated))
 }
 
+// The one selection that a pool and its seats give, whether for a command or for a record's row.
+pub spec fn selection_for(pool: Pool, seats: Size) -> Selection {
+  roster = Roster.new(pool, seats)
+  Selection.new(roster, Layout.choose(roster.rules))
+}
+
 // Counts the valid committees, and fails if there are none.
 pub fn Selection.count(take pool: Pool, seats: Size, before_long_count: fn()) -> Selection {
   proved require pool.is_categorized()
@@ -28,21 +35,20 @@ pub fn Selection.count(take pool: Pool, seats: Size, before_long_count: fn()) ->
       and result.lottery.total.value() > 0
   }
 
-  claim if succeeds {
-    identical(result, Selection.new(Roster.new(old pool, seats)))
-  }
+  claim if succeeds { identical(result, selection_for(old pool, seats)) }
 
   claim if fails { (old pool).allows_none(seats) }
 
   // A count may outlast the secretary or the memory, so it never comes before a plain refusal.
-  claim before Selection.new(counted) { obstacle.find(counted.pool, seats) returned none }
+  claim before Selection.new(counted, _) { obstacle.find(counted.pool, seats) returned none }
 
   if obstacle.find(pool, seats) is some(cause) { fail no_committee(pool, cause) }
 
   roster = Roster.new(pool, seats)
-  if roster.layout.looks_long() { before_long_count() }
+  layout = Layout.choose(roster.rules)
+  if layout.looks_long() { before_long_count() }
 
-  selection = Selection.new(roster)
+  selection = Selection.new(roster, layout)
   if selection.lottery.total.is_zero() {
     prove every seated: List<Size> { not selection.allows(seated) } by {
       if selection.allows(seated) { all_valid_members_have_a_number(selection, seated) }
@@ -65,10 +71,10 @@ pub fn no_committee(pool: Pool, cause: Str) -> NoCommittee {
   NoCommittee { message: "no committee meets the quotas: {context}{cause}" }
 }
 
-pub fn Selection.new(take roster: Roster) -> Selection {
+fn Selection.new(take roster: Roster, layout: Layout) -> Selection {
   claim identical(result.roster, old roster)
 
-  Selection { lottery: Lottery.new(roster.rules, roster.layout), roster }
+  Selection { lottery: Lottery.new(roster.rules, layout), roster }
 }
 
 pub fn Selection.members_at(self, number: Nat) -> List<Size>? {
