@@ -1,20 +1,8 @@
 // These tests run the commands on files with Arabic in them, and look at the marks in the tables.
 import random { Rng }
 import unicode
-import server/scenarios { CommandResult, run_command, write_file }
-import ./main
-
-fn lot(command: Str, volunteers: Str, quotas: Str) -> CommandResult {
-  var result = CommandResult {}
-  scenarios.run(
-    main.main,
-    autostart: false,
-    files: [("v.csv", volunteers), ("q.csv", quotas)],
-    () => { result = run_command(command) },
-  )
-
-  result
-}
+import server/scenarios { CommandResult, write_file }
+import ./commands { lot, recorded, verify, with_files }
 
 test "a quota's minimum and maximum stay in their columns beside Arabic" with scenarios {
   volunteers = "name,region\nمنى,القاهرة\nKarim,القاهرة\nهدى,القاهرة\nسلمى,Delta\n"
@@ -42,8 +30,9 @@ test "a quota's minimum and maximum stay in their columns beside Arabic" with sc
 
     """
 
-  expect lot("draw v.csv q.csv --seats 3 --number 0", volunteers, quotas)
-    == CommandResult { stdout }
+  with_files(volunteers, quotas, () => {
+    expect lot("draw", "--number 0", seats: 3) == CommandResult { stdout }
+  })
 }
 
 test "an Arabic heading is marked, and a warning isn't" with scenarios {
@@ -72,7 +61,9 @@ test "an Arabic heading is marked, and a warning isn't" with scenarios {
 
     """
 
-  expect lot("chances v.csv q.csv --seats 2", volunteers, quotas) == CommandResult { stdout }
+  with_files(volunteers, quotas, () => {
+    expect lot("chances", seats: 2) == CommandResult { stdout }
+  })
 }
 
 const mark = "\u{200e}"
@@ -134,25 +125,19 @@ test "just the Arabic cells of every table are marked, and still match" (seed: u
   quotas = "attribute,category,min,max\n"
     + categories.map(category => "{attribute},{category},1,\n").join("")
 
-  files = "v.csv q.csv --seats 3 --record r.csv"
-  scenarios.run(
-    main.main,
-    autostart: false,
-    files: [("v.csv", volunteers), ("q.csv", quotas)],
-    () => {
-      write_file("r.csv", "event,value\nwithdrew,{mark}{names[1]}{mark}\n")
-      expect checked_tables(run_command("chances {files}").stdout).size == 1
-      listed = run_command("draw {files} --number 1 --names")
-      expect listed.exit_code == 0 and not (listed.stdout + listed.stderr).contains(mark)
+  (seats, numbered) = (3, "{recorded} --number 1")
+  with_files(volunteers, quotas, () => {
+    write_file("r.csv", "event,value\nwithdrew,{mark}{names[1]}{mark}\n")
+    expect checked_tables(lot("chances", recorded, seats).stdout).size == 1
+    listed = lot("draw", "{numbered} --names", seats)
+    expect listed.exit_code == 0 and not (listed.stdout + listed.stderr).contains(mark)
 
-      tables = checked_tables(run_command("draw {files} --number 1").stdout)
-      expect tables.size == 2
-      write_file("c.txt", tables[0][1..].map(row => row[0]).join("\n"))
-      verify = "verify {files} --committee c.txt"
-      expect checked_tables(run_command("{verify} --number 1").stdout) == tables
+    tables = checked_tables(lot("draw", numbered, seats).stdout)
+    expect tables.size == 2
+    copied = tables[0][1..].map(row => row[0]).join("\n")
+    expect checked_tables(verify(copied, numbered, seats).stdout) == tables
 
-      write_file("r.csv", "event,value\nwithdrew,{names[1]}\ndrawn,1\n")
-      expect checked_tables(run_command(verify).stdout) == tables
-    },
-  )
+    write_file("r.csv", "event,value\nwithdrew,{names[1]}\ndrawn,1\n")
+    expect checked_tables(verify(copied, recorded, seats).stdout) == tables
+  })
 }

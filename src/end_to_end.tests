@@ -1,20 +1,15 @@
 // Compares the commands with the models in society.tests and term.tests, on random files.
 import random
-import server/scenarios { CommandResult, run_command, write_file }
-import ./main
+import server/scenarios { CommandResult, write_file }
+import ./commands { complaint, lot, recorded, verify, with_files }
 import ./society { Society, has_a_committee, random_society }
 import ./term { Term, random_term }
 
-fn with_files(society: Society, scene: fn()) {
-  scenarios.run(main.main, autostart: false, () => {
-    society.write_files()
-    scene()
-  })
+fn with_society(society: Society, scene: fn()) {
+  with_files(society.volunteers_file(), society.quotas_file(), scene)
 }
 
-fn lot(command: Str, society: Society, options: Str = "") -> CommandResult {
-  run_command("{command} v.csv q.csv --seats {society.seats} {options}".trim())
-}
+fn names_of(members: [Int]) -> Text { members.map(n => "V{n}\n").join("") }
 
 fn warning(names: [Int], fate: Str) -> Text {
   if names.is_empty() { return "Nobody is {fate}.\n" }
@@ -59,24 +54,15 @@ test "the count, the warnings, the chances and a draw match the model" (seed: u6
     + warning(everyone.filter(n => counts[n] == 0), "shut out by the quotas")
     + warning(everyone.filter(n => counts[n] == total), "guaranteed a seat")
 
-  with_files(society, () => {
-    published = lot("chances", society).stdout
+  with_society(society, () => {
+    published = lot("chances", seats: society.seats).stdout
     expect published.contains(opening + "\ngroup ")
     expect chance_rows(published) == society.chance_rows(counts, total)
 
     number = Int(seed % u64(total))
-    drawn = lot("draw", society, "--number {number}").stdout
+    drawn = lot("draw", "--number {number}", society.seats).stdout
     expect members_after(opening + "\nCommittee number {number}:\n", drawn) == committees[number]
   })
-}
-
-fn verify(society: Society, members: [Int], options: Str = "") -> CommandResult {
-  write_file("names.txt", members.map(n => "V{n}\n").join(""))
-  lot("verify", society, "--committee names.txt {options}")
-}
-
-fn refusal(message: Str) -> CommandResult {
-  CommandResult { exit_code: 1, stderr: "lot: {message}\n" }
 }
 
 test "verify gives a valid committee the model's number, and no other" (seed: u64) with scenarios {
@@ -87,18 +73,18 @@ test "verify gives a valid committee the model's number, and no other" (seed: u6
   var members = copy committees[number]
   rng.shuffle(edit members)
 
-  with_files(society, () => {
-    found = verify(society, members)
+  with_society(society, () => {
+    found = verify(names_of(members), seats: society.seats)
     expect found.exit_code == 0
     expect members_after("\nCommittee number {number}:\n", found.stdout) == committees[number]
 
-    confirmed = verify(society, members, "--number {number}")
+    confirmed = verify(names_of(members), "--number {number}", society.seats)
     caveat = "No --number was given, so this doesn't show that this committee was drawn."
     expect found == CommandResult { ..confirmed, stdout: "{confirmed.stdout}\n{caveat}\n" }
 
     other = (number + 1 + rng.below(committees.size)) % (committees.size + 1)
-    expect verify(society, members, "--number {other}")
-      == refusal("this committee is valid, but its number is {number} and not {other}")
+    expect verify(names_of(members), "--number {other}", society.seats)
+      == complaint(1, "this committee is valid, but its number is {number} and not {other}")
   })
 }
 
@@ -114,10 +100,10 @@ test "every report names the columns whose quotas have gone missing" (seed: u64)
 
   committees = society.committees()
   lines = "\nValid committees: {committees.size}\nColumns without quotas: {headings.join(", ")}\n\n"
-  with_files(society, () => {
-    expect lot("chances", society).stdout.contains(lines)
-    expect lot("draw", society, "--number 0").stdout.contains(lines)
-    expect verify(society, committees[0]).stdout.contains(lines)
+  with_society(society, () => {
+    expect lot("chances", seats: society.seats).stdout.contains(lines)
+    expect lot("draw", "--number 0", society.seats).stdout.contains(lines)
+    expect verify(names_of(committees[0]), seats: society.seats).stdout.contains(lines)
   })
 }
 
@@ -153,13 +139,14 @@ test "verify gives every fault of a committee that's been altered" (seed: u64) w
   one_replaced = society.everyone().map(n => short + [n])
   one_added = valid + [rng.below(society.volunteers.size)]
 
-  with_files(society, () => {
+  with_society(society, () => {
     for members in one_replaced + [short, one_added] {
-      found = verify(society, members)
+      found = verify(names_of(members), seats: society.seats)
       if committees.find(members.sorted()) is some(number) {
         expect found.exit_code == 0 and found.stdout.contains("\nCommittee number {number}:\n")
       } else {
-        expect found == refusal("this committee isn't valid: {society.faults(members).join("; ")}")
+        expect found
+          == complaint(1, "this committee isn't valid: {society.faults(members).join("; ")}")
       }
     }
   })
@@ -205,11 +192,11 @@ test "with no valid committee, every command gives the model's cause" (seed: u64
   cause = each(Cause.all)
   society =
     random_society(seed, found => not has_a_committee(found) and found.obstacle().0 == cause)
-  expected = refusal("no committee meets the quotas: {society.obstacle().1}")
-  with_files(society, () => {
-    expect lot("chances", society) == expected
-    expect lot("draw", society, "--number 0") == expected
-    expect verify(society, [0]) == expected
+  expected = complaint(1, "no committee meets the quotas: {society.obstacle().1}")
+  with_society(society, () => {
+    expect lot("chances", seats: society.seats) == expected
+    expect lot("draw", "--number 0", society.seats) == expected
+    expect verify(names_of([0]), seats: society.seats) == expected
   })
 }
 
@@ -220,7 +207,7 @@ fn with_term(seed: u64, is_wanted: fn(Term) -> Bool, scene: fn(Society, Term)) {
     society = random_society(u64(rng.below(1 << 40)), found => found.committees().size > 1)
     term = random_term(society, edit rng)
     if not is_wanted(term) { continue }
-    with_files(society, () => {
+    with_society(society, () => {
       write_file("r.csv", term.record)
       scene(society, term)
     })
@@ -228,8 +215,6 @@ fn with_term(seed: u64, is_wanted: fn(Term) -> Bool, scene: fn(Society, Term)) {
     return
   }
 }
-
-const recorded = "--record r.csv"
 
 fn Term.has_next_draw(self) -> Bool { @vacant() > 0 and not @committees().is_empty() }
 
@@ -255,17 +240,17 @@ test "the draw that follows a record matches the model" (seed: u64) with scenari
       warnings = warning(available.filter(n => counts[n] == 0), "shut out by the quotas")
         + warning(available.filter(n => counts[n] == total), "guaranteed a seat")
 
-      published = lot("chances", society, recorded).stdout
+      published = lot("chances", recorded, society.seats).stdout
       expect published.contains(term.opening(warnings) + "group ")
       expect chance_rows(published) == society.chance_rows(counts, total)
 
       number = Int(seed % u64(total))
       members = committees[number]
       result = "Newly seated:\n{term.newcomer_lines(members)}\nCommittee number {number}:\n"
-      drawn = lot("draw", society, "{recorded} --number {number}").stdout
+      drawn = lot("draw", "{recorded} --number {number}", society.seats).stdout
       expect members_after(term.opening(warnings) + result, drawn) == members
 
-      verified = verify(society, members.reversed(), recorded).stdout
+      verified = verify(names_of(members.reversed()), recorded, society.seats).stdout
       expect members_after(term.opening("") + result, verified) == members
     },
   )
@@ -282,20 +267,19 @@ fn expect_plain_list(society: Society, term: Term, options: Str, seed: u64) {
     if not affected.is_empty() { stderr.add(warning(affected, fate)) }
   }
 
-  listed = lot("draw", society, "--names --number {number} {options}")
+  listed = lot("draw", "--names --number {number} {options}", society.seats)
   expect listed == CommandResult { stdout: committees[number].map(n => "V{n}\n").join(""), stderr }
 
-  write_file("names.txt", listed.stdout)
-  expect lot("verify", society, "--committee names.txt --number {number} {options}").exit_code == 0
+  expect verify(listed.stdout, "--number {number} {options}", society.seats).exit_code == 0
 
   too_high = "--number {committees.size} {options}"
-  expect lot("draw", society, "--names {too_high}") == lot("draw", society, too_high)
+  expect lot("draw", "--names {too_high}", society.seats) == lot("draw", too_high, society.seats)
 }
 
 test "--names lists the model's committee, and verify accepts it" (seed: u64) with scenarios {
   society = random_society(seed, has_a_committee)
   term = Term { seats: society.seats, at_first: society.committees() }
-  with_files(society, () => expect_plain_list(society, term, "", seed))
+  with_society(society, () => expect_plain_list(society, term, "", seed))
 }
 
 test "--names lists the whole committee that follows a record" (seed: u64) with scenarios {
@@ -313,8 +297,8 @@ test "verify refuses a committee that ignores the record" (seed: u64) with scena
     (society, term) => {
       struck_out = term.at_first.filter(members => not term.faults(members).is_empty())
       members = struck_out[Int(seed % u64(struck_out.size))]
-      expect verify(society, members, recorded)
-        == refusal("this committee isn't valid: {term.faults(members).join("; ")}")
+      expect verify(names_of(members), recorded, society.seats)
+        == complaint(1, "this committee isn't valid: {term.faults(members).join("; ")}")
     },
   )
 }
@@ -324,9 +308,9 @@ test "a record that leaves no seat vacant has the model's committee" (seed: u64)
     seed,
     term => term.vacant() == 0,
     (society, term) => {
-      verified = verify(society, term.sitting.reversed(), recorded).stdout
+      verified = verify(names_of(term.sitting.reversed()), recorded, society.seats).stdout
       expect members_after(term.opening("") + "Sitting committee:\n", verified) == term.sitting
-      expect lot("chances", society, recorded) == refusal("no seat is vacant")
+      expect lot("chances", recorded, society.seats) == complaint(1, "no seat is vacant")
     },
   )
 }
@@ -336,11 +320,11 @@ test "if withdrawals leave no committee, any short category is named" (seed: u64
     seed,
     term => term.committees().is_empty(),
     (society, term) => {
-      found = lot("chances", society, recorded)
+      found = lot("chances", recorded, society.seats)
       expect found.exit_code == 1 and found.stdout == ""
       expect found.stderr.starts_with("lot: no committee meets the quotas: ")
-      expect lot("draw", society, "{recorded} --number 0") == found
-      expect verify(society, [0], recorded) == found
+      expect lot("draw", "{recorded} --number 0", society.seats) == found
+      expect verify(names_of([0]), recorded, society.seats) == found
 
       left = society.everyone().filter(n => not term.withdrawn.has(n))
       short = society.limits.filter(limit => society.held(left, limit) < limit.min)

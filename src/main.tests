@@ -1,39 +1,20 @@
 // These tests run the real main on a simulated machine.
 import server/scenarios { CommandResult, run_command, write_file }
-
-const volunteers: Str = embed "../example/volunteers.csv"
-const quotas: Str = embed "../example/quotas.csv"
-const published: Str = embed "../example/chances.txt"
-const drawn: Str = embed "../example/draw.txt"
-const committee: Str = embed "../example/committee.txt"
+import ./commands { complaint, lot, recorded, verify, with_example, with_files }
+import ./example
 
 const one_from_each = "attribute,category,min,max\nregion,Cairo,1,1\nregion,Delta,1,1\n"
 
-fn with_files(volunteer_text: Str, quota_text: Str, scene: fn()) {
-  scenarios.run(
-    main,
-    autostart: false,
-    files: [("v.csv", volunteer_text), ("q.csv", quota_text)],
-    scene,
-  )
-}
-
-fn with_example(scene: fn()) { with_files(volunteers, quotas, scene) }
-
-fn complaint(exit_code: u8, message: Str) -> CommandResult {
-  CommandResult { exit_code, stderr: "lot: {message}\n" }
-}
-
 test "chances publishes the count, the warnings and each chance" with scenarios {
   with_example(() => {
-    expect run_command("chances v.csv q.csv --seats 5") == CommandResult { stdout: published }
+    expect lot("chances") == CommandResult { stdout: example.chances }
   })
 }
 
 test "with no quotas, everyone has the same chance" with scenarios {
   with_example(() => {
     write_file("q.csv", "attribute,category,min,max\n")
-    output = run_command("chances v.csv q.csv --seats 3").stdout
+    output = lot("chances", seats: 3).stdout
     expect output.contains("Valid committees: 120\n")
     expect output.contains("Nobody is shut out by the quotas.\nNobody is guaranteed a seat.\n")
     expect output.count("30.00%  3/10\n") == 10
@@ -41,9 +22,8 @@ test "with no quotas, everyone has the same chance" with scenarios {
 }
 
 test "an attribute that has lost its quotas is named" with scenarios {
-  with_files(volunteers, quotas.cut_text("stage,").0, () => {
-    expect run_command("chances v.csv q.csv --seats 5").stdout
-      .contains("Valid committees: 36\nColumns without quotas: stage\n\n")
+  with_files(example.volunteers, example.quotas.cut_text("stage,").0, () => {
+    expect lot("chances").stdout.contains("Valid committees: 36\nColumns without quotas: stage\n\n")
   })
 }
 
@@ -81,13 +61,13 @@ test "columns without quotas are named as the volunteers file has them" with sce
     """
 
   with_files(volunteer_text, one_from_each, () => {
-    expect run_command("chances v.csv q.csv --seats 2") == CommandResult { stdout }
+    expect lot("chances", seats: 2) == CommandResult { stdout }
   })
 }
 
 test "bad input is reported with its file and line" with scenarios {
   with_example(() => {
-    write_file("typo.csv", volunteers + "Ali,Ciaro,surgery,early\n")
+    write_file("typo.csv", example.volunteers + "Ali,Ciaro,surgery,early\n")
     write_file("old.csv", [0xe3, 0xe4, 0xec])
     expect run_command("chances typo.csv q.csv --seats 5")
       == complaint(2, "typo.csv, line 12: region \"Ciaro\" isn't in the quotas file")
@@ -97,9 +77,8 @@ test "bad input is reported with its file and line" with scenarios {
       == complaint(2, "old.csv: save this file as UTF-8")
     expect run_command("chances x.csv q.csv --seats 5")
       == complaint(2, "x.csv: no such file or folder")
-    expect run_command("chances v.csv q.csv --seats 0").exit_code == 2
-    expect run_command("chances v.csv q.csv --seats {1 << 62}")
-      == complaint(2, "--seats is too large")
+    expect lot("chances", seats: 0).exit_code == 2
+    expect lot("chances", seats: 1 << 62) == complaint(2, "--seats is too large")
   })
 }
 
@@ -108,8 +87,7 @@ const spans_lines = "a quote isn't closed on this line, so a cell spans lines. L
 test "ditto marks don't drop a volunteer" with scenarios {
   rows = "Mona,Cairo,Kasr\nKarim,Cairo,\"\nHoda,Cairo,\"\nSalma,Delta,Tanta\n"
   with_files("name,region,hospital\n" + rows, one_from_each, () => {
-    expect run_command("chances v.csv q.csv --seats 2")
-      == complaint(2, "v.csv, line 3: {spans_lines}")
+    expect lot("chances", seats: 2) == complaint(2, "v.csv, line 3: {spans_lines}")
   })
 }
 
@@ -119,8 +97,7 @@ test "ditto marks don't drop a quota" with scenarios {
     "name,region\nMona,Cairo\nSalma,Delta\n",
     "attribute,category,min,max,why\n" + rows,
     () => {
-      expect run_command("chances v.csv q.csv --seats 2")
-        == complaint(2, "q.csv, line 3: {spans_lines}")
+      expect lot("chances", seats: 2) == complaint(2, "q.csv, line 3: {spans_lines}")
     },
   )
 }
@@ -128,8 +105,7 @@ test "ditto marks don't drop a quota" with scenarios {
 test "a real two-line address is refused too" with scenarios {
   rows = "Mona,Cairo,\"1 Nile St\r\nGiza\"\r\nSalma,Delta,Tanta\r\n"
   with_files("name,region,address\r\n" + rows, one_from_each, () => {
-    expect run_command("draw v.csv q.csv --seats 2 --number 0")
-      == complaint(2, "v.csv, line 2: {spans_lines}")
+    expect lot("draw", "--number 0", seats: 2) == complaint(2, "v.csv, line 2: {spans_lines}")
   })
 }
 
@@ -145,15 +121,18 @@ test "someone who is listed twice doesn't get two chances" with scenarios {
   )
 
   with_example(() => {
-    write_file("v.csv", volunteers + "{name},Cairo,surgery,early\n{again},Cairo,surgery,early\n")
-    expect run_command("chances v.csv q.csv --seats 5")
+    write_file(
+      "v.csv",
+      example.volunteers + "{name},Cairo,surgery,early\n{again},Cairo,surgery,early\n",
+    )
+    expect lot("chances")
       == complaint(2, "v.csv, line 13: \"{again}\" is also on line 12. {namesake_advice}")
   })
 }
 
 test "one doctor doesn't take two seats under two spellings" with scenarios {
   with_files("name,region\nأحمد علي,Cairo\nMona,Cairo\nاحمد على,Delta\n", one_from_each, () => {
-    expect run_command("draw v.csv q.csv --seats 2 --number 0")
+    expect lot("draw", "--number 0", seats: 2)
       == complaint(2, "v.csv, line 4: \"احمد على\" is also on line 2. {namesake_advice}")
   })
 }
@@ -191,17 +170,17 @@ test "near names stay apart, and a cell may be quoted within its line" with scen
     """
 
   with_files(volunteer_text, one_from_each, () => {
-    expect run_command("draw v.csv q.csv --seats 2 --number 2") == CommandResult { stdout }
+    expect lot("draw", "--number 2", seats: 2) == CommandResult { stdout }
   })
 }
 
 test "an invisible character changes no blank and no number" with scenarios {
   with_example(() => {
-    write_file("v.csv", volunteers + "\u{200b}\n")
-    write_file("q.csv", quotas.replace("Sinai,1,", "Sinai,1\u{200b},\u{200b}"))
-    result = run_command("draw v.csv q.csv --seats 5 --number 17\u{200b}")
+    write_file("v.csv", example.volunteers + "\u{200b}\n")
+    write_file("q.csv", example.quotas.replace("Sinai,1,", "Sinai,1\u{200b},\u{200b}"))
+    result = lot("draw", "--number 17\u{200b}")
     expect result.stderr == ""
-    expect members_in(result.stdout) == members_in(drawn)
+    expect members_in(result.stdout) == members_in(example.draw)
   })
 }
 
@@ -210,29 +189,28 @@ test "damaged files are refused or counted, and never crash the command" (
   new_byte: u8?,
   in_quotas: Bool,
 ) with scenarios {
-  var damaged = copy (if in_quotas { quotas } else { volunteers }).bytes
+  var damaged = copy (if in_quotas { example.quotas } else { example.volunteers }).bytes
   at = Int(position) % damaged.size
   if new_byte is some(byte) { damaged[at] = byte } else { damaged.truncate(at) }
   with_example(() => {
     write_file(if in_quotas { "q.csv" } else { "v.csv" }, damaged)
-    result = run_command("chances v.csv q.csv --seats 5")
+    result = lot("chances")
     expect result.exit_code <= 2 and result.stdout.is_empty() == (result.exit_code != 0)
   })
 }
 
 test "draw names the shut out and the guaranteed, and then the committee" with scenarios {
   with_example(() => {
-    expect run_command("draw v.csv q.csv --seats 5 --number 17") == CommandResult { stdout: drawn }
-    expect run_command("draw v.csv q.csv --seats 5 --number ٠١٧") == CommandResult { stdout: drawn }
+    expect lot("draw", "--number 17") == CommandResult { stdout: example.draw }
+    expect lot("draw", "--number ٠١٧") == CommandResult { stdout: example.draw }
   })
 }
 
 test "a number that's out of range is refused, and not wrapped around" with scenarios {
   with_example(() => {
-    expect run_command("draw v.csv q.csv --seats 5 --number 25")
+    expect lot("draw", "--number 25")
       == complaint(1, "the committees are numbered from 0 to 24, so draw the number again")
-    expect run_command("draw v.csv q.csv --seats 5 --number 1.5")
-      == complaint(2, "--number has to be a whole number")
+    expect lot("draw", "--number 1.5") == complaint(2, "--number has to be a whole number")
   })
 }
 
@@ -244,26 +222,19 @@ fn members_in(output: Str) -> List<Text> {
 
 test "all the draws differ, and each volunteer is on their published share" with scenarios {
   with_example(() => {
-    committees = List.filled_by(25, number => {
-      members_in(run_command("draw v.csv q.csv --seats 5 --number {number}").stdout)
-    })
+    committees = List.filled_by(25, number => members_in(lot("draw", "--number {number}").stdout))
 
     expect Set.of(committees).size == 25
-    names = volunteers.lines()[1..].map(line => "{line.cut(',').0}")
+    names = example.volunteers.lines()[1..].map(line => "{line.cut(',').0}")
     expect names.map(name => committees.count(members => members.has(name)))
       == [13, 13, 8, 0, 15, 10, 10, 13, 18, 25]
   })
 }
 
-fn verify(names: Str, options: Str = "") -> CommandResult {
-  write_file("names.txt", names)
-  run_command("verify v.csv q.csv --seats 5 --committee names.txt {options}".trim())
-}
-
 test "verify finds the number of each committee that can be drawn" with scenarios {
   with_example(() => {
     for number in 0..25 {
-      output = run_command("draw v.csv q.csv --seats 5 --number {number}").stdout
+      output = lot("draw", "--number {number}").stdout
       names = members_in(output).reversed().join("\r\n").upper_ascii()
       without_warnings = output.split_text("\n\n").filter(part => not part.contains("WARNING"))
       caveat = "No --number was given, so this doesn't show that this committee was drawn."
@@ -304,8 +275,7 @@ test "verify without a number says that it doesn't show a draw" with scenarios {
     """
 
   with_files(volunteer_text, one_from_each, () => {
-    write_file("c.txt", "Salma\nKarim\n")
-    expect run_command("verify v.csv q.csv --seats 2 --committee c.txt") == CommandResult { stdout }
+    expect verify("Salma\nKarim\n", seats: 2) == CommandResult { stdout }
   })
 }
 
@@ -331,51 +301,54 @@ test "verify matches other spellings, and prints those of the files" with scenar
     """
 
   with_files(volunteer_text, quota_text, () => {
-    write_file("c.txt", "ايمان\nفاطمه\n")
-    expect run_command("verify v.csv q.csv --seats 2 --committee c.txt --number 1")
-      == CommandResult { stdout }
+    names = "ايمان\nفاطمه\n"
+    expect verify(names, "--number 1", seats: 2) == CommandResult { stdout }
   })
 }
 
 test "verify says why it refuses a committee" with scenarios {
   with_example(() => {
-    expect verify(committee, "--number 17").exit_code == 0
-    expect verify(committee, "--number 16")
+    expect verify(example.committee, "--number 17").exit_code == 0
+    expect verify(example.committee, "--number 16")
       == complaint(1, "this committee is valid, but its number is 17 and not 16")
-    expect verify(committee.replace("Karim Fahmy", "Tarek Nabil")) == complaint(
+    expect verify(example.committee.replace("Karim Fahmy", "Tarek Nabil")) == complaint(
       1,
       "this committee isn't valid: specialty \"psychiatry\" has 2 seats, above its maximum of 1",
     )
-    expect verify(committee.replace("Nadia Lotfy", "Karim Fahmy"))
+    expect verify(example.committee.replace("Nadia Lotfy", "Karim Fahmy"))
       == complaint(1, "this committee isn't valid: Karim Fahmy is listed twice")
-    expect verify(committee + "Nobody\n")
-      == complaint(2, "names.txt, line 6: \"Nobody\" isn't a volunteer")
+    expect verify(example.committee + "Nobody\n")
+      == complaint(2, "c.txt, line 6: \"Nobody\" isn't a volunteer")
   })
 }
 
 fn expect_obstacle(quota_text: Str, seats: Int, reason: Str) {
   write_file("q.csv", quota_text)
   refusal = complaint(1, "no committee meets the quotas: {reason}")
-  expect run_command("chances v.csv q.csv --seats {seats}") == refusal
-  expect run_command("draw v.csv q.csv --seats {seats} --number 0") == refusal
+  expect lot("chances", "", seats) == refusal
+  expect lot("draw", "--number 0", seats) == refusal
 }
 
 test "quotas that can't be met are explained" with scenarios {
   with_example(() => {
-    expect_obstacle(quotas, 1 << 50, "there are {1 << 50} seats and only 10 volunteers")
-    expect_obstacle(quotas, 3, "the minimums for region need 4 seats, and the committee has 3")
+    expect_obstacle(example.quotas, 1 << 50, "there are {1 << 50} seats and only 10 volunteers")
     expect_obstacle(
-      quotas,
+      example.quotas,
+      3,
+      "the minimums for region need 4 seats, and the committee has 3",
+    )
+    expect_obstacle(
+      example.quotas,
       7,
       "within the maximums for specialty, the volunteers can fill only 6 of the seats",
     )
     expect_obstacle(
-      quotas + "region,Canal,1,2\n",
+      example.quotas + "region,Canal,1,2\n",
       5,
       "region \"Canal\" has 0 volunteers for a minimum of 1",
     )
     expect_obstacle(
-      quotas.replace("psychiatry,0,1", "psychiatry,0,0"),
+      example.quotas.replace("psychiatry,0,1", "psychiatry,0,0"),
       5,
       "each attribute's quotas can be met, but these volunteers can't meet them all at once",
     )
@@ -408,7 +381,7 @@ test "categories that nobody is in bring no notice of a long count" with scenari
   with_example(() => {
     write_file("q.csv", quota_text.replace("s0,0,1", "s0,0,"))
     write_file("v.csv", volunteer_text)
-    result = run_command("chances v.csv q.csv --seats 12")
+    result = lot("chances", seats: 12)
     expect result.stderr == ""
     expect result.stdout.contains("Valid committees: 86,493,225\n")
   })
@@ -424,12 +397,12 @@ test "quotas that may be slow to count get a notice, apart from the report" with
   with_example(() => {
     write_file("q.csv", quota_text)
     write_file("v.csv", volunteer_text)
-    result = run_command("chances v.csv q.csv --seats 12")
+    result = lot("chances", seats: 12)
     expect result.stderr.starts_with("lot: this may take minutes")
     expect result.stdout.contains("Valid committees: 77,564,996,024,662,667,075\n")
 
-    member = run_command("draw v.csv q.csv --seats 12 --number 59 --names").stdout.lines()[0]
+    member = lot("draw", "--number 59 --names", seats: 12).stdout.lines()[0]
     write_file("r.csv", "event,value\ndrawn,59\nwithdrew,{member}\n")
-    expect run_command("chances v.csv q.csv --seats 12 --record r.csv").stderr == result.stderr
+    expect lot("chances", recorded, seats: 12).stderr == result.stderr
   })
 }

@@ -1,6 +1,7 @@
 // These tests run `draw --names`, and give its list to `verify`.
-import server/scenarios { CommandResult, run_command, write_file }
-import ./main
+import server/scenarios { CommandResult, write_file }
+import ./commands { complaint, lot, verify, with_example, with_files }
+import ./example
 
 const volunteers = """
   name,region,stage
@@ -21,28 +22,6 @@ const quotas = """
   stage,senior,1,2
 
   """
-
-const example_volunteers: Str = embed "../example/volunteers.csv"
-const example_quotas: Str = embed "../example/quotas.csv"
-const example_committee: Str = embed "../example/committee.txt"
-
-fn with_files(volunteer_text: Str, quota_text: Str, scene: fn()) {
-  scenarios.run(
-    main.main,
-    autostart: false,
-    files: [("v.csv", volunteer_text), ("q.csv", quota_text)],
-    scene,
-  )
-}
-
-fn lot(command: Str, options: Str, seats: Int = 3) -> CommandResult {
-  run_command("{command} v.csv q.csv --seats {seats} {options}")
-}
-
-fn verify(names: Str, options: Str, seats: Int = 3) -> CommandResult {
-  write_file("c.txt", names)
-  lot("verify", "--committee c.txt {options}", seats)
-}
 
 test "the names are in the file's order, and verify accepts them" with scenarios {
   names = "Salma Ezzat\nMona Adel\nHoda Mansour\n"
@@ -68,8 +47,8 @@ test "the names are in the file's order, and verify accepts them" with scenarios
     """
 
   with_files(volunteers, quotas, () => {
-    expect lot("draw", "--number 7 --names") == CommandResult { stdout: names }
-    expect verify(names, "--number 7") == CommandResult { stdout }
+    expect lot("draw", "--number 7 --names", seats: 3) == CommandResult { stdout: names }
+    expect verify(names, "--number 7", seats: 3) == CommandResult { stdout }
   })
 }
 
@@ -87,8 +66,8 @@ test "a name keeps its spelling, and isn't quoted" with scenarios {
   quota_text = "attribute,category,min,max\nregion,القاهرة,1,2\nregion,الدلتا,1,2\n"
   names = "هُدى منصور\nFahmy, Karim \"Kimo\"\nأحمد عبد الله ١٢\n"
   with_files(volunteer_text, quota_text, () => {
-    expect lot("draw", "--names --number ٠") == CommandResult { stdout: names }
-    expect verify(names, "--number ٠").exit_code == 0
+    expect lot("draw", "--names --number ٠", seats: 3) == CommandResult { stdout: names }
+    expect verify(names, "--number ٠", seats: 3).exit_code == 0
   })
 }
 
@@ -96,8 +75,9 @@ test "with a record, the list has the sitting members too" with scenarios {
   names = "Salma Ezzat\nYoussef Hanna\nHoda Mansour\n"
   with_files(volunteers, quotas, () => {
     write_file("r.csv", "event,value\ndrawn,7\nwithdrew,Mona Adel\n")
-    expect lot("draw", "--record r.csv --number 0 --names") == CommandResult { stdout: names }
-    expect verify(names, "--record r.csv --number 0").exit_code == 0
+    expect lot("draw", "--record r.csv --number 0 --names", seats: 3)
+      == CommandResult { stdout: names }
+    expect verify(names, "--record r.csv --number 0", seats: 3).exit_code == 0
   })
 }
 
@@ -123,12 +103,12 @@ test "draw refuses in the same way with --names" with scenarios {
 }
 
 test "only draw takes --names, and it has no value" with scenarios {
-  unknown = CommandResult { exit_code: 2, stderr: "lot: unknown option --names (see --help)\n" }
+  unknown = complaint(2, "unknown option --names (see --help)")
   with_files(volunteers, quotas, () => {
-    expect lot("chances", "--names") == unknown
-    expect verify("Salma Ezzat\nMona Adel\nHoda Mansour\n", "--names") == unknown
+    expect lot("chances", "--names", seats: 3) == unknown
+    expect verify("Salma Ezzat\nMona Adel\nHoda Mansour\n", "--names", seats: 3) == unknown
 
-    refusal = lot("draw", "--number 7 {each("--names=true", "--names c.txt")}")
+    refusal = lot("draw", "--number 7 {each("--names=true", "--names c.txt")}", seats: 3)
     expect refusal.exit_code == 2 and refusal.stdout == ""
   })
 }
@@ -142,16 +122,15 @@ test "the shut out and the guaranteed are still named, apart from the list" with
 
     """
 
-  with_files(example_volunteers, example_quotas, () => {
-    expect lot("draw", "--number 17 --names", seats: 5)
-      == CommandResult { stdout: example_committee, stderr }
-    expect lot("draw", "--number 25 --names", seats: 5) == lot("draw", "--number 25", seats: 5)
+  with_example(() => {
+    expect lot("draw", "--number 17 --names") == CommandResult { stdout: example.committee, stderr }
+    expect lot("draw", "--number 25 --names") == lot("draw", "--number 25")
   })
 }
 
 test "an attribute that has lost its quotas is still named, apart from the list" with scenarios {
   with_files(volunteers, quotas.cut_text("stage,").0, () => {
-    expect lot("draw", "--number 0 --names") == CommandResult {
+    expect lot("draw", "--number 0 --names", seats: 3) == CommandResult {
       stdout: "Salma Ezzat\nMona Adel\nYoussef Hanna\n",
       stderr: "Columns without quotas: stage\n",
     }
@@ -214,7 +193,7 @@ test "an option that takes a value is refused if it's given twice" with scenario
   with_files(volunteers, quotas, () => {
     write_file("c.txt", "Salma Ezzat\nMona Adel\nHoda Mansour\n")
     write_file("r.csv", "event,value\n")
-    result = lot(command, options)
+    result = lot(command, options, seats: 3)
     expect result.exit_code == 2 and result.stdout == ""
     expect result.stderr.starts_with("lot: {name} was given twice")
   })
@@ -222,6 +201,7 @@ test "an option that takes a value is refused if it's given twice" with scenario
 
 test "--names takes no value, and may be repeated" with scenarios {
   with_files(volunteers, quotas, () => {
-    expect lot("draw", "--names --number 7 --names") == lot("draw", "--number 7 --names")
+    expect lot("draw", "--names --number 7 --names", seats: 3)
+      == lot("draw", "--number 7 --names", seats: 3)
   })
 }

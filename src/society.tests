@@ -1,6 +1,5 @@
 // Small random societies, and a model of the commands that's written from SPEC.md and README.md.
 import random { Rng }
-import server/scenarios { write_file }
 
 // A row of the quotas file. Attribute `a` is called "a{a}" there, and category `c` "c{c}".
 pub data Limit { attribute: Int, category: Int, min: Int, max: Int? }
@@ -56,8 +55,7 @@ fn any_society(edit rng: Rng) -> Society {
   }
 }
 
-// Writes v.csv and q.csv. Some minimums of 0 are left blank.
-pub fn Society.write_files(self) {
+pub fn Society.volunteers_file(self) -> Text {
   var rows = List<List<Text>>()
   rows.push(@columns.map(column => match column {
     :name => "name"
@@ -73,14 +71,18 @@ pub fn Society.write_files(self) {
     }))
   }
 
+  rows.map(cells => cells.join(",")).join("\n")
+}
+
+// Some minimums of 0 are left blank.
+pub fn Society.quotas_file(self) -> Text {
   var quotas = "attribute,category,min,max\n"
   for at, limit in @limits {
     low = if limit.min == 0 and at % 2 == 0 { "" } else { "{limit.min}" }
     quotas.add("a{limit.attribute},c{limit.category},{low},{limit.max.map(n => "{n}") else ""}\n")
   }
 
-  write_file("v.csv", rows.map(cells => cells.join(",")).join("\n"))
-  write_file("q.csv", quotas)
+  quotas
 }
 
 pub fn Society.everyone(self) -> List<Int> { List.filled_by(@volunteers.size, n => n) }

@@ -1,36 +1,20 @@
 // These tests run the commands with a record, on the example's volunteers.
-import server/scenarios { CommandResult, run_command, write_file }
-import ./main
-
-const volunteers: Str = embed "../example/volunteers.csv"
-const quotas: Str = embed "../example/quotas.csv"
-const first_committee: Str = embed "../example/committee.txt"
-const example_record: Str = embed "../example/record.csv"
-const new_chances: Str = embed "../example/new_chances.txt"
-const new_committee: Str = embed "../example/new_committee.txt"
+import server/scenarios { CommandResult, write_file }
+import ./commands { complaint, lot, recorded, verify, with_example }
+import ./example
 
 fn with_record(record: Str, scene: fn()) {
-  scenarios.run(
-    main.main,
-    autostart: false,
-    files: [("v.csv", volunteers), ("q.csv", quotas), ("r.csv", record)],
-    scene,
-  )
+  with_example(() => {
+    write_file("r.csv", record)
+    scene()
+  })
 }
 
 fn with_rows(rows: Str, scene: fn()) { with_record("event,value\n{rows}", scene) }
 
-fn lot(command: Str, options: Str = "") -> CommandResult {
-  run_command("{command} v.csv q.csv --seats 5 --record r.csv {options}".trim())
-}
-
-fn complaint(exit_code: u8, message: Str) -> CommandResult {
-  CommandResult { exit_code, stderr: "lot: {message}\n" }
-}
-
 test "chances are for the next draw, and still list everyone" with scenarios {
-  with_record(example_record, () => {
-    expect lot("chances") == CommandResult { stdout: new_chances }
+  with_record(example.record, () => {
+    expect lot("chances", recorded) == CommandResult { stdout: example.new_chances }
   })
 }
 
@@ -83,16 +67,16 @@ test "a replacement keeps the order of the first draw" with scenarios {
 
   stages = "stage,early,2,3\nstage,senior,2,3\n"
   with_rows("drawn,17\nwithdrew,Nadia Lotfy\n", () => {
-    write_file("q.csv", quotas.replace(stages, "").replace("max\n", "max\n{stages}"))
-    expect lot("draw", "--number 0") == CommandResult { stdout }
-    expect lot("draw", "--number 3")
+    write_file("q.csv", example.quotas.replace(stages, "").replace("max\n", "max\n{stages}"))
+    expect lot("draw", "{recorded} --number 0") == CommandResult { stdout }
+    expect lot("draw", "{recorded} --number 3")
       == complaint(1, "the committees are numbered from 0 to 2, so draw the number again")
   })
 }
 
 test "a record without rows has no history" with scenarios {
   with_rows("", () => {
-    output = lot("draw", "--number 17").stdout
+    output = lot("draw", "{recorded} --number 17").stdout
     expect output.contains("\nSeats: 5\nSeats to fill: 5\nValid committees: 25\n\n")
     expect output.contains("a seat:\n  Laila Soliman\n\nNewly seated:\n  Karim Fahmy\n")
   })
@@ -102,46 +86,40 @@ test "long numbers in the history have commas" with scenarios {
   with_rows("drawn,1234\nwithdrew,V0\n", () => {
     write_file("v.csv", "name\n" + List.filled_by(20, n => "V{n}\n").join(""))
     write_file("q.csv", "attribute,category,min,max\n")
-    expect lot("chances").stdout.contains("\nNumber 1,234 of 15,504 seated:\n")
+    expect lot("chances", recorded).stdout.contains("\nNumber 1,234 of 15,504 seated:\n")
   })
 }
 
 test "a category that has too few volunteers left is named" with scenarios {
   cause = "after 1 withdrawal, region \"Sinai\" has 0 volunteers for a minimum of 1"
   with_rows("drawn,17\nwithdrew,Laila Soliman\n", () => {
-    expect lot("chances") == complaint(1, "no committee meets the quotas: {cause}")
+    expect lot("chances", recorded) == complaint(1, "no committee meets the quotas: {cause}")
   })
 }
 
 test "only with a record does a short category come before other causes" with scenarios {
   refusal = "no committee meets the quotas"
   with_rows("", () => {
-    write_file("v.csv", volunteers.cut_text("Salma").0)
-    expect lot("chances")
+    write_file("v.csv", example.volunteers.cut_text("Salma").0)
+    expect lot("chances", recorded)
       == complaint(1, "{refusal}: region \"Delta\" has 0 volunteers for a minimum of 1")
-    expect run_command("chances v.csv q.csv --seats 5")
-      == complaint(1, "{refusal}: there are 5 seats and only 4 volunteers")
+    expect lot("chances") == complaint(1, "{refusal}: there are 5 seats and only 4 volunteers")
   })
 }
 
 test "there's no draw unless a seat is vacant" with scenarios {
   with_rows("drawn,17\nwithdrew,Mona Adel\n", () => {
-    expect lot("chances") == complaint(1, "no seat is vacant")
-    expect lot("draw", "--number {each(0, 99)}") == complaint(1, "no seat is vacant")
+    expect lot("chances", recorded) == complaint(1, "no seat is vacant")
+    expect lot("draw", "{recorded} --number {each(0, 99)}") == complaint(1, "no seat is vacant")
   })
 }
 
 test "a mistake in the record is reported with its file and line" with scenarios {
   with_rows("drawn,17\nwithdrew,Nadia Lotfy\ndrawn,3\nwithdrew,Karim Fahmy\n", () => {
-    expect lot("chances") == complaint(2, "r.csv, line 4: the committees are numbered from 0 to 2")
-    expect run_command("chances v.csv q.csv --seats 5 --record x.csv")
-      == complaint(2, "x.csv: no such file or folder")
+    expect lot("chances", recorded)
+      == complaint(2, "r.csv, line 4: the committees are numbered from 0 to 2")
+    expect lot("chances", "--record x.csv") == complaint(2, "x.csv: no such file or folder")
   })
-}
-
-fn verify(names: Str, options: Str = "") -> CommandResult {
-  write_file("c.txt", names)
-  lot("verify", "--committee c.txt {options}")
 }
 
 test "verify numbers a committee afresh after a withdrawal" with scenarios {
@@ -187,8 +165,8 @@ test "verify numbers a committee afresh after a withdrawal" with scenarios {
     """
 
   with_rows("withdrew,Mona Adel\n", () => {
-    expect verify(first_committee) == CommandResult { stdout }
-    expect verify(first_committee, "--number 17")
+    expect verify(example.committee, recorded) == CommandResult { stdout }
+    expect verify(example.committee, "{recorded} --number 17")
       == complaint(1, "this committee is valid, but its number is 7 and not 17")
   })
 }
@@ -196,8 +174,9 @@ test "verify numbers a committee afresh after a withdrawal" with scenarios {
 test "verify names a missing member, and someone who withdrew" with scenarios {
   faults = "it has Nadia Lotfy, who withdrew"
   with_rows("drawn,17\nwithdrew,Nadia Lotfy\ndrawn,1\nwithdrew,Youssef Hanna\n", () => {
-    expect verify(first_committee) == complaint(1, "this committee isn't valid: {faults}")
-    expect verify(first_committee.replace("Karim Fahmy", "Mona Adel"))
+    expect verify(example.committee, recorded)
+      == complaint(1, "this committee isn't valid: {faults}")
+    expect verify(example.committee.replace("Karim Fahmy", "Mona Adel"), recorded)
       == complaint(1, "this committee isn't valid: it lacks Karim Fahmy, who is sitting; {faults}")
   })
 }
@@ -264,20 +243,20 @@ test "with no seat vacant, verify accepts only the sitting committee" with scena
 
   names = "Laila Soliman\nYoussef Hanna\nHoda Mansour\nSalma Ezzat\nMariam Girgis\n"
   with_record(record, () => {
-    expect verify(names) == CommandResult { stdout }
-    expect verify(names, "--number 0") == complaint(1, "no seat is vacant")
-    expect verify(names.replace("Hoda Mansour", "Mona Adel"))
+    expect verify(names, recorded) == CommandResult { stdout }
+    expect verify(names, "{recorded} --number 0") == complaint(1, "no seat is vacant")
+    expect verify(names.replace("Hoda Mansour", "Mona Adel"), recorded)
       == complaint(1, "this committee isn't valid: it lacks Hoda Mansour, who is sitting")
   })
 }
 
 test "the replacement in README.md is verified before and after it's recorded" with scenarios {
-  with_record(example_record, () => {
-    expect lot("draw", "--number 1").stdout
+  with_record(example.record, () => {
+    expect lot("draw", "{recorded} --number 1").stdout
       .contains("\nNewly seated:\n  Hoda Mansour\n  Mariam Girgis\n\n")
-    expect verify(new_committee, "--number 1").exit_code == 0
-    write_file("r.csv", "{example_record}drawn,1\n")
-    expect verify(new_committee).stdout.contains("\nSitting committee:\n")
+    expect verify(example.new_committee, "{recorded} --number 1").exit_code == 0
+    write_file("r.csv", "{example.record}drawn,1\n")
+    expect verify(example.new_committee, recorded).stdout.contains("\nSitting committee:\n")
   })
 }
 
@@ -293,7 +272,7 @@ fn with_twenty(rows: Str, scene: fn()) {
 test "a number that's cut at its comma seats nobody" with scenarios {
   cause = "the number may be cut at a comma, since the next cell is \"345\""
   with_twenty("drawn,12,345\n", () => {
-    expect verify("P0\nP1\nP3\nP7\nP19\n")
+    expect verify("P0\nP1\nP3\nP7\nP19\n", recorded)
       == complaint(2, "r.csv, line 2: {cause}. Quote the whole number, or move that column")
   })
 }
@@ -333,6 +312,6 @@ test "other digits may follow a number, and any may follow a name" with scenario
     """
 
   with_twenty("drawn,\"12,345\",2027\nwithdrew,P8,345\ndrawn,3,17\n", () => {
-    expect verify("P7\nP9\nP11\nP14\nP16\n") == CommandResult { stdout }
+    expect verify("P7\nP9\nP11\nP14\nP16\n", recorded) == CommandResult { stdout }
   })
 }

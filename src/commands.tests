@@ -1,0 +1,33 @@
+// Helpers for the tests that run the real main on a simulated machine.
+import server/scenarios { CommandResult, run_command, write_file }
+import ./example
+import ./main
+
+// Runs the scene on a machine that has these as v.csv and q.csv.
+pub fn with_files(volunteers: Str, quotas: Str, scene: fn()) {
+  scenarios.run(
+    main.main,
+    autostart: false,
+    files: [("v.csv", volunteers), ("q.csv", quotas)],
+    scene,
+  )
+}
+
+pub fn with_example(scene: fn()) { with_files(example.volunteers, example.quotas, scene) }
+
+// Runs a command on v.csv and q.csv.
+pub fn lot(command: Str, options: Str = "", seats: Int = example.seats) -> CommandResult {
+  run_command("{command} v.csv q.csv --seats {seats} {options}".trim())
+}
+
+// Gives `verify` these names, as c.txt.
+pub fn verify(names: Str, options: Str = "", seats: Int = example.seats) -> CommandResult {
+  write_file("c.txt", names)
+  lot("verify", "--committee c.txt {options}", seats)
+}
+
+pub const recorded = "--record r.csv"
+
+pub fn complaint(exit_code: u8, message: Str) -> CommandResult {
+  CommandResult { exit_code, stderr: "lot: {message}\n" }
+}
