@@ -3,6 +3,8 @@ import server/scenarios { CommandResult, run_command, write_file }
 import ./example
 import ./main
 
+pub const one_from_each = "attribute,category,min,max\nregion,Cairo,1,1\nregion,Delta,1,1\n"
+
 // Runs the scene on a machine that has these as v.csv and q.csv.
 pub fn with_files(volunteers: Str, quotas: Str, scene: fn()) {
   scenarios.run(
@@ -14,6 +16,14 @@ pub fn with_files(volunteers: Str, quotas: Str, scene: fn()) {
 }
 
 pub fn with_example(scene: fn()) { with_files(example.volunteers, example.quotas, scene) }
+
+// The same, with this as r.csv.
+pub fn with_record(record: Str, scene: fn()) {
+  with_example(() => {
+    write_file("r.csv", record)
+    scene()
+  })
+}
 
 // Runs a command on v.csv and q.csv.
 pub fn lot(command: Str, options: Str = "", seats: Int = example.seats) -> CommandResult {
@@ -30,4 +40,10 @@ pub const recorded = "--record r.csv"
 
 pub fn complaint(exit_code: u8, message: Str) -> CommandResult {
   CommandResult { exit_code, stderr: "lot: {message}\n" }
+}
+
+// The names between a draw's column headings and the blank line after its members.
+pub fn members_in(output: Str) -> List<Text> {
+  (_, some(rest)) = output.cut_text("\nCommittee number ") else panic("no committee: {output}")
+  rest.cut_text("\n\n").0.lines()[2..].map(line => "{line.cut_text("  ").0}")
 }

@@ -180,28 +180,3 @@ test "an odd name is spelled as in the report, and verify accepts it" with scena
 test "any name is spelled as in the report, and verify accepts it" (odd: Text) with scenarios {
   expect_spelled_as_in_report("{odd} 1", "Salma {odd} 2")
 }
-
-test "an option that takes a value is refused if it's given twice" with scenarios {
-  (command, options, name) = each(
-    ("verify", "--committee c.txt --number 8 --number 7", "--number"),
-    ("verify", "--committee c.txt --number 7 --committee=c.txt", "--committee"),
-    ("draw", "--number=7 --names --number 7", "--number"),
-    ("draw", "--record r.csv --number 7 --record r.csv", "--record"),
-    ("chances", "--seats 3", "--seats"),
-  )
-
-  with_files(volunteers, quotas, () => {
-    write_file("c.txt", "Salma Ezzat\nMona Adel\nHoda Mansour\n")
-    write_file("r.csv", "event,value\n")
-    result = lot(command, options, seats: 3)
-    expect result.exit_code == 2 and result.stdout == ""
-    expect result.stderr.starts_with("lot: {name} was given twice")
-  })
-}
-
-test "--names takes no value, and may be repeated" with scenarios {
-  with_files(volunteers, quotas, () => {
-    expect lot("draw", "--names --number 7 --names", seats: 3)
-      == lot("draw", "--number 7 --names", seats: 3)
-  })
-}

@@ -1,3 +1,7 @@
+import server/scenarios { write_file }
+import ./commands { complaint, lot, recorded, with_example, with_record }
+import ./example
+
 const quotas = """
   attribute,category,min,max
   stage,early,,1
@@ -23,4 +27,70 @@ test "those who withdrew can't fill a seat" {
 test "a shortage is found even where another cause comes first" {
   expect find_shortage(without([2])) == "region \"Sinai\" has 0 volunteers for a minimum of 1"
   expect find_shortage(without([0, 1])) is none
+}
+
+fn expect_obstacle(quota_text: Str, seats: Int, reason: Str) {
+  write_file("q.csv", quota_text)
+  refusal = complaint(1, "no committee meets the quotas: {reason}")
+  expect lot("chances", "", seats) == refusal
+  expect lot("draw", "--number 0", seats) == refusal
+}
+
+test "quotas that can't be met are explained" with scenarios {
+  with_example(() => {
+    expect_obstacle(example.quotas, 1 << 50, "there are {1 << 50} seats and only 10 volunteers")
+    expect_obstacle(
+      example.quotas,
+      3,
+      "the minimums for region need 4 seats, and the committee has 3",
+    )
+    expect_obstacle(
+      example.quotas,
+      7,
+      "within the maximums for specialty, the volunteers can fill only 6 of the seats",
+    )
+    expect_obstacle(
+      example.quotas + "region,Canal,1,2\n",
+      5,
+      "region \"Canal\" has 0 volunteers for a minimum of 1",
+    )
+    expect_obstacle(
+      example.quotas.replace("psychiatry,0,1", "psychiatry,0,0"),
+      5,
+      "each attribute's quotas can be met, but these volunteers can't meet them all at once",
+    )
+  })
+}
+
+test "a seat for each of 27 regions out of 15 is refused without a count" with scenarios {
+  var quota_text = "attribute,category,min,max\n", volunteer_text = "name,region,specialty\n"
+  for n in 0..27 { quota_text.add("region,r{n},1,2\n") }
+  for n in 0..23 { quota_text.add("specialty,s{n},0,2\n") }
+  for n in 0..600 { volunteer_text.add("V{n},r{n % 27},s{n % 23}\n") }
+
+  with_example(() => {
+    write_file("v.csv", volunteer_text)
+    expect_obstacle(
+      quota_text,
+      15,
+      "the minimums for region need 27 seats, and the committee has 15",
+    )
+  })
+}
+
+test "a category that has too few volunteers left is named" with scenarios {
+  cause = "after 1 withdrawal, region \"Sinai\" has 0 volunteers for a minimum of 1"
+  with_record("event,value\ndrawn,17\nwithdrew,Laila Soliman\n", () => {
+    expect lot("chances", recorded) == complaint(1, "no committee meets the quotas: {cause}")
+  })
+}
+
+test "only with a record does a short category come before other causes" with scenarios {
+  refusal = "no committee meets the quotas"
+  with_record("event,value\n", () => {
+    write_file("v.csv", example.volunteers.cut_text("Salma").0)
+    expect lot("chances", recorded)
+      == complaint(1, "{refusal}: region \"Delta\" has 0 volunteers for a minimum of 1")
+    expect lot("chances") == complaint(1, "{refusal}: there are 5 seats and only 4 volunteers")
+  })
 }

@@ -1,14 +1,7 @@
 // These tests run the commands with a record, on the example's volunteers.
 import server/scenarios { CommandResult, write_file }
-import ./commands { complaint, lot, recorded, verify, with_example }
+import ./commands { complaint, lot, recorded, verify, with_record }
 import ./example
-
-fn with_record(record: Str, scene: fn()) {
-  with_example(() => {
-    write_file("r.csv", record)
-    scene()
-  })
-}
 
 fn with_rows(rows: Str, scene: fn()) { with_record("event,value\n{rows}", scene) }
 
@@ -87,23 +80,6 @@ test "long numbers in the history have commas" with scenarios {
     write_file("v.csv", "name\n" + List.filled_by(20, n => "V{n}\n").join(""))
     write_file("q.csv", "attribute,category,min,max\n")
     expect lot("chances", recorded).stdout.contains("\nNumber 1,234 of 15,504 seated:\n")
-  })
-}
-
-test "a category that has too few volunteers left is named" with scenarios {
-  cause = "after 1 withdrawal, region \"Sinai\" has 0 volunteers for a minimum of 1"
-  with_rows("drawn,17\nwithdrew,Laila Soliman\n", () => {
-    expect lot("chances", recorded) == complaint(1, "no committee meets the quotas: {cause}")
-  })
-}
-
-test "only with a record does a short category come before other causes" with scenarios {
-  refusal = "no committee meets the quotas"
-  with_rows("", () => {
-    write_file("v.csv", example.volunteers.cut_text("Salma").0)
-    expect lot("chances", recorded)
-      == complaint(1, "{refusal}: region \"Delta\" has 0 volunteers for a minimum of 1")
-    expect lot("chances") == complaint(1, "{refusal}: there are 5 seats and only 4 volunteers")
   })
 }
 
