@@ -1,44 +1,31 @@
 #!/bin/sh
 # Runs the built program, $PROGRAM, on small draws that are slow to count in the published order.
 set -eu
+. "$(dirname "$0")/society.sh"
 
 lot() {
   command=$1
   shift
-  timeout 10 "$PROGRAM" "$command" v.csv q.csv --seats "$seats" "$@"
-}
-
-# Volunteer i is in category i mod the number of categories, for each of two attributes.
-society() {
-  awk -v size="$1" -v a="$2" -v m="$3" -v b="$5" -v n="$6" 'BEGIN {
-    print "name," a "," b
-    for (i = 0; i < size; i++) print "P" i "," substr(a, 1, 1) i % m "," substr(b, 1, 1) i % n
-  }' > v.csv
-
-  {
-    echo attribute,category,min,max
-    seq -f "$2,$(printf %.1s "$2")%g,$4" 0 $(($3 - 1))
-    seq -f "$5,$(printf %.1s "$5")%g,$7" 0 $(($6 - 1))
-  } > q.csv
+  timeout 10 "$PROGRAM" "$command" awkward.csv awkward.quotas --seats "$seats" "$@"
 }
 
 # The minimums fill every seat.
 seats=27
-society 108 region 27 1,1 specialty 8 0,13
+society awkward 108 region:27:1,1 specialty:8:0,13
 lot chances > out.txt
 grep -qx 'Valid committees: 18,014,398,241,046,528' out.txt
 sha256sum out.txt | grep -q f8c7e56d2f73abeb81d2a1ecc01dfb5481a8a51189255cbc30b7b90be889a6d8
 
 # Each region's hospitals are far apart in the quotas file.
 seats=15
-society 243 hospital 81 0,1 region 27 0,2
+society awkward 243 hospital:81:0,1 region:27:0,2
 lot chances > out.txt
 grep -qx 'Valid committees: 100,657,782,712,422,729,927,450' out.txt
 lot draw --number 98765432109876543210987 --names > out.txt
 [ "$(paste -s -d ' ' out.txt)" = 'P2 P28 P33 P36 P41 P42 P57 P70 P89 P92 P93 P162 P185 P226 P231' ]
 
 # No specialty can reach its maximum.
-society 54 region 27 0,1 specialty 8 0,10
+society awkward 54 region:27:0,1 specialty:8:0,10
 printf '%s\n' P1 P2 P3 P6 P7 P11 P13 P16 P22 P27 P31 P35 P44 P51 P52 > c.txt
 lot verify --committee c.txt --number 123456789012 > out.txt
 grep -qx 'Valid committees: 569,634,324,480' out.txt

@@ -2,30 +2,7 @@
 # Gives each command of the built program, $PROGRAM, long counts of several kinds. Within 10 s, each
 # run has to finish or give the notice, and it never gives it twice.
 set -eu
-
-# Writes NAME.csv and NAME.quotas. Each attribute is given as CATEGORIES:MIN,MAX.
-society() {
-  name=$1 volunteers=$2
-  shift 2
-  awk -v volunteers="$volunteers" -v shape="$*" -v quotas="$name.quotas" 'BEGIN {
-    count = split(shape, attributes, " ")
-    header = "name"
-    print "attribute,category,min,max" > quotas
-    for (a = 1; a <= count; a++) {
-      split(attributes[a], parts, ":")
-      categories[a] = parts[1]
-      header = header ",a" a
-      for (c = 0; c < categories[a]; c++) print "a" a ",c" c "," parts[2] > quotas
-    }
-
-    print header
-    for (n = 0; n < volunteers; n++) {
-      row = "P" n
-      for (a = 1; a <= count; a++) row = row ",c" n % categories[a]
-      print row
-    }
-  }' > "$name.csv"
-}
+. "$(dirname "$0")/society.sh"
 
 runs=''
 start() {
@@ -51,9 +28,9 @@ finish() {
   [ "$failed" = 0 ]
 }
 
-society hospitals 3000 499:0,1 2:16, 3:10,16
-society assembly 20000 1:0,
-society foreseen 2000 7:2,4 8:1,4 3:5,9
+society hospitals 3000 hospital:499:0,1 sex:2:16, stage:3:10,16
+society assembly 20000 region:1:0,
+society foreseen 2000 region:7:2,4 specialty:8:1,4 stage:3:5,9
 printf 'event,value\ndrawn,7\n' > record.csv
 echo P0 > committee.txt
 

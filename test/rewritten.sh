@@ -5,7 +5,7 @@ set -eu
 
 # Writes v.csv, q.csv with its rows shuffled, and easy.csv, which allows the same committees. Prints
 # the number of seats.
-society() {
+random_society() {
   awk -v kind="$1" -v seed="$2" '
     function below(n) { seed = seed * 16807 % 2147483647; return seed % n }
     function quota(category, limits, easy_limits) {
@@ -69,7 +69,7 @@ counts_in() { awk '/^Valid committees/; /%/ { print $2, $NF }' "$1" | sort; }
 
 for seed in 1001 20002 300003 4000004; do
   for kind in filled nested unreachable; do
-    seats=$(society "$kind" "$seed")
+    seats=$(random_society "$kind" "$seed")
     lot chances q.csv > chances.txt
     lot chances easy.csv > easy.txt
     [ "$(counts_in chances.txt)" = "$(counts_in easy.txt)" ]
