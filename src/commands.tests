@@ -25,6 +25,31 @@ pub fn with_record(record: Str, scene: fn()) {
   })
 }
 
+// These six make 16 committees of three.
+pub fn with_six_volunteers(scene: fn()) {
+  volunteers = """
+    name,region,stage
+    Salma,Delta,early
+    Mona,Cairo,early
+    Youssef,Delta,senior
+    Hoda,Cairo,senior
+    Karim,Cairo,early
+    Nadia,Delta,senior
+
+    """
+
+  quotas = """
+    attribute,category,min,max
+    region,Cairo,1,3
+    region,Delta,1,3
+    stage,early,1,2
+    stage,senior,1,2
+
+    """
+
+  with_files(volunteers, quotas, scene)
+}
+
 // Runs a command on v.csv and q.csv.
 pub fn lot(command: Str, options: Str = "", seats: Int = example.seats) -> CommandResult {
   run_command("{command} v.csv q.csv --seats {seats} {options}".trim())

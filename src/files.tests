@@ -110,6 +110,24 @@ test "near names stay apart, and a cell may be quoted within its line" with scen
   })
 }
 
+test "each file may have its own separator and line endings" with scenarios {
+  volunteers =
+    "\u{feff}name\tregion\r\nMona\tCairo\r\nTarek\tCanal\r\nKarim\tCairo\r\nLaila\tSinai\r\n"
+  quotas = "attribute;category;min;max\nregion;Cairo;1;2\nregion;Canal;0;0\nregion;Sinai;1;\n"
+  stderr = """
+    WARNING: 1 volunteer is shut out by the quotas:
+      Tarek
+    WARNING: 1 volunteer is guaranteed a seat:
+      Laila
+
+    """
+
+  with_files(volunteers, quotas, () => {
+    expect lot("draw", "--number 1 --names", seats: 2)
+      == CommandResult { stdout: "Karim\nLaila\n", stderr }
+  })
+}
+
 test "an invisible character changes no blank and no number" with scenarios {
   with_example(() => {
     write_file("v.csv", example.volunteers + "\u{200b}\n")

@@ -1,11 +1,69 @@
 // These tests run `chances` and `draw`, and try the options.
 import server/scenarios { CommandResult, write_file }
-import ./commands { complaint, lot, members_in, one_from_each, with_example, with_files }
+import ./commands {
+  complaint, lot, members_in, one_from_each, with_example, with_files, with_six_volunteers,
+}
 import ./example
 
 test "chances publishes the count, the warnings and each chance" with scenarios {
   with_example(() => {
     expect lot("chances") == CommandResult { stdout: example.chances }
+  })
+}
+
+test "chances says so if nobody is shut out or guaranteed a seat" with scenarios {
+  stdout = """
+    Volunteers SHA-256: cf5c5eab8350617f842446b63802d8c6c5f263a108633c8425fc2621a5c90ead
+    Quotas SHA-256:     b42f8a5a05feb3dabb3f8e8db4531f820be40fb8e6e2ea7f88dee724bff17dde
+    Volunteers: 6, in 4 groups
+    Seats: 3
+    Valid committees: 16
+
+    Nobody is shut out by the quotas.
+    Nobody is guaranteed a seat.
+
+    group  name     region  stage   chance  exactly
+        1  Mona     Cairo   early   50.00%  1/2
+        1  Karim    Cairo   early   50.00%  1/2
+        2  Salma    Delta   early   50.00%  1/2
+        3  Hoda     Cairo   senior  50.00%  1/2
+        4  Youssef  Delta   senior  50.00%  1/2
+        4  Nadia    Delta   senior  50.00%  1/2
+    The chances add up to exactly 3, the number of seats.
+
+    To draw, pick a number from 0 to 15 in public.
+    Roll a ten-sided die 2 times, for its digits from left to right.
+    As soon as the number is bound to be too high, start again from the first digit.
+
+    """
+
+  with_six_volunteers(() => { expect lot("chances", seats: 3) == CommandResult { stdout } })
+}
+
+test "with a seat for everyone, there's nothing to draw" with scenarios {
+  stdout = """
+    Volunteers SHA-256: fc51178324085d61f58147c707bf8d6f20de4d845b8f76c58fcec15543b931bc
+    Quotas SHA-256:     5115be21563d647aafc6924a4a7b922d9709dac1c9160fcfbecf3928e2d0749b
+    Volunteers: 2, in 1 group
+    Seats: 2
+    Valid committees: 1
+
+    Nobody is shut out by the quotas.
+    WARNING: 2 volunteers are guaranteed a seat:
+      Mona
+      Karim
+
+    group  name   chance  exactly
+        1  Mona     100%  1
+        1  Karim    100%  1
+    The chances add up to exactly 2, the number of seats.
+
+    There's nothing to draw. The only committee is number 0.
+
+    """
+
+  with_files("name\nMona\nKarim\n", "attribute,category,min,max\n", () => {
+    expect lot("chances", seats: 2) == CommandResult { stdout }
   })
 }
 

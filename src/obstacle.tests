@@ -1,5 +1,5 @@
 import server/scenarios { write_file }
-import ./commands { complaint, lot, recorded, with_example, with_record }
+import ./commands { complaint, lot, one_from_each, recorded, with_example, with_files, with_record }
 import ./example
 
 const quotas = """
@@ -62,6 +62,24 @@ test "quotas that can't be met are explained" with scenarios {
   })
 }
 
+test "quotas that only conflict with each other are refused" with scenarios {
+  volunteer_text = """
+    name,region,stage
+    Mona,Cairo,early
+    Karim,Cairo,early
+    Salma,Delta,senior
+    Nadia,Delta,senior
+
+    """
+
+  quota_text = one_from_each + "stage,early,2,2\nstage,senior,0,2\n"
+  with_files(volunteer_text, quota_text, () => {
+    cause = "each attribute's quotas can be met, but these volunteers can't meet them all at once"
+    expect lot("draw", "--number 0", seats: 2)
+      == complaint(1, "no committee meets the quotas: {cause}")
+  })
+}
+
 test "a seat for each of 27 regions out of 15 is refused without a count" with scenarios {
   var quota_text = "attribute,category,min,max\n", volunteer_text = "name,region,specialty\n"
   for n in 0..27 { quota_text.add("region,r{n},1,2\n") }
@@ -92,5 +110,23 @@ test "only with a record does a short category come before other causes" with sc
     expect lot("chances", recorded)
       == complaint(1, "{refusal}: region \"Delta\" has 0 volunteers for a minimum of 1")
     expect lot("chances") == complaint(1, "{refusal}: there are 5 seats and only 4 volunteers")
+  })
+}
+
+test "even a record without rows puts a short category before too few volunteers" with scenarios {
+  refusal = "no committee meets the quotas"
+  quota_text = "attribute,category,min,max\nregion,Cairo,1,2\nregion,Delta,1,2\n"
+  with_files("name,region\nMona,Cairo\nKarim,Cairo\n", quota_text, () => {
+    expect lot("chances", seats: 3)
+      == complaint(1, "{refusal}: there are 3 seats and only 2 volunteers")
+
+    write_file("r.csv", "event,value\n")
+    expect lot("chances", recorded, seats: 3)
+      == complaint(1, "{refusal}: region \"Delta\" has 0 volunteers for a minimum of 1")
+
+    // A `drawn` row keeps the usual order.
+    write_file("r.csv", "event,value\ndrawn,0\n")
+    expect lot("chances", recorded, seats: 3)
+      == complaint(2, "r.csv, line 2: {refusal}: there are 3 seats and only 2 volunteers")
   })
 }

@@ -1,6 +1,6 @@
 // These tests run the commands with a record, on the example's volunteers.
 import server/scenarios { CommandResult, write_file }
-import ./commands { complaint, lot, recorded, verify, with_record }
+import ./commands { complaint, lot, recorded, verify, with_record, with_six_volunteers }
 import ./example
 
 fn with_rows(rows: Str, scene: fn()) { with_record("event,value\n{rows}", scene) }
@@ -250,6 +250,16 @@ test "a number that's cut at its comma seats nobody" with scenarios {
   with_twenty("drawn,12,345\n", () => {
     expect verify("P0\nP1\nP3\nP7\nP19\n", recorded)
       == complaint(2, "r.csv, line 2: {cause}. Quote the whole number, or move that column")
+  })
+}
+
+test "a row that the comma makes too long gets the advice too" with scenarios {
+  message = "r.csv, line 2: this row has 3 cells, but the header has 2: "
+    + "the number may be cut at a comma, since the next cell is \"005\". "
+    + "Quote the whole number, or move that column"
+  with_six_volunteers(() => {
+    write_file("r.csv", "event,value\ndrawn,0,005\n")
+    expect lot("chances", recorded, seats: 3) == complaint(2, message)
   })
 }
 

@@ -1,6 +1,8 @@
 // These tests run `verify` without a record.
 import server/scenarios { CommandResult }
-import ./commands { complaint, lot, members_in, one_from_each, verify, with_example, with_files }
+import ./commands {
+  complaint, lot, members_in, one_from_each, verify, with_example, with_files, with_six_volunteers,
+}
 import ./example
 
 test "verify finds the number of each committee that can be drawn" with scenarios {
@@ -91,5 +93,12 @@ test "verify says why it refuses a committee" with scenarios {
       == complaint(1, "this committee isn't valid: Karim Fahmy is listed twice")
     expect verify(example.committee + "Nobody\n")
       == complaint(2, "c.txt, line 6: \"Nobody\" isn't a volunteer")
+  })
+}
+
+test "a valid committee is refused if it has another number" with scenarios {
+  with_six_volunteers(() => {
+    expect verify("Salma\nMona\nYoussef\n", "--number 4", seats: 3)
+      == complaint(1, "this committee is valid, but its number is 5 and not 4")
   })
 }
