@@ -8,11 +8,11 @@ import system
 import ./audit
 import ./chances { appearances }
 import ./notice
-import ./obstacle
+import ./obstacle { CauseOrder }
 import ./pool { Pool }
 import ./record { Event, Record }
 import ./report
-import ./selection { Selection, no_committee, selection_for }
+import ./selection { Selection, selection_for }
 import ./sheet
 import ./typed
 
@@ -280,12 +280,10 @@ fn load(setup: Setup) -> Loaded {
     record = Record.replay(text, everyone, seats, notice.give) catch e { fail mistake_in(file, e) }
 
     (everyone, history) = (record.pool, record.history)
-    if obstacle.find_shortage(everyone) is some(cause) {
-      fail Failure.refused(no_committee(everyone, cause).message)
-    }
   }
 
-  selection = Selection.count(everyone, seats, notice.give) catch e {
+  causes: CauseOrder = if setup.record is none { :usual } else { :shortage_first }
+  selection = Selection.count(everyone, seats, causes, notice.give) catch e {
     fail Failure.refused(e.message)
   }
 

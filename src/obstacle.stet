@@ -1,16 +1,23 @@
 // Tells the secretary what to change when no committee meets the quotas.
 import ./pool { Attribute, Category, Pool, Volunteer, are_distinct }
 
-// The only cause that it takes a count to find.
+// Which cause is given if there are several. The usual order is too few volunteers for the seats,
+// and then each attribute in turn. The draw that follows a record puts a shortage in any category
+// before those, so that the secretary hears which one the withdrawals left short.
+pub type CauseOrder = usual | shortage_first
+
+// The only cause that it takes a count to find, so it comes last in either order.
 pub const conflict =
   "each attribute's quotas can be met, but these volunteers can't meet them all at once"
 
 // Looks for a cause in one attribute at a time. If there's none, each attribute's quotas can be met
 // on their own. The sitting members never stand in the way of that, since they come from a valid
 // committee.
-pub fn find(pool: Pool, seats: Size) -> Text? {
+pub fn find(pool: Pool, seats: Size, order: CauseOrder) -> Text? {
   proved require pool.is_categorized()
   claim if result is not none { pool.allows_none(seats) }
+
+  if order == :shortage_first and find_shortage(pool) is some(cause) { return cause }
 
   left = pool.volunteers.count(volunteer => volunteer.standing != :withdrawn)
   if left < seats {
@@ -36,7 +43,7 @@ pub fn find(pool: Pool, seats: Size) -> Text? {
 }
 
 // Looks in all the attributes for a category that has too few volunteers left for its minimum.
-pub fn find_shortage(pool: Pool) -> Text? {
+fn find_shortage(pool: Pool) -> Text? {
   claim if result is not none {
     every seats: Size { pool.allows_none(seats) }
   }

@@ -18,9 +18,9 @@ fn without(withdrawn: [Size]) -> Pool {
 }
 
 test "those who withdrew can't fill a seat" {
-  expect find(without([0]), 2) is none
-  expect find(without([0, 1]), 2) == "there are 2 seats and only 1 volunteer"
-  expect find(without([2]), 2)
+  expect find(without([0]), 2, :usual) is none
+  expect find(without([0, 1]), 2, :usual) == "there are 2 seats and only 1 volunteer"
+  expect find(without([2]), 2, :usual)
     == "within the maximums for stage, the volunteers can fill only 1 of the seats"
 }
 

@@ -120,7 +120,7 @@ fn Record.draw(edit self, number: Nat, seats: Size, row: Row, before_long_count:
 
   if @pool.everyone_who_is(:sitting).size == seats { fail row.mistake(report.no_vacancy) }
 
-  selection = Selection.count(@pool, seats, before_long_count) catch e {
+  selection = Selection.count(@pool, seats, :usual, before_long_count) catch e {
     fail row.mistake(e.message)
   }
 

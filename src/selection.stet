@@ -2,7 +2,7 @@
 import big { Nat }
 import ./layout { Layout }
 import ./lottery { Lottery }
-import ./obstacle
+import ./obstacle { CauseOrder }
 import ./partition
 import ./pool { Pool }
 import ./roster { Roster, allows_the_same, valid_committee_fits }
@@ -27,7 +27,12 @@ pub spec fn selection_for(pool: Pool, seats: Size) -> Selection {
 }
 
 // Counts the valid committees, and fails if there are none.
-pub fn Selection.count(take pool: Pool, seats: Size, before_long_count: fn()) -> Selection {
+pub fn Selection.count(
+  take pool: Pool,
+  seats: Size,
+  causes: CauseOrder,
+  before_long_count: fn(),
+) -> Selection {
   proved require pool.is_categorized()
   claim if succeeds {
     result.roster.pool == old pool
@@ -40,9 +45,11 @@ pub fn Selection.count(take pool: Pool, seats: Size, before_long_count: fn()) ->
   claim if fails { (old pool).allows_none(seats) }
 
   // A count may outlast the secretary or the memory, so it never comes before a plain refusal.
-  claim before Selection.new(counted, _) { obstacle.find(counted.pool, seats) returned none }
+  claim before Selection.new(counted, _) {
+    obstacle.find(counted.pool, seats, causes) returned none
+  }
 
-  if obstacle.find(pool, seats) is some(cause) { fail no_committee(pool, cause) }
+  if obstacle.find(pool, seats, causes) is some(cause) { fail no_committee(pool, cause) }
 
   roster = Roster.new(pool, seats)
   layout = Layout.choose(roster.rules)
@@ -60,7 +67,7 @@ pub fn Selection.count(take pool: Pool, seats: Size, before_long_count: fn()) ->
   selection
 }
 
-pub fn no_committee(pool: Pool, cause: Str) -> NoCommittee {
+fn no_committee(pool: Pool, cause: Str) -> NoCommittee {
   withdrawn = pool.everyone_who_is(:withdrawn).size
   context = if withdrawn == 0 {
     ""
