@@ -54,9 +54,11 @@ Verify is cli.Cli { committee as "--committee FILE", number as "--number DIGITS"
 // `refused` means that the input was understood, and the answer is no.
 type Failure = refused(Text) | bad_input(Text) | lost_output(Text)
 
-// `heading` opens every report, and identifies all that the numbering depends on. `history` is
-// none without a record.
-data Loaded { selection: Selection, heading: Text, history: List<Event>? }
+// What the files and --seats say. The pool has the standings that any record leaves.
+data Inputs { hashes: report.Hashes, pool: Pool, seats: Size, history: List<Event> = [] }
+
+// A record may have no rows, and so no history.
+data Loaded { selection: Selection, heading: Text, has_record: Bool, history: List<Event> }
 
 fn main() -> u8 {
   command = cli.read<Command>("lot", reject_repeats: true) catch e { return cli.report(e) }
@@ -94,12 +96,10 @@ spec fn Loaded.warns_first(self, output: Str) -> Bool {
 
 fn Loaded.has_vacancy(self) -> Bool { @selection.roster.sitting.size < @selection.roster.seats }
 
-fn Loaded.history_section(self) -> Text {
-  if @history is some(events) { report.history(@selection.roster.pool, events) } else { "" }
-}
+fn Loaded.history_section(self) -> Text { report.history(@selection.roster.pool, @history) }
 
 fn Loaded.newly_seated_section(self, seated: [Size]) -> Text {
-  if @history is none { "" } else { report.newly_seated(@selection.roster.pool, seated) }
+  if @has_record { report.newly_seated(@selection.roster.pool, seated) } else { "" }
 }
 
 // Puts a blank line before each section that isn't empty.
@@ -236,16 +236,11 @@ fn verify_members(announced: Nat?, seated: [Size], loaded: Loaded) -> Text {
 
 // Prepares the draw that follows any record, and refuses it if no committee is valid.
 fn load(setup: Setup) -> Loaded {
+  claim before read_inputs(given) { identical(given, setup) }
   claim if succeeds {
     result.selection.roster.seats == setup.seats
       and result.selection.lottery.total.value() > 0
-      and if setup.record is none {
-        any Pool.read(_, _) returned as_read { result.selection.roster.pool == as_read }
-      } else {
-        any Record.replay(_, _, _, _) returned replayed {
-          result.selection.roster.pool == replayed.pool
-        }
-      }
+      and any read_inputs(_) returned as_read { result.selection.roster.pool == as_read.pool }
   }
 
   // Record.draw makes the same claim, so a `drawn` row repeats what `draw` did.
@@ -256,39 +251,47 @@ fn load(setup: Setup) -> Loaded {
     )
   }
 
+  claim if fails Failure.refused(_) {
+    any read_inputs(_) returned as_read { as_read.pool.allows_none(setup.seats) }
+  }
+
+  inputs = read_inputs(setup)
+  has_record = setup.record is not none
+  causes: CauseOrder = if has_record { :shortage_first } else { :usual }
+  selection = Selection.count(take inputs.pool, inputs.seats, causes, notice.give) catch e {
+    fail Failure.refused(e.message)
+  }
+
+  heading = report.heading(inputs.hashes, selection.roster, selection.lottery.total, has_record)
+  Loaded { selection, heading, has_record, history: inputs.history }
+}
+
+fn read_inputs(setup: Setup) -> Inputs {
+  claim if succeeds {
+    result.seats == setup.seats
+      and result.pool.is_categorized()
+      and if setup.record is none {
+        any Pool.read(_, _) returned as_read { result.pool == as_read }
+      } else {
+        any Record.replay(_, _, _, _) returned replayed { result.pool == replayed.pool }
+      }
+  }
+
   claim before Record.replay(_, start, size, _) {
     size == setup.seats and any Pool.read(_, _) returned as_read { start == as_read }
   }
 
-  claim if fails Failure.refused(_) {
-    if setup.record is none {
-      any Pool.read(_, _) returned as_read { as_read.allows_none(setup.seats) }
-    } else {
-      any Record.replay(_, _, _, _) returned replayed { replayed.pool.allows_none(setup.seats) }
-    }
-  }
-
   (volunteers, quotas) = (read_text(setup.volunteers), read_text(setup.quotas))
   attributes = pool.read_quotas(quotas) catch e { fail mistake_in(setup.quotas, e) }
-  var everyone = Pool.read(volunteers, attributes) catch e { fail mistake_in(setup.volunteers, e) }
+  everyone = Pool.read(volunteers, attributes) catch e { fail mistake_in(setup.volunteers, e) }
   seats = Size.of(setup.seats) else fail Failure.bad_input("--seats is too large")
-  var hashes = "Volunteers SHA-256: {hash(volunteers)}\nQuotas SHA-256:     {hash(quotas)}\n"
-  var history: List<Event>? = none
-  if setup.record is some(file) {
-    text = read_text(file)
-    hashes.add("Record SHA-256:     {hash(text)}\n")
-    record = Record.replay(text, everyone, seats, notice.give) catch e { fail mistake_in(file, e) }
+  var hashes = report.Hashes { volunteers: hash(volunteers), quotas: hash(quotas), record: none }
+  file = setup.record else return Inputs { hashes, pool: everyone, seats }
 
-    (everyone, history) = (record.pool, record.history)
-  }
-
-  causes: CauseOrder = if setup.record is none { :usual } else { :shortage_first }
-  selection = Selection.count(everyone, seats, causes, notice.give) catch e {
-    fail Failure.refused(e.message)
-  }
-
-  summary = report.summary(selection.roster, selection.lottery.total, history is not none)
-  Loaded { heading: hashes + summary, selection, history }
+  text = read_text(file)
+  hashes.record = hash(text)
+  record = Record.replay(text, everyone, seats, notice.give) catch e { fail mistake_in(file, e) }
+  Inputs { hashes, pool: record.pool, seats, history: record.history }
 }
 
 fn read_number(text: Str) -> Nat {

@@ -7,7 +7,17 @@ import ./pool { Pool }
 import ./record { Event }
 import ./roster { Roster }
 
-pub fn summary(roster: Roster, total: Nat, has_record: Bool) -> Text {
+// Each file's SHA-256, in hexadecimal.
+pub data Hashes { volunteers: Text, quotas: Text, record: Text? }
+
+// Opens every report, and identifies all that the numbering depends on.
+pub fn heading(hashes: Hashes, roster: Roster, total: Nat, has_record: Bool) -> Text {
+  var text = "Volunteers SHA-256: {hashes.volunteers}\nQuotas SHA-256:     {hashes.quotas}\n"
+  if hashes.record is some(hash) { text.add("Record SHA-256:     {hash}\n") }
+  text + summary(roster, total, has_record)
+}
+
+fn summary(roster: Roster, total: Nat, has_record: Bool) -> Text {
   to_fill = if has_record { "Seats to fill: {roster.rules.seats}\n" } else { "" }
   """
     Volunteers: {roster.pool.volunteers.size}, in {roster.members.size.with_noun("group", "groups")}
