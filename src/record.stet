@@ -1,10 +1,10 @@
 // Replays the record of draws and withdrawals, to find who is sitting and who is out.
 import big { Nat }
+import ./entries { read_entries }
 import ./pool { Pool }
 import ./report
 import ./selection { Selection, selection_for }
-import ./sheet { Row, Sheet }
-import ./typed
+import ./sheet { Mistake, Sheet }
 
 // Volunteers are given by their positions in the pool.
 pub type Event = withdrew(Size) | drawn(Draw)
@@ -48,64 +48,40 @@ pub fn Record.replay(text: Str, take pool: Pool, seats: Size, before_long_count:
   proved require pool.is_categorized() and pool.is_all_available()
   claim if succeeds { result.pool.differs_only_in_standings(old pool) }
   claim if succeeds {
-    any Sheet.read(_) returned as_read { result.history.size == as_read.rows.size }
+    any Sheet.read_ragged(_) returned as_read { result.history.size == as_read.rows.size }
   }
 
   claim before Record.draw(_, _, size, _, _) { size == seats }
 
-  sheet = Sheet.read(text, split_number)
-  (event_at, value_at) = (sheet.column("event"), sheet.column("value"))
-  var positions = Map<Text, Size>()
-  for at, volunteer in pool.volunteers { positions[typed.key(volunteer.name)] = at }
-
+  entries = read_entries(text, pool)
   var record = Record { pool, history: [] }
-  for done, row in sheet.rows {
+  for done, entry in entries {
     invariant record.history.size == done and record.pool.differs_only_in_standings(old pool)
 
-    (event, value) = (row.cells[event_at], row.cells[value_at])
-    match typed.key(event) {
-      "withdrew" => {
-        volunteer =
-          positions.get(typed.key(value)) else fail row.mistake("\"{value}\" isn't a volunteer")
-        record.withdraw(volunteer, row)
-      }
-      "drawn" => {
-        if split_number(sheet.header, row) is some(message) { fail row.mistake(message) }
-        number = typed.long_number(value) else fail row.mistake("\"{value}\" isn't a whole number")
-        record.draw(number, seats, row, before_long_count)
-      }
-      else => fail row.mistake("the event has to be \"withdrew\" or \"drawn\", and not \"{event}\"")
+    match entry.content {
+      :withdrew(volunteer) => record.withdraw(volunteer, entry.line)
+      :drawn(number) => record.draw(number, seats, entry.line, before_long_count)
+      :split_number(message) | :unreadable(message) => fail Mistake { line: entry.line, message }
     }
   }
 
   record
 }
 
-// Says what to correct if this is a `drawn` row whose number may go on in the next cell. The row
-// needn't be as long as the header.
-fn split_number(header: Row, row: Row) -> Text? {
-  headings = header.cells.map(cell => typed.key(cell))
-  event = try row.cells.get(try headings.find("event"))
-  next = try row.cells.get((try headings.find("value")) + 1)
-  if typed.key(event) != "drawn" or not typed.is_three_digits(next) { return none }
-  advice = "Quote the whole number, or move that column"
-  "the number may be cut at a comma, since the next cell is \"{next}\". {advice}"
-}
-
-fn Record.withdraw(edit self, volunteer: Size, row: Row) {
+fn Record.withdraw(edit self, volunteer: Size, line: Size) {
   claim fails == has_withdrawn(old @history, volunteer)
   claim if succeeds { @history == old @history + [:withdrew(volunteer)] }
   claim @pool.differs_only_in_standings(old @pool)
 
   if @pool.volunteers[volunteer].standing == :withdrawn {
-    fail row.mistake("{@pool.volunteers[volunteer].name} has already withdrawn")
+    fail Mistake { line, message: "{@pool.volunteers[volunteer].name} has already withdrawn" }
   }
 
   @pool.set_standing([volunteer], :withdrawn)
   @history.push(:withdrew(volunteer))
 }
 
-fn Record.draw(edit self, number: Nat, seats: Size, row: Row, before_long_count: fn()) {
+fn Record.draw(edit self, number: Nat, seats: Size, line: Size, before_long_count: fn()) {
   claim if succeeds {
     selection_for(old @pool, seats).members_at(number) is some(members) and every volunteer: Size {
       @pool.has_standing(volunteer, :sitting) == members.has(volunteer)
@@ -118,14 +94,17 @@ fn Record.draw(edit self, number: Nat, seats: Size, row: Row, before_long_count:
 
   claim @pool.differs_only_in_standings(old @pool)
 
-  if @pool.everyone_who_is(:sitting).size == seats { fail row.mistake(report.no_vacancy) }
+  if @pool.everyone_who_is(:sitting).size == seats {
+    fail Mistake { line, message: report.no_vacancy }
+  }
 
   selection = Selection.count(@pool, seats, :usual, before_long_count) catch e {
-    fail row.mistake(e.message)
+    fail Mistake { line, message: e.message }
   }
 
   total = selection.lottery.total
-  members = selection.members_at(number) else fail row.mistake(report.number_range(total))
+  members = selection.members_at(number)
+    else fail Mistake { line, message: report.number_range(total) }
 
   newly_seated = @pool.newcomers(members)
   @pool.set_standing(newly_seated, :sitting)

@@ -65,6 +65,21 @@ test "the first mistake is reported, even if it takes a count to find" {
   expect mistake("drawn,6\nwithdrew,Z") == "2: the committees are numbered from 0 to 5"
 }
 
+test "a row of the wrong size comes first, then the header, and then each row in turn" {
+  too_long = "this row has 3 cells, but the header has 2"
+  expect mistake("drawn,6\ndrawn,0,005").starts_with("3: {too_long}: the number may be cut")
+  expect mistake("drawn,0,005", each("event,name\n", "name,value\n")) == "2: {too_long}"
+
+  repeated = "event,value,value\n"
+  expect mistake("drawn,0,005,", repeated)
+    .starts_with("2: this row has 4 cells, but the header has 3: the number may be cut")
+  expect mistake("drawn,0,005", repeated) == "1: two columns are called \"value\""
+
+  dated = "event,value,date\n"
+  expect mistake("drawn,6,\ndrawn,0,005", dated) == "2: the committees are numbered from 0 to 5"
+  expect mistake("drawn,x,005", dated).starts_with("2: the number may be cut")
+}
+
 fn in_digits_from(text: Str, zero: Int) -> Text {
   var out = ""
   for c in text.chars {

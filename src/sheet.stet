@@ -8,28 +8,39 @@ pub data Mistake { line: Size, message: Text }
 
 pub data Row { line: Size, cells: List<Text> }
 
-// The cells are tidied, and every row has as many as the header.
+// The cells are tidied.
 pub data Sheet { header: Row, rows: List<Row> }
 
 pub fn Row.mistake(self, take message: Text) -> Mistake { Mistake { line: @line, message } }
 
-// `explain` is given the header and a row of another size, and may add to that row's message.
-pub fn Sheet.read(text: Str, explain: fn(Row, Row) -> Text? = no_explanation) -> Sheet {
+// A ragged sheet may lack the column, or this row may end before it.
+pub fn Row.cell_or_blank(self, column: Int?) -> Str {
+  if column is some(at) and @cells.get(at) is some(cell) { cell } else { "" }
+}
+
+// Every row has to have as many cells as the header.
+pub fn Sheet.read(text: Str) -> Sheet {
+  sheet = Sheet.read_ragged(text)
+  for row in sheet.rows {
+    if sheet.wrong_size(row) is some(fault) { fail row.mistake(fault) }
+  }
+
+  sheet
+}
+
+// The rows may be of any size.
+pub fn Sheet.read_ragged(text: Str) -> Sheet {
   var rows = filled_rows(text)
   if rows.is_empty() { fail Mistake { line: 1, message: "the file is empty" } }
   header = rows.remove(0)
-  for row in rows {
-    if row.cells.size != header.cells.size {
-      found = row.cells.size.with_noun("cell", "cells")
-      cause = explain(header, row).map(explanation => ": {explanation}") else ""
-      fail row.mistake("this row has {found}, but the header has {header.cells.size}{cause}")
-    }
-  }
-
   Sheet { header, rows }
 }
 
-pub fn no_explanation(_header: Row, _row: Row) -> Text? { none }
+pub fn Sheet.wrong_size(self, row: Row) -> Text? {
+  if row.cells.size == @header.cells.size { return none }
+  found = row.cells.size.with_noun("cell", "cells")
+  "this row has {found}, but the header has {@header.cells.size}"
+}
 
 // Returns the position of the one column that has this heading.
 pub fn Sheet.column(self, heading: Str) -> Size {
@@ -39,11 +50,22 @@ pub fn Sheet.column(self, heading: Str) -> Size {
     }
   }
 
-  keys = @header.cells.map(cell => typed.key(cell))
+  at = @find_column(heading) else fail @header.mistake("there's no column called \"{heading}\"")
   wanted = typed.key(heading)
-  at = keys.find(wanted) else fail @header.mistake("there's no column called \"{heading}\"")
-  if keys[at + 1..].has(wanted) { fail @header.mistake("two columns are called \"{heading}\"") }
+  if @header.cells[at + 1..].any(cell => typed.key(cell) == wanted) {
+    fail @header.mistake("two columns are called \"{heading}\"")
+  }
+
   at
+}
+
+// Fails unless just one column has this heading.
+pub fn Sheet.check_column(self, heading: Str) { _ = @column(heading) }
+
+// Returns the position of the first column that has this heading.
+pub fn Sheet.find_column(self, heading: Str) -> Size? {
+  wanted = typed.key(heading)
+  @header.cells.find_where(cell => typed.key(cell) == wanted)
 }
 
 // Returns the headings of the other columns, apart from blank ones.
