@@ -7,6 +7,7 @@ import sha256
 import system
 import ./audit
 import ./chances { appearances }
+import ./figures
 import ./notice
 import ./obstacle { CauseOrder }
 import ./pool { Pool }
@@ -221,7 +222,7 @@ fn verify_members(announced: Nat?, seated: [Size], loaded: Loaded) -> Text {
 
   number = loaded.selection.number_of(seated) else panic("every valid committee has a number")
   if announced is some(other) and other.compare(number) != 0 {
-    (actual, claimed) = (report.with_commas(number), report.with_commas(other))
+    (actual, claimed) = (figures.with_commas(number), figures.with_commas(other))
     fail Failure.refused("this committee is valid, but its number is {actual} and not {claimed}")
   }
 

@@ -3,9 +3,11 @@ import big { Nat }
 import unicode
 import ./audit
 import ./fates { Fate, all_with_fate, are_exact }
+import ./figures { fraction, last_number, percentage, with_commas }
 import ./pool { Pool }
 import ./record { Event }
 import ./roster { Roster }
+import ./text_table { format_table }
 
 // Each file's SHA-256, in hexadecimal.
 pub data Hashes { volunteers: Text, quotas: Text, record: Text? }
@@ -214,58 +216,10 @@ fn tallies(pool: Pool, seated: [Size]) -> Text {
   format_table(rows, [:left, :left, :right, :right, :right])
 }
 
-// `unicode.format_table` won't do, since it drops the marks. Every row has the same number of
-// cells, and any columns past the end of `alignments` are aligned left.
-fn format_table(rows: [List<Text>], alignments: [unicode.Align]) -> Text {
-  var widths = List.filled(rows[0].size, 0), text = ""
-  for row in rows {
-    for at, cell in row { widths[at] = max(widths[at], unicode.display_width(cell)) }
-  }
-
-  for row in rows {
-    var line = ""
-    for at, cell in row {
-      padding = " ".repeat(widths[at] - unicode.display_width(cell))
-      shown = marked(cell)
-      line.add(
-        if alignments.get(at) == :right { "{padding}{shown}  " } else { "{shown}{padding}  " }
-      )
-    }
-
-    text.add("{line.trim_end()}\n")
-  }
-
-  text
-}
-
-// Without left-to-right marks around it, an Arabic cell draws its neighbors into its own direction.
-fn marked(cell: Str) -> Text {
-  if cell.chars.any(is_arabic) { "\u{200e}{cell}\u{200e}" } else { cell }
-}
-
-fn is_arabic(c: Char) -> Bool {
-  c is '\u{600}'..='\u{8ff}' | '\u{fb50}'..='\u{fdff}' | '\u{fe70}'..='\u{fefc}'
-}
-
 pub const no_vacancy = "no seat is vacant"
 
 pub fn number_range(total: Nat) -> Text {
   "the committees are numbered from 0 to {with_commas(last_number(total))}"
-}
-
-fn last_number(total: Nat) -> Nat {
-  total.checked_sub(Nat.from_u64(1)) else panic("only a lottery with committees is reported")
-}
-
-pub fn with_commas(n: Nat) -> Text {
-  digits = n.decimal()
-  var text = ""
-  for at, digit in digits.bytes {
-    if at > 0 and (digits.size - at) % 3 == 0 { text.push(',') }
-    text.push_char(Char(digit))
-  }
-
-  text
 }
 
 fn headings(pool: Pool) -> List<Text> {
@@ -284,24 +238,4 @@ fn cells(pool: Pool, at: Size) -> List<Text> {
 
 fn chance_cells(part: Nat, total: Nat) -> List<Text> {
   [percentage(part, total), fraction(part, total)]
-}
-
-// Rounds to two places, but never shows an open chance as none or as certain.
-fn percentage(part: Nat, total: Nat) -> Text {
-  if part.is_zero() { return "0%" }
-  if part == total { return "100%" }
-  rounded = part.to_integer().mul_int(10_000).div_rounded(total.to_integer(), :half_up)
-  match rounded?.to_int() else panic("a chance is a part of a positive total") {
-    0 => "<0.01%"
-    10_000 => ">99.99%"
-    hundredths => "{hundredths / 100}.{(hundredths % 100).zero_pad(2)}%"
-  }
-}
-
-// In lowest terms.
-fn fraction(part: Nat, total: Nat) -> Text {
-  if part.is_zero() { return "0" }
-  if part == total { return "1" }
-  common = part.gcd(total)
-  [part, total].map(n => "{n.div_rem(common)?.quotient else panic("the gcd isn't 0")}").join("/")
 }
