@@ -7,11 +7,11 @@ import sha256
 import system
 import ./audit
 import ./chances { appearances }
-import ./figures
 import ./notice
 import ./obstacle { CauseOrder }
 import ./pool { Pool }
 import ./record { Event, Record }
+import ./refusals
 import ./report
 import ./selection { Selection, selection_for }
 import ./sheet
@@ -112,7 +112,7 @@ fn publish_chances(loaded: Loaded) -> Text {
   claim succeeds == loaded.has_vacancy()
   claim if succeeds { loaded.warns_first(result) }
 
-  if not loaded.has_vacancy() { fail Failure.refused(report.no_vacancy) }
+  if not loaded.has_vacancy() { fail Failure.refused(refusals.no_vacancy) }
   (roster, lottery) = (loaded.selection.roster, loaded.selection.lottery)
   counts = appearances(lottery)
   warnings = report.warnings(roster, counts, lottery.total)
@@ -174,10 +174,9 @@ fn publish_names(number: Nat, loaded: Loaded) -> Text {
 }
 
 fn draw_members(number: Nat, loaded: Loaded) -> List<Size> {
-  if not loaded.has_vacancy() { fail Failure.refused(report.no_vacancy) }
+  if not loaded.has_vacancy() { fail Failure.refused(refusals.no_vacancy) }
   (roster, total) = (loaded.selection.roster, loaded.selection.lottery.total)
-  seated = loaded.selection.members_at(number)
-    else fail Failure.refused("{report.number_range(total)}, so draw the number again")
+  seated = loaded.selection.members_at(number) else fail Failure.refused(refusals.draw_again(total))
 
   if not audit.breaches(roster.pool, roster.seats, seated).is_empty() {
     panic("a drawn committee meets every quota")
@@ -206,13 +205,13 @@ fn verify_members(announced: Nat?, seated: [Size], loaded: Loaded) -> Text {
     is_permutation(members, seated) and shown.value() == loaded.selection.number(seated)
   }
 
-  if announced is not none and not loaded.has_vacancy() { fail Failure.refused(report.no_vacancy) }
+  if announced is not none and not loaded.has_vacancy() {
+    fail Failure.refused(refusals.no_vacancy)
+  }
 
   roster = loaded.selection.roster
   breaches = audit.breaches(roster.pool, roster.seats, seated)
-  if not breaches.is_empty() {
-    fail Failure.refused("this committee isn't valid: {breaches.join("; ")}")
-  }
+  if not breaches.is_empty() { fail Failure.refused(refusals.invalid_committee(breaches)) }
 
   members = seated.sorted()
   if not loaded.has_vacancy() {
@@ -222,8 +221,7 @@ fn verify_members(announced: Nat?, seated: [Size], loaded: Loaded) -> Text {
 
   number = loaded.selection.number_of(seated) else panic("every valid committee has a number")
   if announced is some(other) and other.compare(number) != 0 {
-    (actual, claimed) = (figures.with_commas(number), figures.with_commas(other))
-    fail Failure.refused("this committee is valid, but its number is {actual} and not {claimed}")
+    fail Failure.refused(refusals.wrong_number(number, other))
   }
 
   output = loaded.heading + spaced([

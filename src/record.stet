@@ -2,7 +2,7 @@
 import big { Nat }
 import ./entries { read_entries }
 import ./pool { Pool }
-import ./report
+import ./refusals
 import ./selection { Selection, selection_for }
 import ./sheet { Mistake, Sheet }
 
@@ -95,7 +95,7 @@ fn Record.draw(edit self, number: Nat, seats: Size, line: Size, before_long_coun
   claim @pool.differs_only_in_standings(old @pool)
 
   if @pool.everyone_who_is(:sitting).size == seats {
-    fail Mistake { line, message: report.no_vacancy }
+    fail Mistake { line, message: refusals.no_vacancy }
   }
 
   selection = Selection.count(@pool, seats, :usual, before_long_count) catch e {
@@ -104,7 +104,7 @@ fn Record.draw(edit self, number: Nat, seats: Size, line: Size, before_long_coun
 
   total = selection.lottery.total
   members = selection.members_at(number)
-    else fail Mistake { line, message: report.number_range(total) }
+    else fail Mistake { line, message: refusals.number_too_high(total) }
 
   newly_seated = @pool.newcomers(members)
   @pool.set_standing(newly_seated, :sitting)

@@ -216,12 +216,6 @@ fn tallies(pool: Pool, seated: [Size]) -> Text {
   format_table(rows, [:left, :left, :right, :right, :right])
 }
 
-pub const no_vacancy = "no seat is vacant"
-
-pub fn number_range(total: Nat) -> Text {
-  "the committees are numbered from 0 to {with_commas(last_number(total))}"
-}
-
 fn headings(pool: Pool) -> List<Text> {
   ["name"] + pool.attributes.map(attribute => attribute.name)
 }

@@ -5,6 +5,7 @@ import ./lottery { Lottery }
 import ./obstacle { CauseOrder }
 import ./partition
 import ./pool { Pool }
+import ./refusals
 import ./roster { Roster, allows_the_same, valid_committee_fits }
 
 pub type Selection { pub readonly roster: Roster, pub readonly lottery: Lottery }
@@ -49,7 +50,9 @@ pub fn Selection.count(
     obstacle.find(counted.pool, seats, causes) returned none
   }
 
-  if obstacle.find(pool, seats, causes) is some(cause) { fail no_committee(pool, cause) }
+  if obstacle.find(pool, seats, causes) is some(cause) {
+    fail NoCommittee { message: refusals.no_committee(pool, cause) }
+  }
 
   roster = Roster.new(pool, seats)
   layout = Layout.choose(roster.rules)
@@ -61,21 +64,10 @@ pub fn Selection.count(
       if selection.allows(seated) { all_valid_members_have_a_number(selection, seated) }
     }
 
-    fail no_committee(selection.roster.pool, obstacle.conflict)
+    fail NoCommittee { message: refusals.no_committee(selection.roster.pool, obstacle.conflict) }
   }
 
   selection
-}
-
-fn no_committee(pool: Pool, cause: Str) -> NoCommittee {
-  withdrawn = pool.everyone_who_is(:withdrawn).size
-  context = if withdrawn == 0 {
-    ""
-  } else {
-    "after {withdrawn.with_noun("withdrawal", "withdrawals")}, "
-  }
-
-  NoCommittee { message: "no committee meets the quotas: {context}{cause}" }
 }
 
 fn Selection.new(take roster: Roster, layout: Layout) -> Selection {
