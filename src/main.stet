@@ -7,6 +7,7 @@ import sha256
 import system
 import ./audit
 import ./chances { appearances }
+import ./names { plain_lines, plain_names }
 import ./notice
 import ./obstacle { CauseOrder }
 import ./pool { Pool }
@@ -16,6 +17,7 @@ import ./report
 import ./selection { Selection, selection_for }
 import ./sheet
 import ./typed
+import ./warnings
 
 // Fills a committee by lot, within quotas. VOLUNTEERS is a CSV file with a name column and a column
 // for each attribute. QUOTAS is one with the columns attribute, category, min and max.
@@ -92,7 +94,9 @@ fn run(command: Command) -> Text {
 
 // The warnings come straight after the heading, and so before any chance or committee.
 spec fn Loaded.warns_first(self, output: Str) -> Bool {
-  (@heading.bytes + "\n".bytes + report.due_warnings(@selection.roster)).is_prefix_of(output.bytes)
+  (@heading.bytes + "\n".bytes + warnings.due(@selection.roster, :say_so)).is_prefix_of(
+    output.bytes
+  )
 }
 
 fn Loaded.has_vacancy(self) -> Bool { @selection.roster.sitting.size < @selection.roster.seats }
@@ -115,8 +119,8 @@ fn publish_chances(loaded: Loaded) -> Text {
   if not loaded.has_vacancy() { fail Failure.refused(refusals.no_vacancy) }
   (roster, lottery) = (loaded.selection.roster, loaded.selection.lottery)
   counts = appearances(lottery)
-  warnings = report.warnings(roster, counts, lottery.total)
-  "{loaded.heading}\n{warnings}" + spaced([
+  warned = warnings.text(roster, counts, lottery.total, :say_so)
+  "{loaded.heading}\n{warned}" + spaced([
     loaded.history_section(),
     report.chances(roster, counts, lottery.total),
     report.how_to_draw(lottery.total),
@@ -137,15 +141,15 @@ fn publish_draw(number: Nat, loaded: Loaded) -> Text {
 
   seated = draw_members(number, loaded)
   (roster, total) = (loaded.selection.roster, loaded.selection.lottery.total)
-  warnings = report.warnings(roster, appearances(loaded.selection.lottery), total)
-  "{loaded.heading}\n{warnings}" + spaced([
+  warned = warnings.text(roster, appearances(loaded.selection.lottery), total, :say_so)
+  "{loaded.heading}\n{warned}" + spaced([
     loaded.history_section(),
     loaded.newly_seated_section(seated),
     report.committee(roster.pool, number, seated),
   ])
 }
 
-// Returns the list for standard output, once any cautions have been written to standard error.
+// Returns the list for standard output, once any notes have been written to standard error.
 fn publish_names(number: Nat, loaded: Loaded) -> Text {
   claim (fails Failure.refused(_))
     == (not loaded.has_vacancy() or number.value() >= loaded.selection.lottery.total.value())
@@ -153,24 +157,24 @@ fn publish_names(number: Nat, loaded: Loaded) -> Text {
   // These are the members that `publish_draw` shows, and `verify_members` accepts.
   claim if succeeds {
     loaded.selection.members_at(number) is some(drawn)
-      and result.bytes == report.plain_lines(loaded.selection.roster.pool, drawn)
+      and result.bytes == plain_lines(loaded.selection.roster.pool, drawn)
       and loaded.selection.allows(drawn)
       and loaded.selection.number(drawn) == number.value()
   }
 
-  spec due = report.due_cautions(loaded.selection.roster)
+  spec due = report.due_beside_names(loaded.selection.roster)
   claim if succeeds and due.size > 0 {
     any Stderr.write(written) returned :done { written == due }
   }
 
   seated = draw_members(number, loaded)
   (roster, lottery) = (loaded.selection.roster, loaded.selection.lottery)
-  cautions = report.cautions(roster, appearances(lottery), lottery.total)
-  if not cautions.is_empty() and Stderr.write(cautions) is not :done {
+  notes = report.notes_beside_names(roster, appearances(lottery), lottery.total)
+  if not notes.is_empty() and Stderr.write(notes) is not :done {
     fail Failure.lost_output("the warnings couldn't be written")
   }
 
-  report.plain_names(roster.pool, seated)
+  plain_names(roster.pool, seated)
 }
 
 fn draw_members(number: Nat, loaded: Loaded) -> List<Size> {

@@ -1,13 +1,15 @@
-// The text that's published.
+// The sections of the reports that are published, apart from the warnings.
 import big { Nat }
 import unicode
 import ./audit
-import ./fates { Fate, all_with_fate, are_exact }
+import ./fates { are_exact }
 import ./figures { fraction, last_number, percentage, with_commas }
+import ./names { indented_names }
 import ./pool { Pool }
 import ./record { Event }
 import ./roster { Roster }
 import ./text_table { format_table }
+import ./warnings
 
 // Each file's SHA-256, in hexadecimal.
 pub data Hashes { volunteers: Text, quotas: Text, record: Text? }
@@ -34,79 +36,17 @@ fn ignored_columns(pool: Pool) -> Text {
   "Columns without quotas: {pool.ignored_columns.join(", ")}\n"
 }
 
-// Of those who are available, names any who are on no valid committee, and any who are on all of
-// them. `appearances` has a count for each group.
-pub fn warnings(roster: Roster, appearances: [Nat], total: Nat) -> Text {
-  proved require are_exact(roster, appearances, total)
-  claim result.bytes == due_warnings(roster)
-
-  shut_out = fates.find(roster, appearances, total, :shut_out)
-  guaranteed = fates.find(roster, appearances, total, :guaranteed)
-  warning(roster.pool, shut_out, :shut_out) + warning(roster.pool, guaranteed, :guaranteed)
-}
-
-pub spec fn due_warnings(roster: Roster) -> [u8] {
-  naming(roster.pool, all_with_fate(roster, :shut_out), :shut_out)
-    + naming(roster.pool, all_with_fate(roster, :guaranteed), :guaranteed)
-}
-
 // What has to be said even beside a plain list of names: any columns without quotas, and the
 // warnings that name someone.
-pub fn cautions(roster: Roster, appearances: [Nat], total: Nat) -> Text {
+pub fn notes_beside_names(roster: Roster, appearances: [Nat], total: Nat) -> Text {
   proved require are_exact(roster, appearances, total)
-  claim result.bytes == due_cautions(roster)
+  claim result.bytes == due_beside_names(roster)
 
-  shut_out = fates.find(roster, appearances, total, :shut_out)
-  guaranteed = fates.find(roster, appearances, total, :guaranteed)
-  var text = ignored_columns(roster.pool)
-  if not shut_out.is_empty() { text.add(warning(roster.pool, shut_out, :shut_out)) }
-  if not guaranteed.is_empty() { text.add(warning(roster.pool, guaranteed, :guaranteed)) }
-  text
+  ignored_columns(roster.pool) + warnings.text(roster, appearances, total, :say_nothing)
 }
 
-pub spec fn due_cautions(roster: Roster) -> [u8] {
-  ignored_columns(roster.pool).bytes
-    + naming_any(roster, :shut_out)
-    + naming_any(roster, :guaranteed)
-}
-
-spec fn naming_any(roster: Roster, fate: Fate) -> [u8] {
-  affected = all_with_fate(roster, fate)
-  if affected.size == 0 { [] } else { naming(roster.pool, affected, fate) }
-}
-
-spec fn naming(pool: Pool, affected: [Size], fate: Fate) -> [u8] {
-  if affected.size == 0 { return "Nobody is {fate.wording}.\n".bytes }
-  subject = if affected.size == 1 { "volunteer is" } else { "volunteers are" }
-  "WARNING: ".bytes
-    + decimal_with_commas(affected.size)
-    + " {subject} {fate.wording}:\n".bytes
-    + name_lines(pool, affected)
-}
-
-spec fn name_lines(pool: Pool, affected: [Size]) -> [u8] {
-  affected.flat_map(at => if at < pool.volunteers.size {
-    "  {pool.volunteers[at].name}\n".bytes
-  } else {
-    []
-  })
-}
-
-fn warning(pool: Pool, affected: [Size], fate: Fate) -> Text {
-  claim result.bytes == naming(pool, affected, fate)
-
-  if affected.is_empty() { return "Nobody is {fate.wording}.\n" }
-  names = list_names(pool, affected)
-  "WARNING: {affected.size.with_noun("volunteer is", "volunteers are")} {fate.wording}:\n{names}"
-}
-
-fn list_names(pool: Pool, volunteers: [Size]) -> Text {
-  claim result.bytes == name_lines(pool, volunteers)
-
-  var names = ""
-  for at in volunteers { names.add("  {pool.volunteers[at].name}\n") }
-
-  names
+pub spec fn due_beside_names(roster: Roster) -> [u8] {
+  ignored_columns(roster.pool).bytes + warnings.due(roster, :say_nothing)
 }
 
 pub fn history(pool: Pool, events: [Event]) -> Text {
@@ -116,7 +56,7 @@ pub fn history(pool: Pool, events: [Event]) -> Text {
       :withdrew(at) => text.add("Withdrew: {pool.volunteers[at].name}\n")
       :drawn(draw) => {
         text.add("Number {with_commas(draw.number)} of {with_commas(draw.total)} seated:\n")
-        text.add(list_names(pool, draw.newly_seated))
+        text.add(indented_names(pool, draw.newly_seated))
       }
     }
   }
@@ -125,7 +65,7 @@ pub fn history(pool: Pool, events: [Event]) -> Text {
 }
 
 pub fn newly_seated(pool: Pool, seated: [Size]) -> Text {
-  "Newly seated:\n{list_names(pool, pool.newcomers(seated))}"
+  "Newly seated:\n{indented_names(pool, pool.newcomers(seated))}"
 }
 
 // Lists the volunteers in the order that the numbering follows.
@@ -170,24 +110,6 @@ pub fn how_to_draw(total: Nat) -> Text {
 
 pub fn committee(pool: Pool, number: Nat, seated: [Size]) -> Text {
   "Committee number {with_commas(number)}:\n{membership(pool, seated)}"
-}
-
-// The list that `verify --committee` reads.
-pub fn plain_names(pool: Pool, seated: [Size]) -> Text {
-  claim result.bytes == plain_lines(pool, seated)
-
-  var names = ""
-  for at in seated { names.add("{pool.volunteers[at].name}\n") }
-
-  names
-}
-
-pub spec fn plain_lines(pool: Pool, seated: [Size]) -> [u8] {
-  seated.flat_map(at => if at < pool.volunteers.size {
-    pool.volunteers[at].name.bytes + "\n".bytes
-  } else {
-    []
-  })
 }
 
 pub fn sitting_committee(pool: Pool, seated: [Size]) -> Text {
