@@ -79,7 +79,27 @@ pub proof fn on_endings(plan: Plan, at: Int, position: Position, including: Size
       ending => is_counted(plan, at, position, including, member, ending),
       first => endings_from(plan, at, position, limit, including, member, first),
     )
-    gathered_by_size(plan, at, position, limit, including, member)
+
+    // Choices of the same size have the same endings, so a binomial can stand for them all.
+    prove every taken in 0..limit {
+      firsts.count(
+        first => size_of(first) == taken and (including != at or is_chosen(first, member))
+      ) == ways(plan, at, taken, including)
+    } by {
+      if including == at {
+        listing.choices_with(groups[at].size, taken, member)
+      } else {
+        listing.choices_of_size(groups[at].size, taken)
+      }
+    }
+
+    listing.gathered_by_size(
+      firsts,
+      limit,
+      first => including != at or is_chosen(first, member),
+      taken => endings_after(plan, at, position, taken, including),
+      taken => endings_below(plan, at, position, taken, including),
+    )
   }
 }
 
@@ -95,60 +115,4 @@ spec fn endings_from(
 ) -> Int {
   if size_of(chosen) >= limit or (including == at and not is_chosen(chosen, member)) { return 0 }
   endings_after(plan, at, position, size_of(chosen), including)
-}
-
-// Choices of the same size have the same endings, so a binomial can stand for them all.
-proof fn gathered_by_size(
-  plan: Plan,
-  at: Int,
-  position: Position,
-  limit: Int,
-  including: Size?,
-  member: Int,
-) {
-  require 0 <= at < plan.rules.groups.size
-  require if including == at { 0 <= member < plan.rules.groups[at].size }
-  decreases limit
-
-  spec size = plan.rules.groups[at].size
-  claim all_choices(size)
-      .sum(chosen => endings_from(plan, at, position, limit, including, member, chosen))
-    == endings_below(plan, at, position, limit, including)
-
-  if limit > 0 {
-    taken = limit - 1
-    gathered_by_size(plan, at, position, taken, including, member)
-    if including == at {
-      listing.choices_with(size, taken, member)
-    } else {
-      listing.choices_of_size(size, taken)
-    }
-
-    prove all_choices(size).count(
-      chosen => size_of(chosen) == taken and (including != at or is_chosen(chosen, member))
-    ) == ways(plan, at, taken, including)
-    one_more_size(plan, at, position, taken, including, member, all_choices(size))
-  }
-}
-
-proof fn one_more_size(
-  plan: Plan,
-  at: Int,
-  position: Position,
-  taken: Int,
-  including: Size?,
-  member: Int,
-  choices: [List<Bool>],
-) {
-  claim choices.sum(
-    chosen => endings_from(plan, at, position, taken + 1, including, member, chosen)
-  )
-    == choices.sum(chosen => endings_from(plan, at, position, taken, including, member, chosen))
-      + choices.count(
-        chosen => size_of(chosen) == taken and (including != at or is_chosen(chosen, member))
-      ) * endings_after(plan, at, position, taken, including)
-
-  if choices.size > 0 {
-    one_more_size(plan, at, position, taken, including, member, choices[1..])
-  }
 }

@@ -59,33 +59,25 @@ pub proof fn blocks_add_up(rules: Rules) {
     each => rules.allows(each),
     first => total_with(rules, limit, first),
   )
-  gathered_by_size(rules, limit)
+
+  prove every taken in 0..limit {
+    firsts.count(first => size_of(first) == taken) == binomial(rules.groups[0].size, taken)
+  } by {
+    listing.choices_of_size(rules.groups[0].size, taken)
+  }
+
+  listing.gathered_by_size(
+    firsts,
+    limit,
+    _ => true,
+    taken => total_after(rules, taken),
+    taken => total_below(rules, taken),
+  )
 }
 
 // The part of `total_below` in which the first group seats just these members.
-spec fn total_with(rules: Rules, limit: Int, chosen: [Bool]) -> Int {
-  if size_of(chosen) < limit { total_after(rules, size_of(chosen)) } else { 0 }
-}
-
-proof fn gathered_by_size(rules: Rules, limit: Int) {
-  require rules.groups.size > 0
-  decreases limit
-  claim all_choices(rules.groups[0].size).sum(chosen => total_with(rules, limit, chosen))
-    == total_below(rules, limit)
-
-  if limit > 0 {
-    gathered_by_size(rules, limit - 1)
-    listing.choices_of_size(rules.groups[0].size, limit - 1)
-    one_more_size(rules, limit - 1, all_choices(rules.groups[0].size))
-  }
-}
-
-proof fn one_more_size(rules: Rules, taken: Int, choices: [List<Bool>]) {
-  claim choices.sum(chosen => total_with(rules, taken + 1, chosen))
-    == choices.sum(chosen => total_with(rules, taken, chosen))
-      + choices.count(chosen => size_of(chosen) == taken) * total_after(rules, taken)
-
-  if choices.size > 0 { one_more_size(rules, taken, choices[1..]) }
+spec fn total_with(rules: Rules, limit: Int, chosen: List<Bool>) -> Int {
+  listing.value_below(chosen, limit, _ => true, taken => total_after(rules, taken))
 }
 
 pub proof fn blocks_are_in_order(rules: Rules, low: Int, high: Int) {

@@ -136,3 +136,51 @@ pub proof fn choices_with(n: Int, k: Int, member: Int) {
     choices_with(n - 1, k, member - 1)
   }
 }
+
+// If a choice's value depends only on its size, then the choices that pass can be added up a size
+// at a time. `sum_below` gives the running totals.
+pub proof fn gathered_by_size(
+  choices: [List<Bool>],
+  limit: Int,
+  passes: fn(List<Bool>) -> Bool,
+  value: fn(Int) -> Int,
+  sum_below: fn(Int) -> Int,
+) {
+  require limit >= 0, sum_below(0) == 0
+  require every size in 0..limit {
+    sum_below(size + 1)
+      == sum_below(size)
+        + choices.count(chosen => size_of(chosen) == size and passes(chosen)) * value(size)
+  }
+
+  decreases limit
+  claim choices.sum(chosen => value_below(chosen, limit, passes, value)) == sum_below(limit)
+
+  if limit > 0 {
+    gathered_by_size(choices, limit - 1, passes, value, sum_below)
+    one_more_size(choices, limit - 1, passes, value)
+  }
+}
+
+// What one choice adds to that sum.
+pub spec fn value_below(
+  chosen: List<Bool>,
+  limit: Int,
+  passes: fn(List<Bool>) -> Bool,
+  value: fn(Int) -> Int,
+) -> Int {
+  if size_of(chosen) < limit and passes(chosen) { value(size_of(chosen)) } else { 0 }
+}
+
+proof fn one_more_size(
+  choices: [List<Bool>],
+  size: Int,
+  passes: fn(List<Bool>) -> Bool,
+  value: fn(Int) -> Int,
+) {
+  claim choices.sum(chosen => value_below(chosen, size + 1, passes, value))
+    == choices.sum(chosen => value_below(chosen, size, passes, value))
+      + choices.count(chosen => size_of(chosen) == size and passes(chosen)) * value(size)
+
+  if choices.size > 0 { one_more_size(choices[1..], size, passes, value) }
+}
