@@ -1,12 +1,12 @@
 // Proves that counting paths through the plan agrees with counting the listed committees.
-import ./listing { all_choices, candidates, committees_with, is_chosen, is_on, valid_committees }
+import ./listing { all_choices, candidates, committees_with, is_chosen, is_on, total_of }
 import ./plan { Plan, Position }
 import ./subsets { size_of }
 import ./tables { endings, endings_after, endings_below, from_start, ways }
 
 pub proof fn on_total(plan: Plan) {
   require plan.is_faithful()
-  claim valid_committees(plan.rules).size == from_start(plan, none)
+  claim total_of(plan.rules) == from_start(plan, none)
 
   prove every each in candidates(plan.rules.groups) {
     plan.rules.allows(each) == (plan.start is some(start) and plan.finishes(0, start, each))

@@ -1,19 +1,17 @@
 // Divides the valid committees into blocks, by how many seats the first group takes. Only proofs
 // use this.
 import ./agreement
-import ./listing { all_choices, candidates, valid_committees }
+import ./listing { all_choices, candidates, total_of }
 import ./plan { Plan, Position }
 import ./rules { Committee, Rules }
 import ./subsets { binomial, size_of }
 import ./tables { endings_after }
 
-pub spec fn total(rules: Rules) -> Int { valid_committees(rules).size }
-
 // The valid committees in which `taken` particular members of the first group have seats.
 pub spec fn total_after(rules: Rules, taken: Int) -> Int {
   claim result >= 0
 
-  if rules.groups.size > 0 and 0 <= taken <= rules.seats { total(rules.after(taken)) } else { 0 }
+  if rules.groups.size > 0 and 0 <= taken <= rules.seats { total_of(rules.after(taken)) } else { 0 }
 }
 
 // Those in which the first group takes fewer than `limit` seats.
@@ -37,7 +35,7 @@ pub proof fn first_group_decides(rules: Rules, committee: [List<Bool>]) {
 pub proof fn blocks_add_up(rules: Rules) {
   require rules.groups.size > 0
 
-  claim total(rules) == total_below(rules, min(rules.groups[0].size, rules.seats) + 1)
+  claim total_of(rules) == total_below(rules, min(rules.groups[0].size, rules.seats) + 1)
 
   limit = min(rules.groups[0].size, rules.seats) + 1
 

@@ -1,7 +1,7 @@
 // Finds the volunteers for whom the draw makes no difference.
 import big { Nat }
 import ./chances { are_appearances }
-import ./listing { committees_with, is_on, valid_committees }
+import ./listing { committees_with, is_on, total_of, valid_committees }
 import ./partition { picked }
 import ./pool { Pool }
 import ./roster { Roster, allows_the_same, valid_committee_fits }
@@ -33,8 +33,7 @@ spec fn positions(size: Size) -> [Size] {
 }
 
 pub spec fn are_exact(roster: Roster, appearances: [Nat], total: Nat) -> Bool {
-  are_appearances(appearances, roster.rules)
-    and total.value() == valid_committees(roster.rules).size
+  are_appearances(appearances, roster.rules) and total.value() == total_of(roster.rules)
 }
 
 // `appearances` has a count for each group.
@@ -73,7 +72,7 @@ pub proof fn count_decides_fate(roster: Roster, group: Size, member: Size) {
   spec volunteer = roster.available[group][member]
   spec count = committees_with(roster.rules, group, member)
   claim (count == 0) == has_fate(roster.pool, roster.seats, volunteer, :shut_out)
-  claim (count == valid_committees(roster.rules).size)
+  claim (count == total_of(roster.rules))
     == has_fate(roster.pool, roster.seats, volunteer, :guaranteed)
 
   list_decides_fate(roster, group, member, :shut_out)

@@ -6,6 +6,8 @@ pub spec fn valid_committees(rules: Rules) -> [Committee] {
   candidates(rules.groups).filter(committee => rules.allows(committee))
 }
 
+pub spec fn total_of(rules: Rules) -> Int { valid_committees(rules).size }
+
 // The number of valid committees that this member of this group is on.
 pub spec fn committees_with(rules: Rules, group: Int, member: Int) -> Int {
   times_on(valid_committees(rules), group, member)

@@ -5,7 +5,7 @@
 import big { Nat }
 import ./agreement
 import ./layout { Layout }
-import ./listing { valid_committees }
+import ./listing { total_of }
 import ./numbering { committee_number }
 import ./plan { Plan }
 import ./recount
@@ -24,7 +24,7 @@ pub type Lottery {
 }
   claim @plan.is_faithful() and is_reordered(@plan.rules, @rules, @group_order)
   claim @total.value() == from_start(@plan, none)
-  claim @total.value() == valid_committees(@rules).size
+  claim @total.value() == total_of(@rules)
 
 pub spec fn Lottery.allows(self, committee: Committee) -> Bool { @rules.allows(committee) }
 

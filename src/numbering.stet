@@ -4,7 +4,8 @@
 // and then likewise for the group after it. So a number depends only on the rules, and not on how
 // the committees were counted. This order is fixed, as step 3 of README.md's numbering.
 import big { Nat }
-import ./blocks { blocks_are_in_order, stands_for, total, total_after, total_below }
+import ./blocks { blocks_are_in_order, stands_for, total_after, total_below }
+import ./listing { total_of }
 import ./plan { Plan, Position }
 import ./rules { Committee, Rules }
 import ./subsets { binomial, choice_number, choose, size_of }
@@ -44,7 +45,7 @@ pub fn ending_at(
 ) -> Committee {
   proved require stands_for(plan, at, position, rest)
     and sweep.is_for(plan)
-    and number.value() < total(rest)
+    and number.value() < total_of(rest)
   claim rest.allows(result) and committee_number(rest, result) == number.value()
 
   if at == plan.rules.groups.size { return [] }
@@ -116,7 +117,7 @@ pub data Turn { chosen: List<Bool>, taken: Size, number: Nat }
 pub fn turn_at(rules: ProofOnly<Rules>, size: Size, finishes: [Nat], number: Nat) -> Turn {
   proved require are_finishes(finishes, rules)
     and size == rules.groups[0].size
-    and number.value() < total(rules)
+    and number.value() < total_of(rules)
   claim result.chosen.size == size and size_of(result.chosen) == result.taken <= rules.seats
   claim result.number.value() < total_after(rules, result.taken)
   claim first_number(rules, result.chosen) + result.number.value() == number.value()
@@ -156,7 +157,7 @@ pub fn first_number_with(rules: ProofOnly<Rules>, finishes: [Nat], chosen: [Bool
 pub proof fn number_is_in_range(rules: Rules, committee: [List<Bool>]) {
   require rules.allows(committee)
   decreases committee.size
-  claim 0 <= committee_number(rules, committee) < total(rules)
+  claim 0 <= committee_number(rules, committee) < total_of(rules)
 
   if rules.groups.size > 0 {
     taken = size_of(committee[0])

@@ -3,15 +3,16 @@
 // No table then has the ways to finish after a group, so each of those takes a count of its own.
 // Most groups have no member on the committee, and those are passed over many at a time.
 import big { Nat }
-import ./blocks { total }
+import ./blocks
 import ./layout { Layout }
+import ./listing { total_of }
 import ./lottery { Lottery }
 import ./numbering { are_finishes, committee_number }
 import ./rules { Committee, Group, Rules }
 import ./subsets { choice_number, size_of }
 
 pub fn committee_at(rules: Rules, layout: Layout, number: Nat) -> Committee {
-  proved require number.value() < total(rules)
+  proved require number.value() < total_of(rules)
   claim rules.allows(result) and committee_number(rules, result) == number.value()
 
   if rules.groups.is_empty() { return [] }
@@ -28,12 +29,13 @@ pub fn committee_at(rules: Rules, layout: Layout, number: Nat) -> Committee {
 // The committees that have nobody from the first few groups come first, so a binary search finds
 // the first group that this number's has anyone from. That's the last group if there's none.
 fn groups_to_skip(rules: Rules, layout: Layout, number: Nat) -> Size {
-  proved require rules.groups.size > 0 and number.value() < total(rules)
-  claim result < rules.groups.size and number.value() < total(rules.without_first(result))
+  proved require rules.groups.size > 0 and number.value() < total_of(rules)
+  claim result < rules.groups.size and number.value() < total_of(rules.without_first(result))
 
   var low: Size = 0, high = rules.groups.size
   while high - low > 1 {
-    invariant low < high <= rules.groups.size and number.value() < total(rules.without_first(low))
+    invariant low < high <= rules.groups.size
+      and number.value() < total_of(rules.without_first(low))
 
     middle = (low + high) / 2
     if number.compare(count(rules.without_first(middle), layout)) < 0 {
@@ -84,7 +86,7 @@ fn finishes(rules: Rules, layout: Layout) -> List<Nat> {
 }
 
 fn count(rules: Rules, layout: Layout) -> Nat {
-  claim result.value() == total(rules)
+  claim result.value() == total_of(rules)
 
   if rules.quotas.any(quota => quota.min > quota.max) { return Nat.zero() }
   Lottery.new(rules, layout).total

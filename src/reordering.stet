@@ -1,6 +1,6 @@
 // Proves that the groups may be counted in any order.
 import big { Nat }
-import ./listing { committees_with, is_on, times_on, valid_committees }
+import ./listing { committees_with, is_on, times_on, total_of, valid_committees }
 import ./rules { Committee, Group, Rules, fills, seats_held }
 import ./subsets { size_of }
 
@@ -44,7 +44,7 @@ spec fn restored(committee: [List<Bool>], order: [Size]) -> [List<Bool>] {
 
 pub proof fn same_total(other: Rules, rules: Rules, order: [Size]) {
   require is_reordered(other, rules, order)
-  claim valid_committees(other).size == valid_committees(rules).size
+  claim total_of(other) == total_of(rules)
 
   same_committees(other, rules, order)
 }

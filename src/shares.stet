@@ -4,13 +4,13 @@
 // seat of every committee once.
 import big { Nat }
 import ./chances { are_appearances, seats_shared }
-import ./listing { is_on, times_on, valid_committees }
+import ./listing { is_on, times_on, total_of, valid_committees }
 import ./rules { Committee, Group, Rules, fills }
 import ./subsets { size_of }
 
 pub proof fn chances_add_up(rules: Rules, counts: [Nat]) {
   require are_appearances(counts, rules)
-  claim seats_shared(rules.groups, counts) == rules.seats * valid_committees(rules).size
+  claim seats_shared(rules.groups, counts) == rules.seats * total_of(rules)
 
   later_groups_share(valid_committees(rules), rules.groups, counts, 0)
   all_seats_are_filled(valid_committees(rules), rules.groups, rules.seats)
