@@ -8,7 +8,7 @@ import ./blocks { blocks_are_in_order, stands_for, total_after, total_below }
 import ./listing { total_of }
 import ./plan { Plan, Position }
 import ./rules { Committee, Rules }
-import ./subsets { binomial, choice_number, choose, size_of }
+import ./subsets { choice_number, choose, size_of }
 import ./tables { Sweep, Table }
 
 pub spec fn committee_number(rules: Rules, committee: [List<Bool>]) -> Int {

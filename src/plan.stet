@@ -4,7 +4,7 @@
 // means many millions. So the attributes are divided between two small diagrams, and a position is
 // a node of each. The counts for one layer then form plain tables of rows and columns.
 import ./diagram { Diagram, Layer, accepts }
-import ./rules { Committee, Rules, fills, meets }
+import ./rules { Committee, Rules, fills }
 import ./subsets { size_of }
 
 pub data Position { seats: Size, row: Size, column: Size }

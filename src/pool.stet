@@ -1,4 +1,4 @@
-// The secretary's two files: the quotas, and the volunteers.
+// The secretary's two files: the quotas, and the volunteers. They define a valid committee.
 import ./sheet { Mistake, Row, Sheet }
 import ./typed
 

@@ -1,6 +1,6 @@
 // Proves that the groups may be counted in any order.
 import big { Nat }
-import ./listing { committees_with, is_on, times_on, total_of, valid_committees }
+import ./listing { committees_with, is_on, total_of, valid_committees }
 import ./rules { Committee, Group, Rules, fills, seats_held }
 import ./subsets { size_of }
 

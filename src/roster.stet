@@ -8,7 +8,7 @@ import ./partition {
   divides_available, fits, is_partition, marks, picked, picked_from, times_listed,
 }
 import ./pool { Category, Pool }
-import ./rules { Committee, Group, Quota, Rules, fills, meets, seats_held }
+import ./rules { Committee, Group, Quota, Rules, fills, seats_held }
 import ./subsets { size_of }
 
 // `members` has the volunteers of each group, by their positions in the pool, and `available` those
@@ -305,25 +305,6 @@ pub proof fn marks_one_committee(roster: Roster, committee: [List<Bool>], seated
 // `seated` lists just the sitting members and those whom `committee` chooses, once each.
 pub spec fn Roster.is_same(self, committee: [List<Bool>], seated: [Size]) -> Bool {
   marks(@available, committee, seated) and @pool.can_seat(seated)
-}
-
-pub proof fn committee_of_undoes_seated(roster: Roster, committee: Committee) {
-  require fits(roster.available, committee)
-  claim if roster.seated(committee) returns seated and roster.committee_of(seated) returns again {
-    again == committee
-  }
-}
-
-pub proof fn seated_undoes_committee_of(roster: Roster, seated: [Size]) {
-  require roster.pool.can_seat(seated)
-  claim if roster.committee_of(seated) returns committee
-      and roster.seated(committee) returns again {
-    is_permutation(again, seated)
-  }
-
-  if roster.committee_of(seated) returns committee {
-    partition.marked_are_picked(roster.available, roster.pool, roster.sitting, committee, seated)
-  }
 }
 
 // The rules allow just the committees that the files do, so no quota is tighter or looser.

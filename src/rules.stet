@@ -1,4 +1,6 @@
-// What makes a committee valid. The claims in the other modules are stated in these terms.
+// A draw as the counting sees it: groups of volunteers, and the quotas on the vacant seats.
+//
+// `Pool.allows` defines a valid committee. roster.stet proves that `Rules.allows` agrees with it.
 import ./subsets { size_of }
 
 // Volunteers with identical attributes. `categories` has their category for each attribute.
