@@ -8,10 +8,6 @@ pub proof fn on_total(plan: Plan) {
   require plan.is_faithful()
   claim total_of(plan.rules) == from_start(plan, none)
 
-  prove every each in candidates(plan.rules.groups) {
-    plan.rules.allows(each) == (plan.start is some(start) and plan.finishes(0, start, each))
-  }
-
   if plan.start is some(start) { on_endings(plan, 0, start, none, 0) }
 }
 

@@ -94,9 +94,8 @@ fn run(command: Command) -> Text {
 
 // The warnings come straight after the heading, and so before any chance or committee.
 spec fn Loaded.warns_first(self, output: Str) -> Bool {
-  (@heading.bytes + "\n".bytes + warnings.due(@selection.roster, :say_so)).is_prefix_of(
-    output.bytes
-  )
+  due = warnings.due(@selection.roster, :say_so)
+  (@heading.bytes + "\n".bytes + due).is_prefix_of(output.bytes)
 }
 
 fn Loaded.has_vacancy(self) -> Bool { @selection.roster.sitting.size < @selection.roster.seats }

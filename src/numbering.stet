@@ -190,6 +190,8 @@ pub proof fn numbers_differ(rules: Rules, a: [List<Bool>], b: [List<Bool>]) {
     prove size_of(a[0]) == size_of(b[0]) by {
       // Each number lies in the block for its own count of seats.
       stays_in_block(rules, a[0], rest_a)
+
+      // The same holds for `b`.
       stays_in_block(rules, b[0], rest_b)
 
       // If `a` had fewer seats, its block would end before that of `b` starts.
