@@ -6,7 +6,7 @@ Every valid committee is equally likely. Volunteers' chances may differ, and the
 ## Holding a draw
 Build the program with `stet build -o tmp/lot`. This example fills five seats from ten volunteers.
 
-**1. Write two CSV files,** in UTF-8. Names and categories may be in Arabic. [The volunteers](example/volunteers.csv) have a name, and a category for each attribute. [The quotas](example/quotas.csv) give the fewest and the most seats for every category, and a blank sets no limit.
+**1. Write two CSV files,** in UTF-8. Names and categories may be in Arabic. [The volunteers](example/volunteers.csv) have a `name` column, and a column for each attribute. [The quotas](example/quotas.csv) give the fewest and the most seats for every category, and a blank sets no limit.
 
     $ head -n 2 example/volunteers.csv
     name,region,specialty,stage
@@ -78,7 +78,7 @@ If members decline or resign, their seats are drawn again, and the others keep t
     withdrew,Nadia Lotfy
     withdrew,Omar Shawky
 
-**2. Publish the record, and repeat steps 2 to 4 above with it.** That gives [new chances](example/new_chances.txt), and then the whole committee, with sitting and new members alike. The full report also lists those who are "Newly seated".
+**2. Publish the record, and repeat steps 2 to 4 above with it.** That gives [new chances](example/new_chances.txt), and then the whole committee, with sitting and new members alike. The full report also lists those who are "Newly seated". Sitting members have a chance of 100%, and those who withdrew 0%, but the warnings leave them out.
 
     $ tmp/lot draw example/volunteers.csv example/quotas.csv --seats 5 --record example/record.csv --number 1 --names
     ...
@@ -97,10 +97,10 @@ The proofs start from the volunteers, quotas, events and options as the program 
 
 - **The volunteers** (src/pool.stet, src/sheet.stet). Once an accepted file has been split into rows, each row is one volunteer, and no two names match. Every other column with a heading either has quotas or is put on the list of columns without them.
 - **The groups** (src/roster.stet). Each volunteer is in exactly one group, which has their own categories. Grouping leaves just the same committees valid.
-- **The draw** (src/selection.stet, src/lottery.stet). The total is the number of valid committees. Each number below it gives a valid committee with nobody on it twice, and any other number is refused. Each valid committee has exactly one number. No total, number or chance depends on the order in which the groups are counted.
+- **The draw** (src/selection.stet, src/lottery.stet). The total is the number of valid committees. Each number below it gives a valid committee with nobody on it twice, and any other number is refused. Each valid committee has exactly one number, and no two share one. No total, number or chance depends on the order in which the groups are counted.
 - **The chances** (src/chances.stet, src/shares.stet). For each volunteer who isn't sitting and hasn't withdrawn, the program counts exactly the valid committees that they're on. Their chance is that count over the total, and those chances add up to exactly the number of vacant seats.
 - **The warnings** (src/warnings.stet, src/main.stet). Of those same volunteers, they name everyone who is on no valid committee, everyone who is on all of them, and nobody else. The reports of `chances` and `draw` have them straight after the heading.
-- **The plain list** (src/names.stet, src/main.stet). A number gives the same committee with `--names` as without it. The list has each member's name and a line feed, and nothing else. It's only given once any warnings have been written.
+- **The plain list** (src/names.stet, src/main.stet). A number gives the same committee with `--names` as without it, and `verify` accepts those members with that number. The list has each member's name and a line feed, and nothing else. It's only given once any warnings have been written.
 - **Verifying** (src/audit.stet, src/main.stet). Once the names have been looked up, `verify` accepts them just when they're a valid committee and any `--number` is that committee's. If no seat is vacant, it refuses any `--number`, and any committee but the sitting one.
 - **The record** (src/record.stet, src/main.stet). A member keeps their seat until they withdraw, and nobody who withdrew is seated afterwards. A `drawn` row that's accepted leaves just those sitting whom `draw` gives for that number and the events above it.
 - **Impossible quotas** (src/obstacle.stet, src/selection.stet, src/main.stet). The commands only refuse the quotas as impossible when there's no valid committee, and only go on to a report when there is one.
